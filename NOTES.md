@@ -1,0 +1,14 @@
+# Notes
+
+## Open questions about the spec
+- **What does it mean for chains to disagree?** The spec names a threshold but no measure. Here it's the widest gap between two chains, either in how often a node has a label or in the average share of links that agree. Both run from 0 to 1, and one threshold covers them. The second is there because, with no evidence, an ordered chain and a disordered one give the same label frequencies.
+- **May a link favor disagreement?** Here it may not. The spec only speaks of agreement, and Swendsen-Wang bonds have no meaning for a negative strength.
+
+## Rules that must always hold
+1. A pinned node never changes.
+2. No node receives a label that it forbids, not even at the start of a chain.
+3. The running count of agreeing links always equals a fresh count.
+4. Chains that disagree beyond the chosen threshold are reported as unsettled.
+5. In the long run, each labeling comes up as often as the links and the evidence say it should.
+6. The frequencies and patch sizes that I'm given are those of the labelings that were drawn.
+7. The same model, settings and seed give the same answer.

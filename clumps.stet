@@ -1,0 +1,3 @@
+// Draws labelings of a graph in which neighbors tend to agree, by Swendsen-Wang sampling.
+
+pub module
