@@ -1,3 +1,10 @@
 // Draws labelings of a graph in which neighbors tend to agree, by Swendsen-Wang sampling.
 
 pub module
+
+import ./model
+
+pub type Model = model.Model
+pub type ModelError = model.ModelError
+pub type Label = model.Label
+pub type Count = model.Count

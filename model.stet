@@ -1,0 +1,156 @@
+// What the user supplies: a graph, the labels, and what's known about each node.
+
+// Nodes and labels are numbered from 0, and stored in 32 bits.
+pub type Count = Int where 0 <= it < 1 << 32
+pub type Label = u32
+
+pub type ModelError =
+  | bad_node_count(Int)
+  | bad_label_count(Int)
+  | no_such_node(Int)
+  | no_such_label(Int)
+  | bad_strength(F64)
+  | no_label_left(Int)
+
+ModelError is Shown {
+  fn text(self) -> Text {
+    match self {
+      :bad_node_count(count) => "there must be 0 to 4,294,967,295 nodes, not {count}"
+      :bad_label_count(count) => "there must be 1 to 4,294,967,295 labels, not {count}"
+      :no_such_node(node) => "there's no node {node}"
+      :no_such_label(label) => "there's no label {label}"
+      :bad_strength(strength) => "a link's strength must be finite and at least 0, not {strength}"
+      :no_label_left(node) => "node {node} would have no label left that it allows"
+    }
+  }
+}
+
+// bond_chance is how likely a sweep is to bond the two ends, when they agree.
+internal data Link { a: u32, b: u32, bond_chance: F64 }
+
+// `allowed` has an entry for each label, or is empty if the node allows them all, so a node that
+// nothing is known about costs the same however many labels there are. A pinned node is one that
+// allows a single label.
+internal data Node { allowed: List<Bool> = [] }
+
+internal fn Node.allows(self, label: Size) -> Bool { label >= @allowed.size or @allowed[label] }
+
+pub type Model {
+  pub readonly label_count: Count,
+  internal readonly nodes: List<Node>,
+  internal readonly links: List<Link>,
+}
+  claim @label_count >= 1 and @nodes.size < 1 << 32
+  claim every link in @links { link.a < @nodes.size and link.b < @nodes.size }
+
+  // Every node has a label that it allows, so there's always a labeling to draw.
+  claim every node in @nodes {
+    any label in 0..@label_count { node.allows(label) }
+  }
+
+  // Nothing that's done later undoes a pin, or brings back a forbidden label.
+  claim every pub method {
+    every node in 0..@nodes.size {
+      every label in 0..@label_count {
+        if @allows(node, label) { (old self).allows(node, label) }
+      }
+    }
+  }
+
+// Returns a model with no links, in which every node allows every label.
+pub fn Model.new(node_count: Int, label_count: Int) -> Model fails ModelError {
+  claim succeeds == (0 <= node_count < 1 << 32 and 1 <= label_count < 1 << 32)
+  claim if succeeds {
+    result.node_count() == node_count
+      and result.label_count == label_count
+      and every node in 0..node_count {
+        every label in 0..label_count { result.allows(node, label) }
+      }
+  }
+
+  if not 0 <= node_count < 1 << 32 { fail ModelError.bad_node_count(node_count) }
+  if not 1 <= label_count < 1 << 32 { fail ModelError.bad_label_count(label_count) }
+  Model { label_count, nodes: List.filled(node_count, Node {}), links: [] }
+}
+
+pub fn Model.node_count(self) -> Size { @nodes.size }
+
+pub fn Model.link_count(self) -> Size { @links.size }
+
+// Whether the node may have this label. It's false if there's no such node or label.
+pub fn Model.allows(self, node: Int, label: Int) -> Bool {
+  0 <= node < @nodes.size and 0 <= label < @label_count and @nodes[node].allows(label)
+}
+
+// Links two nodes, which makes a labeling e^strength times as likely if they agree in it.
+pub fn Model.link(edit self, a: Int, b: Int, strength: F64) fails ModelError {
+  claim if fails { identical(self, old self) }
+
+  @check_node(a)
+  @check_node(b)
+  @links.push(Link { a: u32(a), b: u32(b), bond_chance: bond_chance(strength) })
+}
+
+fn bond_chance(strength: F64) -> F64 {
+  if not (strength.is_finite() and strength >= 0.0) { fail ModelError.bad_strength(strength) }
+  -(-strength).expm1()  // This is 1 - e^-strength, and stays accurate for a weak link.
+}
+
+// Fixes a node's label, by forbidding all the others. It fails if the node forbids this one too.
+pub fn Model.pin(edit self, node: Int, label: Int) fails ModelError {
+  claim succeeds == (old self).allows(node, label)
+  claim if succeeds {
+    every other in 0..@label_count { @allows(node, other) == (other == label) }
+  }
+
+  claim if succeeds { @differs_only_at(node, old self) } else { identical(self, old self) }
+
+  @check_node(node)
+  @check_label(label)
+  @restrict(node, List.filled_by(@label_count, other => other == label))
+}
+
+// Keeps a label from a node. It fails if that's the only label that the node allows.
+pub fn Model.forbid(edit self, node: Int, label: Int) fails ModelError {
+  claim succeeds
+    == (0 <= label < @label_count
+      and any other in 0..@label_count { other != label and (old self).allows(node, other) })
+
+  claim if succeeds {
+    every other in 0..@label_count {
+      @allows(node, other) == (other != label and (old self).allows(node, other))
+    }
+  }
+
+  claim if succeeds { @differs_only_at(node, old self) } else { identical(self, old self) }
+
+  @check_node(node)
+  @check_label(label)
+  @restrict(node, List.filled_by(@label_count, other => other != label))
+}
+
+// Forbids each label whose entry in `kept` is false.
+fn Model.restrict(edit self, node: Size, kept: [Bool]) {
+  require node < @nodes.size, kept.size == @label_count
+
+  allowed = List.filled_by(kept.size, label => kept[label] and @nodes[node].allows(label))
+  if not allowed.has(true) { fail ModelError.no_label_left(node) }
+  @nodes[node].allowed = allowed
+}
+
+fn Model.check_node(self, node: Int) {
+  if not 0 <= node < @nodes.size { fail ModelError.no_such_node(node) }
+}
+
+internal fn Model.check_label(self, label: Int) {
+  if not 0 <= label < @label_count { fail ModelError.no_such_label(label) }
+}
+
+pub spec fn Model.differs_only_at(self, node: Int, before: Model) -> Bool {
+  @label_count == before.label_count
+    and identical(@links, before.links)
+    and @nodes.size == before.nodes.size
+    and every other in 0..@nodes.size {
+      other == node or identical(@nodes[other], before.nodes[other])
+    }
+}

@@ -1,0 +1,55 @@
+fn Model.allowed_labels(self, node: Int) -> List<Int> {
+  List.filled_by(@label_count, label => label).filter(label => @allows(node, label))
+}
+
+test "a model needs a label, but may have no nodes" {
+  expect Model.new(0, 1).node_count() == 0
+  expect Model.new(3, 0) fails :bad_label_count(0)
+  expect Model.new(3, 1 << 32) fails :bad_label_count(4_294_967_296)
+  expect Model.new(-1, 2) fails :bad_node_count(-1)
+  expect Model.new(1 << 32, 2) fails :bad_node_count(4_294_967_296)
+}
+
+test "loops, repeated links and links of no strength are all accepted" {
+  var model = Model.new(2, 2)
+  model.link(0, 0, 1.0)
+  model.link(0, 1, 0.0)
+  model.link(1, 0, F64.max_value())
+  expect model.links.map(link => link.bond_chance)[1..] == [0.0, 1.0]
+  expect model.link_count() == 3
+}
+
+test "a link needs two real nodes and a finite strength that isn't negative" {
+  var model = Model.new(2, 2)
+  expect model.link(0, 2, 1.0) fails :no_such_node(2)
+  expect model.link(-1, 1, 1.0) fails :no_such_node(-1)
+  expect model.link(0, 1, each(-0.1, F64.infinity(), F64.nan())) fails :bad_strength(_)
+  expect model.link_count() == 0
+}
+
+test "a pin leaves one label, and can be repeated but not moved" {
+  var model = Model.new(2, 3)
+  model.pin(0, 1)
+  model.pin(0, 1)
+  expect model.pin(0, 2) fails :no_label_left(0)
+  expect model.forbid(0, 1) fails :no_label_left(0)
+  expect model.allowed_labels(0) == [1] and model.allowed_labels(1) == [0, 1, 2]
+}
+
+test "a node can forbid all of its labels but one" {
+  var model = Model.new(1, 3)
+  model.forbid(0, 0)
+  expect model.pin(0, 0) fails :no_label_left(0)
+  model.forbid(0, 2)
+  expect model.forbid(0, 1) fails :no_label_left(0)
+  expect model.allowed_labels(0) == [1]
+}
+
+test "nodes and labels that don't exist are refused" {
+  var model = Model.new(1, 2)
+  expect model.pin(1, 0) fails :no_such_node(1)
+  expect model.pin(0, 2) fails :no_such_label(2)
+  expect model.forbid(-1, 0) fails :no_such_node(-1)
+  expect model.forbid(0, -1) fails :no_such_label(-1)
+  expect not model.allows(1, 0) and not model.allows(0, 2) and not model.allows(0, -1)
+}
