@@ -4,12 +4,18 @@
 pub type Count = Int where 0 <= it < 1 << 32
 pub type Label = u32
 
+// Log weights of this size can be added up over any cluster without overflowing.
+const max_log_weight = 1e100
+
 pub type ModelError =
   | bad_node_count(Int)
   | bad_label_count(Int)
   | no_such_node(Int)
   | no_such_label(Int)
   | bad_strength(F64)
+  | wrong_weight_count(Int)
+  | bad_weight(F64)
+  | bad_log_weight(F64)
   | no_label_left(Int)
 
 ModelError is Shown {
@@ -20,6 +26,9 @@ ModelError is Shown {
       :no_such_node(node) => "there's no node {node}"
       :no_such_label(label) => "there's no label {label}"
       :bad_strength(strength) => "a link's strength must be finite and at least 0, not {strength}"
+      :wrong_weight_count(count) => "evidence needs one weight for each label, but has {count}"
+      :bad_weight(weight) => "a weight must be finite and at least 0, not {weight}"
+      :bad_log_weight(weight) => "a log weight must be -inf or within 1e100 of 0, not {weight}"
       :no_label_left(node) => "node {node} would have no label left that it allows"
     }
   }
@@ -28,10 +37,10 @@ ModelError is Shown {
 // bond_chance is how likely a sweep is to bond the two ends, when they agree.
 internal data Link { a: u32, b: u32, bond_chance: F64 }
 
-// `allowed` has an entry for each label, or is empty if the node allows them all, so a node that
+// Each list has an entry for every label, or is empty if it would say nothing, so a node that
 // nothing is known about costs the same however many labels there are. A pinned node is one that
 // allows a single label.
-internal data Node { allowed: List<Bool> = [] }
+internal data Node { allowed: List<Bool> = [], log_weights: List<F64> = [] }
 
 internal fn Node.allows(self, label: Size) -> Bool { label >= @allowed.size or @allowed[label] }
 
@@ -42,6 +51,9 @@ pub type Model {
 }
   claim @label_count >= 1 and @nodes.size < 1 << 32
   claim every link in @links { link.a < @nodes.size and link.b < @nodes.size }
+  claim every node in @nodes {
+    node.allowed.size <= @label_count and node.log_weights.size <= @label_count
+  }
 
   // Every node has a label that it allows, so there's always a labeling to draw.
   claim every node in @nodes {
@@ -127,6 +139,61 @@ pub fn Model.forbid(edit self, node: Int, label: Int) fails ModelError {
   @check_node(node)
   @check_label(label)
   @restrict(node, List.filled_by(@label_count, other => other != label))
+}
+
+// Adds evidence at a node, as a weight for each label, such as a classifier's probabilities. Only
+// their ratios matter, and a weight of 0 forbids its label. It's multiplied into earlier evidence.
+pub fn Model.add_evidence(edit self, node: Int, weights: [F64]) fails ModelError {
+  claim if succeeds { @differs_only_at(node, old self) } else { identical(self, old self) }
+
+  for weight in weights {
+    if not (weight.is_finite() and weight >= 0.0) { fail ModelError.bad_weight(weight) }
+  }
+
+  @add_log_evidence(node, weights.map(weight => weight.ln()))
+}
+
+// The same as add_evidence, with the natural logarithms of the weights, for those that would be too
+// small for a float. Minus infinity forbids its label.
+pub fn Model.add_log_evidence(edit self, node: Int, log_weights: [F64]) fails ModelError {
+  claim if succeeds {
+    every label in 0..@label_count {
+      @allows(node, label)
+        == ((old self).allows(node, label) and log_weights[label] != -F64.infinity())
+    }
+  }
+
+  claim if succeeds { @differs_only_at(node, old self) } else { identical(self, old self) }
+
+  @check_node(node)
+  if log_weights.size != @label_count { fail ModelError.wrong_weight_count(log_weights.size) }
+  for weight in log_weights {
+    if not (is_forbidding(weight) or weight.abs() <= max_log_weight) {
+      fail ModelError.bad_log_weight(weight)
+    }
+  }
+
+  if log_weights.any(is_forbidding) {
+    @restrict(node, log_weights.map(weight => not is_forbidding(weight)))
+  }
+
+  @nodes[node].add_log_weights(log_weights)
+}
+
+fn is_forbidding(log_weight: F64) -> Bool { log_weight == -F64.infinity() }
+
+// The largest is moved to 0, or a huge offset at one node would round away its neighbors' evidence.
+// A forbidden label's entry is never used.
+fn Node.add_log_weights(edit self, log_weights: [F64]) {
+  var largest = -F64.infinity()
+  for label, weight in log_weights {
+    if @allows(label) { largest = max(largest, weight) }
+  }
+
+  @log_weights.grow_to(log_weights.size, 0.0)
+  for label, weight in log_weights {
+    if @allows(label) { @log_weights[label] += weight - largest }
+  }
 }
 
 // Forbids each label whose entry in `kept` is false.

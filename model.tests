@@ -53,3 +53,43 @@ test "nodes and labels that don't exist are refused" {
   expect model.forbid(0, -1) fails :no_such_label(-1)
   expect not model.allows(1, 0) and not model.allows(0, 2) and not model.allows(0, -1)
 }
+
+test "evidence multiplies, and only its ratios matter" {
+  var model = Model.new(1, 2)
+  model.add_evidence(0, [10.0, 20.0])
+  model.add_evidence(0, [0.1, 0.3])
+  [first, second] = model.nodes[0].log_weights else panic("there are two labels")
+  expect (second - first).exp().is_near(6.0, 1e-12)
+}
+
+test "a huge offset doesn't round away other evidence" {
+  var model = Model.new(1, 2)
+  model.add_log_evidence(0, [-1.0, 0.0])
+  model.add_log_evidence(0, [-1e100, -1e100])
+  expect model.nodes[0].log_weights == [-1.0, 0.0]
+}
+
+test "a weight of 0 forbids its label, and the smallest other weight doesn't" {
+  var model = Model.new(2, 3)
+  model.add_evidence(0, [each(0.0, -0.0), 5e-324, F64.max_value()])
+  model.add_log_evidence(1, [-1e100, -F64.infinity(), 1e100])
+  expect model.allowed_labels(0) == [1, 2] and model.allowed_labels(1) == [0, 2]
+}
+
+test "evidence can't rule out a pinned label, or every label" {
+  var model = Model.new(2, 2)
+  model.pin(0, 0)
+  expect model.add_evidence(0, [0.0, 1.0]) fails :no_label_left(0)
+  expect model.add_evidence(1, [0.0, 0.0]) fails :no_label_left(1)
+  model.add_evidence(0, [1e-9, 1.0])
+  expect model.allowed_labels(0) == [0] and model.allowed_labels(1) == [0, 1]
+}
+
+test "evidence needs a real node, and a sound weight for each label" {
+  var model = Model.new(1, 2)
+  expect model.add_evidence(1, [1.0, 1.0]) fails :no_such_node(1)
+  expect model.add_evidence(0, [1.0]) fails :wrong_weight_count(1)
+  expect model.add_evidence(0, [1.0, each(-1.0, F64.infinity(), F64.nan())]) fails :bad_weight(_)
+  bad = each(-2e100, 2e100, F64.infinity(), F64.nan())
+  expect model.add_log_evidence(0, [0.0, bad]) fails :bad_log_weight(_)
+}
