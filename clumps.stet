@@ -2,9 +2,13 @@
 
 pub module
 
+import ./chain
 import ./model
 
 pub type Model = model.Model
 pub type ModelError = model.ModelError
 pub type Label = model.Label
 pub type Count = model.Count
+
+pub type Chain = chain.Chain
+pub type Start = chain.Start

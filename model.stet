@@ -1,5 +1,7 @@
 // What the user supplies: a graph, the labels, and what's known about each node.
 
+import random { Rng }
+
 // Nodes and labels are numbered from 0, and stored in 32 bits.
 pub type Count = Int where 0 <= it < 1 << 32
 pub type Label = u32
@@ -17,6 +19,8 @@ pub type ModelError =
   | bad_weight(F64)
   | bad_log_weight(F64)
   | no_label_left(Int)
+  | wrong_labeling_size(Int)
+  | not_allowed(Int, Label)
 
 ModelError is Shown {
   fn text(self) -> Text {
@@ -30,6 +34,8 @@ ModelError is Shown {
       :bad_weight(weight) => "a weight must be finite and at least 0, not {weight}"
       :bad_log_weight(weight) => "a log weight must be -inf or within 1e100 of 0, not {weight}"
       :no_label_left(node) => "node {node} would have no label left that it allows"
+      :wrong_labeling_size(size) => "a labeling needs one label for each node, but has {size}"
+      :not_allowed(node, label) => "node {node} doesn't allow label {label}"
     }
   }
 }
@@ -37,12 +43,23 @@ ModelError is Shown {
 // bond_chance is how likely a sweep is to bond the two ends, when they agree.
 internal data Link { a: u32, b: u32, bond_chance: F64 }
 
+internal fn Link.agrees(self, labels: [Label]) -> Bool { labels[@a] == labels[@b] }
+
 // Each list has an entry for every label, or is empty if it would say nothing, so a node that
 // nothing is known about costs the same however many labels there are. A pinned node is one that
 // allows a single label.
 internal data Node { allowed: List<Bool> = [], log_weights: List<F64> = [] }
 
 internal fn Node.allows(self, label: Size) -> Bool { label >= @allowed.size or @allowed[label] }
+
+internal fn Node.is_indifferent(self) -> Bool { @allowed.is_empty() and @log_weights.is_empty() }
+
+// Returns one of the labels that the node allows, each equally likely.
+internal fn Node.random_label(self, label_count: Count, edit rng: Rng) -> Label {
+  if @allowed.is_empty() { return u32(rng.below(label_count)) }
+  choices = List.filled_by(label_count, label => u32(label)).filter(label => @allows(label))
+  choices[rng.below(choices.size)]
+}
 
 pub type Model {
   pub readonly label_count: Count,
@@ -211,6 +228,23 @@ fn Model.check_node(self, node: Int) {
 
 internal fn Model.check_label(self, label: Int) {
   if not 0 <= label < @label_count { fail ModelError.no_such_label(label) }
+}
+
+internal fn Model.check_labeling(self, labels: [Label]) {
+  if labels.size != @nodes.size { fail ModelError.wrong_labeling_size(labels.size) }
+  for node, label in labels {
+    if not @allows(node, label) { fail ModelError.not_allowed(node, label) }
+  }
+}
+
+// Whether there's a label for each node, and it's one that the node allows.
+pub spec fn Model.permits(self, labels: [Label]) -> Bool {
+  labels.size == @nodes.size and every node, label in labels { @allows(node, label) }
+}
+
+// The number of links whose two ends have the same label.
+pub spec fn Model.fresh_count(self, labels: [Label]) -> Int {
+  @links.count(link => labels.get(link.a) == labels.get(link.b))
 }
 
 pub spec fn Model.differs_only_at(self, node: Int, before: Model) -> Bool {

@@ -1,0 +1,58 @@
+// A labeling that changes a sweep at a time.
+
+import random { Rng }
+import ./model { Label, Model, ModelError }
+import ./sweep { bond, relabel }
+
+// Where a chain begins. With `all`, a node that forbids the label gets a random one that it allows.
+pub type Start = random | all(Int) | given(List<Label>)
+
+pub type Chain {
+  model: Frozen<Model>,
+  rng: Rng,
+  pub readonly labels: List<Label>,
+  pub readonly agreeing_links: Int,
+}
+  claim @model.value.permits(@labels)
+  claim @agreeing_links == @model.value.fresh_count(@labels)
+
+// Starts a chain, which keeps the model as it is now. It fails if the start names a label that
+// doesn't exist, or gives a labeling that the model doesn't allow.
+pub fn Chain.new(take model: Model, seed: Int, start: Start = :random) -> Chain fails ModelError {
+  Chain.sharing(Frozen.of(model), random.new(seed), start)
+}
+
+internal fn Chain.sharing(take model: Frozen<Model>, take rng: Rng, start: Start) -> Chain {
+  labels = first_labels(model.value, start, edit rng)
+  agreeing_links = model.links.count(link => link.agrees(labels))
+  Chain { model, rng, labels, agreeing_links }
+}
+
+fn first_labels(model: Model, start: Start, edit rng: Rng) -> List<Label> {
+  match start {
+    :random => model.nodes.map(node => node.random_label(model.label_count, edit rng))
+    :all(label) => {
+      model.check_label(label)
+      model.nodes.map(node => {
+        if node.allows(label) { u32(label) } else { node.random_label(model.label_count, edit rng) }
+      })
+    }
+    :given(labels) => {
+      model.check_labeling(labels)
+      labels
+    }
+  }
+}
+
+// Bonds neighbors that agree, each by its link's chance, and draws a new label for each cluster.
+pub fn Chain.sweep(edit self) {
+  clusters = bond(@model.value, @labels, edit @rng)
+  labels = relabel(@model.value, clusters.roots, edit @rng)
+
+  // A bonded link agreed before and still does, so only the loose ones can change the count.
+  for link in clusters.loose {
+    @agreeing_links += Int(link.agrees(labels)) - Int(link.agrees(@labels))
+  }
+
+  @labels = labels
+}
