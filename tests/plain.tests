@@ -1,0 +1,94 @@
+// A slow, obvious account of a model, written from the spec's words. It calls nothing in the
+// package except to build the model that it's compared with.
+
+import clumps { Label, Model }
+
+// weights has a row for each node, and in it a weight for each label, which is 0 if it's forbidden.
+pub data Plain { links: List<(Int, Int, F64)>, weights: List<List<F64>> }
+
+pub fn Plain.model(self) -> Model {
+  var model = Model.new(@weights.size, @weights[0].size)
+  for (a, b, strength) in @links { model.link(a, b, strength) }
+
+  // Each row goes in by the call that a user would choose for it.
+  for node, row in @weights {
+    if row.any(weight => weight != 0.0 and weight != 1.0) {
+      model.add_evidence(node, row)
+    } else if row.count(weight => weight == 1.0) == 1 {
+      model.pin(node, row.find(1.0) else panic("it was just counted"))
+    } else {
+      for label, weight in row {
+        if weight == 0.0 { model.forbid(node, label) }
+      }
+    }
+  }
+
+  model
+}
+
+pub fn Plain.agreeing_links(self, labels: [Label]) -> Int {
+  @links.count(((a, b, _)) => labels[a] == labels[b])
+}
+
+pub fn Plain.is_allowed(self, labels: [Label]) -> Bool {
+  labels.size == @weights.size and every node, label in labels { @weights[node][label] > 0.0 }
+}
+
+// The exact chance of every labeling, found by listing them all.
+pub fn Plain.chances(self) -> Map<List<Label>, F64> {
+  var labelings: List<List<Label>> = [[]]
+  for row in @weights {
+    labelings = labelings.flat_map(start => List.filled_by(row.size, label => start + [u32(label)]))
+  }
+
+  var total = 0.0
+  for labels in labelings { total += @weight(labels) }
+  Map.of(labelings, labels => (copy labels, @weight(labels) / total))
+}
+
+fn Plain.weight(self, labels: [Label]) -> F64 {
+  var weight = 1.0
+  for node, label in labels { weight *= @weights[node][label] }
+  for (a, b, strength) in @links {
+    if labels[a] == labels[b] { weight *= strength.exp() }
+  }
+
+  weight
+}
+
+// What a test generates: any graph on six nodes with three labels, loops and repeated links
+// included.
+pub data Sketch { links: List<(SmallNode, SmallNode, Strength)>, nodes: [Knowledge; 6] }
+pub type SmallNode = Int where 0 <= it < 6
+pub type SmallLabel = Int where 0 <= it < 3
+
+pub table Strength | value: F64 {
+  absent           | 0.0
+  weak             | 0.4
+  firm             | 1.2
+  unbreakable      | 40.0
+}
+
+pub type Knowledge =
+  | nothing
+  | pinned(SmallLabel)
+  | forbids(SmallLabel)
+  | favors(SmallLabel)
+  | ranks(SmallLabel)
+
+pub fn Knowledge.weights(self) -> List<F64> {
+  List.filled_by(3, label => match self {
+    :nothing => 1.0
+    :pinned(pin) => if label == pin { 1.0 } else { 0.0 }
+    :forbids(forbidden) => if label == forbidden { 0.0 } else { 1.0 }
+    :favors(favorite) => if label == favorite { 3.0 } else { 1.0 }
+    :ranks(last) => [0.0, 0.2, 0.5][(label + 3 - last) % 3]
+  })
+}
+
+pub fn Sketch.plain(self) -> Plain {
+  Plain {
+    links: @links.map(((a, b, strength)) => (Int(a), Int(b), strength.value)),
+    weights: @nodes.map(node => node.weights()),
+  }
+}
