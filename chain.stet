@@ -2,6 +2,7 @@
 
 import random { Rng }
 import ./model { Label, Model, ModelError }
+import ./patches { Patch, find_patches }
 import ./sweep { bond, relabel }
 
 // Where a chain begins. With `all`, a node that forbids the label gets a random one that it allows.
@@ -56,3 +57,6 @@ pub fn Chain.sweep(edit self) {
 
   @labels = labels
 }
+
+// The patches of the present labeling, largest first. This takes about as long as a sweep.
+pub fn Chain.patches(self) -> List<Patch> { find_patches(@model.value, @labels) }

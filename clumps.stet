@@ -4,6 +4,7 @@ pub module
 
 import ./chain
 import ./model
+import ./patches
 
 pub type Model = model.Model
 pub type ModelError = model.ModelError
@@ -12,3 +13,4 @@ pub type Count = model.Count
 
 pub type Chain = chain.Chain
 pub type Start = chain.Start
+pub type Patch = patches.Patch

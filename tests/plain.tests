@@ -1,7 +1,7 @@
 // A slow, obvious account of a model, written from the spec's words. It calls nothing in the
 // package except to build the model that it's compared with.
 
-import clumps { Label, Model }
+import clumps { Label, Model, Patch }
 
 // weights has a row for each node, and in it a weight for each label, which is 0 if it's forbidden.
 pub data Plain { links: List<(Int, Int, F64)>, weights: List<List<F64>> }
@@ -32,6 +32,25 @@ pub fn Plain.agreeing_links(self, labels: [Label]) -> Int {
 
 pub fn Plain.is_allowed(self, labels: [Label]) -> Bool {
   labels.size == @weights.size and every node, label in labels { @weights[node][label] > 0.0 }
+}
+
+// Spreads out from each node that isn't in a patch yet, until no agreeing link leads anywhere new.
+pub fn Plain.patches(self, labels: [Label]) -> List<Patch> {
+  var patches = List<Patch>(), placed = Set<Int>()
+  for first_node, label in labels {
+    if placed.has(first_node) { continue }
+    var members = Set<Int>.of([first_node])
+    for _ in labels {
+      for (a, b, _) in @links {
+        if labels[a] == labels[b] and (members.has(a) or members.has(b)) { members.extend([a, b]) }
+      }
+    }
+
+    placed.add_all(members)
+    patches.push(Patch { label, size: members.size, first_node })
+  }
+
+  patches.sorted_by(patch => (-patch.size, patch.first_node))
 }
 
 // The exact chance of every labeling, found by listing them all.
