@@ -12,6 +12,7 @@ const max_log_weight = 1e100
 pub type ModelError =
   | bad_node_count(Int)
   | bad_label_count(Int)
+  | bad_grid_size(Int, Int)
   | no_such_node(Int)
   | no_such_label(Int)
   | bad_strength(F64)
@@ -27,6 +28,7 @@ ModelError is Shown {
     match self {
       :bad_node_count(count) => "there must be 0 to 4,294,967,295 nodes, not {count}"
       :bad_label_count(count) => "there must be 1 to 4,294,967,295 labels, not {count}"
+      :bad_grid_size(width, height) => "a grid can't be {width} by {height}"
       :no_such_node(node) => "there's no node {node}"
       :no_such_label(label) => "there's no label {label}"
       :bad_strength(strength) => "a link's strength must be finite and at least 0, not {strength}"
@@ -100,6 +102,21 @@ pub fn Model.new(node_count: Int, label_count: Int) -> Model fails ModelError {
   if not 0 <= node_count < 1 << 32 { fail ModelError.bad_node_count(node_count) }
   if not 1 <= label_count < 1 << 32 { fail ModelError.bad_label_count(label_count) }
   Model { label_count, nodes: List.filled(node_count, Node {}), links: [] }
+}
+
+// Returns a model of a map or an image, in which each cell is linked to those beside, above and
+// below it. The cell in column x of row y is node y * width + x.
+pub fn Model.grid(width: Int, height: Int, label_count: Int, strength: F64) -> Model
+    fails ModelError {
+  if width < 0 or height < 0 { fail ModelError.bad_grid_size(width, height) }
+  node_count = width.checked_mul(height) else fail ModelError.bad_grid_size(width, height)
+  var model = Model.new(node_count, label_count)
+  for node in 0..node_count {
+    if node % width > 0 { model.link(node - 1, node, strength) }
+    if node >= width { model.link(node - width, node, strength) }
+  }
+
+  model
 }
 
 pub fn Model.node_count(self) -> Size { @nodes.size }

@@ -93,3 +93,18 @@ test "evidence needs a real node, and a sound weight for each label" {
   bad = each(-2e100, 2e100, F64.infinity(), F64.nan())
   expect model.add_log_evidence(0, [0.0, bad]) fails :bad_log_weight(_)
 }
+
+test "a grid links each cell to its neighbors, and doesn't wrap around" {
+  model = Model.grid(3, 2, 2, 1.0)
+  ends = model.links.map(link => (Int(link.a), Int(link.b)))
+  expect ends.sorted() == [(0, 1), (0, 3), (1, 2), (1, 4), (2, 5), (3, 4), (4, 5)]
+  expect model.node_count() == 6
+}
+
+test "a grid may be empty, but its size and strength have to make sense" {
+  expect Model.grid(0, 5, 2, 1.0).node_count() == 0
+  expect Model.grid(-2, -2, 2, 1.0) fails :bad_grid_size(-2, -2)
+  expect Model.grid(1 << 40, 1 << 40, 2, 1.0) fails :bad_grid_size(_, _)
+  expect Model.grid(1 << 16, 1 << 16, 2, 1.0) fails :bad_node_count(_)
+  expect Model.grid(2, 2, 2, -1.0) fails :bad_strength(_)
+}

@@ -1,4 +1,4 @@
-import clumps { Chain, Label, Start }
+import clumps { Chain, Label, Model, Start }
 import ./plain { Knowledge, Plain, Sketch, SmallLabel }
 
 test "every labeling is allowed, and its count matches a fresh one" (
@@ -61,4 +61,27 @@ test "labelings come up as often as they should" {
 test "they do on a triangle, whatever is known of its nodes" (nodes: [Knowledge; 3]) {
   links: List<(Int, Int, F64)> = [(0, 1, 0.3), (1, 2, 0.6), (2, 0, 0.9)]
   expect worst_error(Plain { links, weights: nodes.map(node => node.weights()) }, 8000) < 0.05
+}
+
+// Onsager's solution gives the share of agreeing links in an endless grid with two labels. At the
+// critical strength, where changing one node at a time is slowest, it's (1 + 1/√2) / 2. Wrapping
+// this grid around leaves it about 0.005 above that.
+test "a grid at its critical strength agrees as often as theory says" {
+  side = 32
+  strength = (1.0 + 2.0.sqrt()).ln()
+  var model = Model.grid(side, side, 2, strength)
+  for at in 0..side {
+    model.link(at * side, at * side + side - 1, strength)
+    model.link(at, at + side * (side - 1), strength)
+  }
+
+  var chain = Chain.new(model, 1), total = 0
+  for _ in 0..100 { chain.sweep() }
+  for _ in 0..3000 {
+    chain.sweep()
+    total += chain.agreeing_links
+  }
+
+  share = F64(total) / F64(3000 * model.link_count())
+  expect share.is_near((1.0 + 0.5.sqrt()) / 2.0 + 0.005, 0.005)
 }
