@@ -9,7 +9,7 @@ import ./sweep { bond, relabel }
 pub type Start = random | all(Int) | given(List<Label>)
 
 pub type Chain {
-  model: Frozen<Model>,
+  internal readonly model: Frozen<Model>,
   rng: Rng,
   pub readonly labels: List<Label>,
   pub readonly agreeing_links: Int,
