@@ -1,0 +1,4 @@
+// A run of ten draws on a graph with five links, whose counts a test chooses.
+pub fn made_up_run(take counts: List<List<u32>>, agreeing_total: Int) -> Run {
+  Run { labelings: [], draws: 10, counts, link_count: 5, agreeing_total }
+}
