@@ -1,10 +1,18 @@
 // Draws labelings of a graph in which neighbors tend to agree, by Swendsen-Wang sampling.
+//
+// Describe the graph in a Model, and pass it to `sample`, which runs chains from very different
+// starts and says whether they came to agree. To see every sweep, drive a Chain yourself.
 
 pub module
 
+import parallel
+import random
 import ./chain
+import ./comparison
 import ./model
 import ./patches
+import ./report
+import ./run
 
 pub type Model = model.Model
 pub type ModelError = model.ModelError
@@ -14,3 +22,85 @@ pub type Count = model.Count
 pub type Chain = chain.Chain
 pub type Start = chain.Start
 pub type Patch = patches.Patch
+
+pub type Report = report.Report
+pub type Run = run.Run
+pub type Labeling = run.Labeling
+pub type Comparison = comparison.Comparison
+
+// Each chain costs time and memory, so a model with more labels than this starts from just some.
+const default_uniform_starts = 7
+
+pub data Settings {
+  seed: Int = 0,
+
+  // Each chain discards this many sweeps, and then makes one draw with each further sweep.
+  burn_in: Int = 500,
+  draws: Int = 2000,
+
+  // How many of each chain's draws are returned in full. Frequencies count all of them.
+  labelings_per_chain: Int = 1,
+
+  // Chains are unsettled if a gap between two of them is wider than this, which is from 0 to 1.
+  threshold: F64 = 0.1,
+
+  // There's a chain for each start. If this is none, they're contrasting_starts(model).
+  starts: List<Start>? = none,
+}
+
+pub type SettingsError =
+  | bad_burn_in(Int)
+  | bad_draws(Int)
+  | bad_labelings_per_chain(Int)
+  | bad_threshold(F64)
+  | too_few_starts(Int)
+
+SettingsError is Shown {
+  fn text(self) -> Text {
+    match self {
+      :bad_burn_in(sweeps) => "burn_in must be at least 0, not {sweeps}"
+      :bad_draws(draws) => "draws must be from 1 to 4,294,967,295, not {draws}"
+      :bad_labelings_per_chain(count) => "labelings_per_chain must be from 0 to draws, not {count}"
+      :bad_threshold(threshold) => "threshold must be from 0 to 1, not {threshold}"
+      :too_few_starts(count) => "comparing chains takes at least 2 starts, not {count}"
+    }
+  }
+}
+
+// The report is inside the verdict, so that it can't be read without seeing whether to trust it.
+pub type Outcome = settled(Report) | unsettled(Report)
+
+// A random start, and then one for each label with that label everywhere. If there are more labels
+// than `most_labels`, it picks that many, evenly spaced.
+pub fn contrasting_starts(
+  model: Model,
+  most_labels: Count = default_uniform_starts,
+) -> List<Start> {
+  count = min(model.label_count, most_labels)
+  var starts: List<Start> = [:random]
+  for at in 0..count { starts.push(:all(Int(i128(at) * model.label_count / count))) }
+  starts
+}
+
+// Runs the chains side by side, and compares them. The result doesn't depend on how many cores
+// there are. A bad setting or start fails before any sweep is made.
+pub fn sample(take model: Model, settings: Settings = Settings {}) -> Outcome
+    fails SettingsError | ModelError {
+  if settings.burn_in < 0 { fail SettingsError.bad_burn_in(settings.burn_in) }
+  draws = run.Draws.of(settings.draws) else fail SettingsError.bad_draws(settings.draws)
+  kept = settings.labelings_per_chain
+  if not 0 <= kept <= draws { fail SettingsError.bad_labelings_per_chain(kept) }
+  if not 0.0 <= settings.threshold <= 1.0 { fail SettingsError.bad_threshold(settings.threshold) }
+  starts = settings.starts else contrasting_starts(model)
+  if starts.size < 2 { fail SettingsError.too_few_starts(starts.size) }
+
+  shared_model = Frozen.of(model)
+  var chains = List<Chain>()
+  for at, start in starts {
+    chains.push(Chain.sharing(shared_model, random.stream(settings.seed, at), start))
+  }
+
+  runs = parallel.map(chains, chain => Run.of(chain, settings.burn_in, draws, kept))
+  report = Report.of(runs, shared_model.nodes.size, settings.threshold)
+  if report.comparison.is_settled() { :settled(report) } else { :unsettled(report) }
+}

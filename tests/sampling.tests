@@ -1,0 +1,134 @@
+import clumps { Model, Outcome, Report, Settings, contrasting_starts, sample }
+import ./plain { Plain, Sketch }
+
+fn report_of(take outcome: Outcome) -> Report {
+  match take outcome {
+    :settled(report) | :unsettled(report) => report
+  }
+}
+
+test "chains on an easy graph settle on the exact frequencies" {
+  plain = Plain {
+    links: [(0, 1, 1.0), (1, 2, 0.5), (2, 3, 1.0), (1, 3, 0.3)],
+    weights: [[0.0, 1.0, 0.0], [1.0, 1.0, 1.0], [1.0, 0.0, 1.0], [1.0, 2.0, 6.0]],
+  }
+
+  outcome = sample(plain.model(), Settings { draws: 10_000, threshold: 0.05 })
+  expect outcome is :settled(_)
+  report = report_of(outcome)
+  expect report.frequencies(0) == [0.0, 1.0, 0.0] and report.frequencies(2)[1] == 0.0
+  expect report.likeliest_labels() == [1, 1, 2, 2]
+  for node in 0..4 {
+    var exact = [0.0; 3]
+    for labels, chance in plain.chances() { exact[labels[node]] += chance }
+    for label in 0..3 {
+      expect report.frequencies(node)[label].is_near(exact[label], 0.015)
+    }
+  }
+}
+
+// Node 1 is equally likely to side with either pin, but whichever bond it makes never breaks.
+test "chains that are stuck in different places are unsettled, and the stuck node is named" {
+  var model = Model.new(4, 2)
+  model.pin(0, 0)
+  model.pin(2, 1)
+  model.link(0, 1, 60.0)
+  model.link(1, 2, 60.0)
+  outcome = sample(model, Settings { threshold: 0.99 })
+  expect outcome is :unsettled(_)
+  comparison = report_of(outcome).comparison
+  expect comparison.frequency_gap == 1.0 and comparison.unsettled_nodes() == [1]
+}
+
+// When every node is linked to every other, with ten labels and this strength, one big patch and an
+// even mix are both stable (Gore and Jerrum, 1999). The big patch still changes its label freely.
+test "chains in different phases are unsettled, though their frequencies match" {
+  var model = Model.new(200, 10)
+  for a in 0..200 {
+    for b in 0..a { model.link(a, b, 5.1 / 200.0) }
+  }
+
+  outcome =
+    sample(model, Settings { burn_in: 0, draws: 200, threshold: 0.25, starts: [:random, :all(0)] })
+  expect outcome is :unsettled(_)
+  comparison = report_of(outcome).comparison
+  expect comparison.unsettled_nodes().is_empty() and comparison.agreement_gap > 0.25
+}
+
+type Tenths = Int where 0 <= it <= 10
+
+test "a report matches what its labelings show" (sketch: Sketch, seed: Int, tenths: Tenths) {
+  plain = sketch.plain()
+  settings = Settings {
+    seed,
+    burn_in: 2,
+    draws: 10,
+    labelings_per_chain: 10,
+    threshold: F64(tenths) / 10.0,
+  }
+
+  outcome = sample(plain.model(), settings)
+  report = report_of(outcome)
+  labelings = report.labelings()
+  expect labelings.size == 40
+  for labeling in labelings {
+    expect plain.is_allowed(labeling.labels)
+    expect labeling.agreeing_links == plain.agreeing_links(labeling.labels)
+    expect labeling.patches == plain.patches(labeling.labels)
+  }
+
+  var unsettled_nodes = List<Int>()
+  for node in 0..6 {
+    counts = [0, 1, 2].map(label => labelings.count(drawn => drawn.labels[node] == label))
+    expect report.frequencies(node) == counts.map(count => F64(count) / 40.0)
+    likeliest = Int(report.likeliest_labels()[node])
+    expect counts.find_where(count => count == counts.max()) == likeliest
+    for label in 0..3 {
+      by_chain = report.runs.map(run => run.labelings.count(drawn => drawn.labels[node] == label))
+      if differ_by_more(by_chain, tenths) { unsettled_nodes.push_unique(node) }
+    }
+  }
+
+  agreeing = report.runs.map(run => run.labelings.sum(drawn => drawn.agreeing_links))
+  expect report.comparison.unsettled_nodes() == unsettled_nodes
+  expect (outcome is :unsettled(_))
+    == (unsettled_nodes.size > 0 or differ_by_more(agreeing, tenths * plain.links.size))
+}
+
+fn differ_by_more(values: [Int], limit: Int) -> Bool {
+  values.any(a => values.any(b => a - b > limit))
+}
+
+test "a seed repeats its answer, and no two chains share their random numbers" {
+  model = Model.grid(8, 8, 3, 0.5)
+  settings = Settings { seed: 5, burn_in: 0, draws: 3, starts: [:random, :random] }
+  first = report_of(sample(model, settings)).labelings()
+  expect first == report_of(sample(model, settings)).labelings()
+  next = report_of(sample(model, Settings { ..settings, seed: 6 })).labelings()
+  expect Set.of((first + next).map(labeling => labeling.labels)).size == 4
+}
+
+test "the default starts cover each label, or a spread of them if there are many" {
+  expect contrasting_starts(Model.new(1, 2)) == [:random, :all(0), :all(1)]
+  expect contrasting_starts(Model.new(1, 256)).size == 8
+  expect contrasting_starts(Model.new(1, 256), 2) == [:random, :all(0), :all(128)]
+}
+
+test "a graph with no nodes, or with one label, is settled at once" {
+  model = each(Model.new(0, 3), Model.grid(2, 2, 1, 1.0))
+  expect sample(model, Settings { draws: 1, threshold: 0.0 }) is :settled(_)
+}
+
+test "settings that make no sense are refused" {
+  model = Model.new(2, 2)
+  expect sample(model, Settings { burn_in: -1 }) fails :bad_burn_in(-1)
+  expect sample(model, Settings { draws: each(0, 1 << 32) }) fails :bad_draws(_)
+  expect sample(model, Settings {
+    draws: 3,
+    labelings_per_chain: each(-1, 4),
+  }) fails :bad_labelings_per_chain(_)
+
+  expect sample(model, Settings { threshold: each(-0.1, 1.05, F64.nan()) }) fails :bad_threshold(_)
+  expect sample(model, Settings { starts: [:random] }) fails :too_few_starts(1)
+  expect sample(model, Settings { starts: [:random, :all(2)] }) fails :no_such_label(2)
+}
