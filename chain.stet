@@ -1,7 +1,7 @@
 // A labeling that changes a sweep at a time.
 
 import random { Rng }
-import ./model { Label, Model, ModelError }
+import ./model { Label, Link, Model, ModelError, count_agreeing }
 import ./patches { Patch, find_patches }
 import ./sweep { bond, relabel }
 
@@ -20,10 +20,14 @@ pub type Chain {
 // Starts a chain, which keeps the model as it is now. It fails if the start names a label that
 // doesn't exist, or gives a labeling that the model doesn't allow.
 pub fn Chain.new(take model: Model, seed: Int, start: Start = :random) -> Chain fails ModelError {
+  claim if succeeds { identical(result.model.value, old model) }
+
   Chain.sharing(Frozen.of(model), random.new(seed), start)
 }
 
 internal fn Chain.sharing(take model: Frozen<Model>, take rng: Rng, start: Start) -> Chain {
+  claim if succeeds { identical(result.model, old model) }
+
   labels = first_labels(model.value, start, edit rng)
   agreeing_links = model.links.count(link => link.agrees(labels))
   Chain { model, rng, labels, agreeing_links }
@@ -47,15 +51,31 @@ fn first_labels(model: Model, start: Start, edit rng: Rng) -> List<Label> {
 
 // Bonds neighbors that agree, each by its link's chance, and draws a new label for each cluster.
 pub fn Chain.sweep(edit self) {
+  claim identical(@model, old @model)
+
   clusters = bond(@model.value, @labels, edit @rng)
   labels = relabel(@model.value, clusters.roots, edit @rng)
 
   // A bonded link agreed before and still does, so only the loose ones can change the count.
-  for link in clusters.loose {
-    @agreeing_links += Int(link.agrees(labels)) - Int(link.agrees(@labels))
-  }
-
+  proof count_in_two_parts(@model.links, clusters.loose, clusters.bonded, @labels)
+  proof count_in_two_parts(@model.links, clusters.loose, clusters.bonded, labels)
+  @agreeing_links += change_in_agreement(clusters.loose, @labels, labels)
   @labels = labels
+}
+
+fn change_in_agreement(links: [Link], before: [Label], after: [Label]) -> Int {
+  claim result == count_agreeing(links, after) - count_agreeing(links, before)
+
+  var change = 0
+  for link in links { change += Int(link.agrees(after)) - Int(link.agrees(before)) }
+  change
+}
+
+proof fn count_in_two_parts(links: [Link], loose: [Link], bonded: [Link], labels: [Label]) {
+  require is_permutation(links, loose + bonded)
+  require every link in bonded { labels.get(link.a) == labels.get(link.b) }
+
+  claim count_agreeing(links, labels) == count_agreeing(loose, labels) + bonded.size
 }
 
 // The patches of the present labeling, largest first. This takes about as long as a sweep.

@@ -260,8 +260,10 @@ pub spec fn Model.permits(self, labels: [Label]) -> Bool {
 }
 
 // The number of links whose two ends have the same label.
-pub spec fn Model.fresh_count(self, labels: [Label]) -> Int {
-  @links.count(link => labels.get(link.a) == labels.get(link.b))
+pub spec fn Model.fresh_count(self, labels: [Label]) -> Int { count_agreeing(@links, labels) }
+
+internal spec fn count_agreeing(links: [Link], labels: [Label]) -> Int {
+  links.count(link => labels.get(link.a) == labels.get(link.b))
 }
 
 pub spec fn Model.differs_only_at(self, node: Int, before: Model) -> Bool {

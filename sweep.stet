@@ -6,39 +6,71 @@ import random { Rng }
 import ./model { Label, Link, Model, Node }
 
 // roots has the lowest node of each node's cluster, and loose has the links that weren't bonded.
-internal data Clusters { roots: List<Size>, loose: List<Link> }
+internal data Clusters { roots: List<Size>, loose: List<Link>, bonded: ProofOnly<List<Link>> }
 
 internal fn bond(model: Model, labels: [Label], edit rng: Rng) -> Clusters {
+  require labels.size == model.nodes.size
+
+  claim are_roots(result.roots) and result.roots.size == labels.size
+  claim is_permutation(model.links, result.loose + result.bonded)
+  claim every link in result.bonded {
+    link.agrees(labels) and result.roots[link.a] == result.roots[link.b]
+  }
+
   var sets = UnionFind.new(), loose = List<Link>()
-  for link in model.links {
+  spec var bonded = List<Link>()
+  for at, link in model.links {
+    invariant is_permutation(model.links[..at], loose + bonded)
+    invariant every done in bonded {
+      done.a < labels.size
+        and done.b < labels.size
+        and done.agrees(labels)
+        and sets.smallest_in_set(done.a) == sets.smallest_in_set(done.b)
+    }
+
+    invariant every node in 0..labels.size {
+      0 <= sets.smallest_in_set(node) <= node
+        and sets.smallest_in_set(sets.smallest_in_set(node)) == sets.smallest_in_set(node)
+    }
+
     if link.agrees(labels) and rng.chance(link.bond_chance) {
       _ = sets.union(link.a, link.b)
+      spec bonded = bonded + [link]
     } else {
       loose.push(link)
     }
   }
 
-  Clusters { roots: sets.labels(labels.size), loose }
+  Clusters { roots: sets.labels(labels.size), loose, bonded: proof_only(bonded) }
+}
+
+internal spec fn are_roots(roots: [Size]) -> Bool {
+  every node, root in roots { root <= node and roots[root] == root }
 }
 
 // Draws a label for each cluster, and returns each node's.
 internal fn relabel(model: Model, roots: [Size], edit rng: Rng) -> List<Label> {
+  proved require roots.size == model.nodes.size and are_roots(roots)
+
+  claim model.permits(result)
+  claim every node, root in roots { result[node] == result[root] }
+
   members = Members.of(model.nodes, roots)
   var ballot = Ballot.new(model.label_count), labels = List<Label>()
   labels.reserve(roots.size)
   for node, root in roots {
+    invariant labels.size == node and ballot.allowed.size == model.label_count
+    invariant every done in 0..node { labels[done] == labels[roots[done]] }
+    invariant every other in 0..roots.size {
+      if roots[other] < node { model.allows(other, labels[roots[other]]) }
+    }
+
     label = if root < node {
       labels[root]
     } else if members.first[root] == roots.size {
       u32(rng.below(model.label_count))
     } else {
-      ballot.reset()
-      var member: Size = members.first[root]
-      while member < roots.size {
-        ballot.add(model.nodes[member])
-        member = members.next[member]
-      }
-
+      ballot.gather(model.nodes, members, root, proof_only(roots))
       ballot.draw(edit rng)
     }
 
@@ -53,9 +85,19 @@ internal fn relabel(model: Model, roots: [Size], edit rng: Rng) -> List<Label> {
 data Members { first: List<u32>, next: List<u32> }
 
 fn Members.of(nodes: [Node], roots: [Size]) -> Members {
+  proved require roots.size == nodes.size < 1 << 32 and are_roots(roots)
+
+  claim result.are_of(nodes, roots)
+
   end = u32(nodes.size)
   var first = List.filled(nodes.size, end), next = List.filled(nodes.size, end)
   for node in reverse 0..nodes.size {
+    invariant every root, head in first { is_next_member(head, node, root, nodes, roots) }
+    invariant every done in node..nodes.size {
+      nodes[done].is_indifferent()
+        or is_next_member(next[done], done + 1, roots[done], nodes, roots)
+    }
+
     if not nodes[node].is_indifferent() {
       next[node] = first[roots[node]]
       first[roots[node]] = u32(node)
@@ -63,6 +105,24 @@ fn Members.of(nodes: [Node], roots: [Size]) -> Members {
   }
 
   Members { first, next }
+}
+
+spec fn Members.are_of(self, nodes: [Node], roots: [Size]) -> Bool {
+  @first.size == nodes.size
+    and @next.size == nodes.size
+    and roots.size == nodes.size
+    and (every root, first in @first { is_next_member(first, 0, root, nodes, roots) })
+    and every node, next in @next {
+      nodes[node].is_indifferent() or is_next_member(next, node + 1, roots[node], nodes, roots)
+    }
+}
+
+// Whether `member` is the first node from `start` on that belongs in this root's list, or is the
+// end if there's none.
+spec fn is_next_member(member: Int, start: Int, root: Int, nodes: [Node], roots: [Size]) -> Bool {
+  0 <= start <= member <= nodes.size == roots.size
+    and (member == nodes.size or (roots[member] == root and not nodes[member].is_indifferent()))
+    and every node in start..member { roots[node] != root or nodes[node].is_indifferent() }
 }
 
 // Gathers what the nodes of one cluster say about each label. It's reused from one cluster to the
@@ -78,18 +138,45 @@ fn Ballot.new(label_count: Size) -> Ballot {
   Ballot { allowed: List.filled(label_count, true), log_weights: List.filled(label_count, 0.0) }
 }
 
-fn Ballot.reset(edit self) {
+// Replaces what the ballot holds with what this root's cluster says.
+fn Ballot.gather(edit self, nodes: [Node], members: Members, root: Size, roots: ProofOnly<[Size]>) {
+  proved require members.are_of(nodes, roots) and root < nodes.size
+
+  claim @allowed.size == old @allowed.size
+  claim every label, is_allowed in @allowed {
+    is_allowed == every node in 0..nodes.size { roots[node] != root or nodes[node].allows(label) }
+  }
+
   @allowed.fill(true)
   @log_weights.fill(0.0)
+  var member: Size = members.first[root]
+  while member < nodes.size {
+    invariant @allowed.size == old @allowed.size
+    invariant member == nodes.size
+      or (member < nodes.size and roots[member] == root and not nodes[member].is_indifferent())
+    invariant every label, is_allowed in @allowed {
+      is_allowed == every node in 0..member { roots[node] != root or nodes[node].allows(label) }
+    }
+
+    @add(nodes[member])
+    member = members.next[member]
+  }
 }
 
 fn Ballot.add(edit self, node: Node) {
+  claim @allowed.size == old @allowed.size
+  claim every label, is_allowed in @allowed {
+    is_allowed == ((old @allowed)[label] and node.allows(label))
+  }
+
   for label, is_allowed in node.allowed { @allowed[label] = @allowed[label] & is_allowed }
   for label, log_weight in node.log_weights { @log_weights[label] += log_weight }
 }
 
 // Draws one of the labels that all the nodes allow, in proportion to the product of their weights.
 fn Ballot.draw(edit self, edit rng: Rng) -> Label {
+  claim result < @allowed.size and @allowed[result] and @allowed == old @allowed
+
   var largest = -F64.infinity()
   @choices.clear()
   for label, is_allowed in @allowed {
