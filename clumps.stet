@@ -70,6 +70,12 @@ SettingsError is Shown {
 // The report is inside the verdict, so that it can't be read without seeing whether to trust it.
 pub type Outcome = settled(Report) | unsettled(Report)
 
+spec fn Outcome.report(self) -> Report {
+  match self {
+    :settled(found) | :unsettled(found) => found
+  }
+}
+
 // A random start, and then one for each label with that label everywhere. If there are more labels
 // than `most_labels`, it picks that many, evenly spaced.
 pub fn contrasting_starts(
@@ -86,6 +92,10 @@ pub fn contrasting_starts(
 // there are. A bad setting or start fails before any sweep is made.
 pub fn sample(take model: Model, settings: Settings = Settings {}) -> Outcome
     fails SettingsError | ModelError {
+  claim if succeeds {
+    every each_run in result.report().runs { each_run.is_of(old model) }
+  }
+
   if settings.burn_in < 0 { fail SettingsError.bad_burn_in(settings.burn_in) }
   draws = run.Draws.of(settings.draws) else fail SettingsError.bad_draws(settings.draws)
   kept = settings.labelings_per_chain
@@ -97,6 +107,8 @@ pub fn sample(take model: Model, settings: Settings = Settings {}) -> Outcome
   shared_model = Frozen.of(model)
   var chains = List<Chain>()
   for at, start in starts {
+    invariant every started in chains { identical(started.model.value, old model) }
+
     chains.push(Chain.sharing(shared_model, random.stream(settings.seed, at), start))
   }
 

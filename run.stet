@@ -1,7 +1,7 @@
 // Runs one chain, and keeps what it saw.
 
 import ./chain { Chain }
-import ./model { Count, Label }
+import ./model { Count, Label, Model }
 import ./patches { Patch }
 
 pub type Draws = Int where 1 <= it < 1 << 32
@@ -24,13 +24,30 @@ pub type Run {
 internal fn Run.of(take chain: Chain, burn_in: Int, draws: Draws, kept: Count) -> Run {
   require kept <= draws
 
-  for _ in 0..burn_in { chain.sweep() }
+  spec model = (old chain).model.value
+
+  claim result.is_of(model) and result.draws == draws and result.labelings.size == kept
+
+  for _ in 0..burn_in {
+    invariant identical(chain.model.value, model)
+
+    chain.sweep()
+  }
 
   var counts = List.filled(chain.model.label_count, List.filled(chain.labels.size, u32(0)))
   var labelings = List<Labeling>(), agreeing_total = 0, progress = 0
-  for _ in 0..draws {
+  for done in 0..draws {
+    invariant identical(chain.model.value, model) and are_counts_of(counts, model)
+    invariant every labeling in labelings { labeling.is_of(model) }
+    invariant 0 <= progress < draws and labelings.size * draws + progress == done * kept
+
     chain.sweep()
-    for node, label in chain.labels { counts[label][node] += 1 }
+    for node, label in chain.labels {
+      invariant are_counts_of(counts, model)
+
+      counts[label][node] += 1
+    }
+
     agreeing_total += chain.agreeing_links
 
     progress += kept
@@ -62,4 +79,23 @@ internal fn Run.share_of_draws(self, count: Int) -> F64 { F64(count) / F64(@draw
 // The total is over all of the draws.
 internal fn Run.share_of_links(self, total: Int) -> F64 {
   if @link_count == 0 { 0.0 } else { F64(total) / (F64(@link_count) * F64(@draws)) }
+}
+
+// Whether the model allows all that this run kept or counted, and the kept counts of agreeing links
+// are right.
+pub spec fn Run.is_of(self, model: Model) -> Bool {
+  @link_count == model.links.size
+    and are_counts_of(@counts, model)
+    and every labeling in @labelings { labeling.is_of(model) }
+}
+
+pub spec fn Labeling.is_of(self, model: Model) -> Bool {
+  model.permits(@labels) and @agreeing_links == model.fresh_count(@labels)
+}
+
+spec fn are_counts_of(counts: [List<u32>], model: Model) -> Bool {
+  counts.size == model.label_count and every label, row in counts {
+    row.size == model.nodes.size
+      and every node, count in row { count == 0 or model.allows(node, label) }
+  }
 }
