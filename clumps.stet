@@ -96,6 +96,17 @@ pub fn sample(take model: Model, settings: Settings = Settings {}) -> Outcome
     every each_run in result.report().runs { each_run.is_of(old model) }
   }
 
+  claim if succeeds {
+    (result is :settled(_)) == comparison.are_all_within(settings.threshold, result.report().runs)
+  }
+
+  // The verdict isn't reached by leaving chains or draws out.
+  claim if succeeds {
+    result.report().runs.size >= 2
+      and (if settings.starts is some(given) { result.report().runs.size == given.size })
+      and every each_run in result.report().runs { each_run.draws == settings.draws }
+  }
+
   if settings.burn_in < 0 { fail SettingsError.bad_burn_in(settings.burn_in) }
   draws = run.Draws.of(settings.draws) else fail SettingsError.bad_draws(settings.draws)
   kept = settings.labelings_per_chain

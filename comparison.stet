@@ -1,5 +1,7 @@
 // Measures how far apart chains are.
 
+part proofs/comparison
+
 import ./run { Run }
 
 // Each gap is the widest between any two chains, and runs from 0 to 1.
@@ -18,20 +20,37 @@ pub data Comparison {
 // Gaps are found in whole numbers and divided last, so that 8 draws in 10 against 7 is a gap of
 // just 0.1, which 0.8 - 0.7 isn't.
 internal fn Comparison.of(runs: [Run], node_count: Size, threshold: F64) -> Comparison {
-  require runs.size > 0
+  proved require are_comparable(runs, node_count)
+
+  claim identical(result.threshold, threshold)
+  claim if threshold >= 0.0 { result.is_settled() == are_all_within(threshold, runs) }
 
   count_gaps = List.filled_by(node_count, node => count_gap(runs, node))
+  widest_count_gap = count_gaps.max() else 0
+  total_gap = spread(runs, run => run.agreeing_total)
+  proof widest_count_gap_decides(runs, count_gaps, widest_count_gap, threshold)
+  proof total_gap_decides(runs, total_gap, threshold)
+
   Comparison {
     threshold,
     node_gaps: count_gaps.map(gap => runs[0].share_of_draws(gap)),
-    frequency_gap: runs[0].share_of_draws(count_gaps.max() else 0),
-    agreement_gap: runs[0].share_of_links(spread(runs, run => run.agreeing_total)),
+    frequency_gap: runs[0].share_of_draws(widest_count_gap),
+    agreement_gap: runs[0].share_of_links(total_gap),
   }
 }
 
 fn count_gap(runs: [Run], node: Size) -> Int {
+  proved require runs.size > 0
+  proved require every run in runs {
+    run.counts.size == runs[0].counts.size and every row in run.counts { node < row.size }
+  }
+
+  claim is_widest_gap(result, runs, node, runs[0].counts.size)
+
   var widest = 0
   for label in 0..runs[0].counts.size {
+    invariant is_widest_gap(widest, runs, node, label)
+
     widest = max(widest, spread(runs, run => run.counts[label][node]))
   }
 
@@ -40,8 +59,20 @@ fn count_gap(runs: [Run], node: Size) -> Int {
 
 // The highest value less the lowest.
 fn spread(runs: [Run], value: pure fn(Run) -> Int) -> Int {
+  claim every a in runs {
+    every b in runs { value(a) - value(b) <= result }
+  }
+
+  claim any a in runs {
+    any b in runs { value(a) - value(b) == result }
+  }
+
   var lowest = value(runs[0]), highest = lowest
-  for run in runs {
+  for at, run in runs {
+    invariant every done in 0..at { lowest <= value(runs[done]) <= highest }
+    invariant runs.any(other => value(other) == lowest)
+      and runs.any(other => value(other) == highest)
+
     lowest = min(lowest, value(run))
     highest = max(highest, value(run))
   }
@@ -57,4 +88,52 @@ pub fn Comparison.is_settled(self) -> Bool {
 // The nodes whose gap is beyond the threshold, in order.
 pub fn Comparison.unsettled_nodes(self) -> List<Int> {
   List.filled_by(@node_gaps.size, node => node).filter(node => @node_gaps[node] > @threshold)
+}
+
+// Whether no run is further than the threshold from any other, in its agreeing links or in any
+// label at any node.
+pub spec fn are_all_within(threshold: F64, runs: [Run]) -> Bool {
+  are_counts_within(threshold, runs) and are_totals_within(threshold, runs)
+}
+
+spec fn are_counts_within(threshold: F64, runs: [Run]) -> Bool {
+  every a in runs {
+    every b in runs {
+      every label, row in a.counts {
+        every node, count in row { a.share_of_draws(count - b.counts[label][node]) <= threshold }
+      }
+    }
+  }
+}
+
+spec fn are_totals_within(threshold: F64, runs: [Run]) -> Bool {
+  every a in runs {
+    every b in runs {
+      a.share_of_links(a.agreeing_total - b.agreeing_total) <= threshold
+    }
+  }
+}
+
+// Whether there are some runs, and they're of the same length on graphs of the same size.
+internal spec fn are_comparable(runs: [Run], node_count: Size) -> Bool {
+  runs.size > 0 and every run in runs {
+    run.draws == runs[0].draws
+      and run.link_count == runs[0].link_count
+      and run.counts.size == runs[0].counts.size
+      and every row in run.counts { row.size == node_count }
+  }
+}
+
+// Whether this is the widest gap between two runs' counts at a node, for the labels below `end`.
+spec fn is_widest_gap(gap: Int, runs: [Run], node: Int, end: Int) -> Bool {
+  (every label in 0..end {
+    every a in runs {
+      every b in runs { a.counts[label][node] - b.counts[label][node] <= gap }
+    }
+  })
+    and (gap == 0 or any label in 0..end {
+      any a in runs {
+        any b in runs { a.counts[label][node] - b.counts[label][node] == gap }
+      }
+    })
 }

@@ -1,6 +1,6 @@
 // What several chains found, taken together.
 
-import ./comparison { Comparison }
+import ./comparison { Comparison, are_all_within, are_comparable }
 import ./model { Label }
 import ./run { Labeling, Run }
 
@@ -12,6 +12,13 @@ pub type Report {
 }
 
 internal fn Report.of(take runs: List<Run>, node_count: Size, threshold: F64) -> Report {
+  proved require are_comparable(runs, node_count)
+
+  claim identical(result.runs, old runs)
+  claim if threshold >= 0.0 {
+    result.comparison.is_settled() == are_all_within(threshold, result.runs)
+  }
+
   comparison = Comparison.of(runs, node_count, threshold)
   Report { node_count, runs, comparison }
 }

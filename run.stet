@@ -5,6 +5,7 @@ import ./model { Count, Label, Model }
 import ./patches { Patch }
 
 pub type Draws = Int where 1 <= it < 1 << 32
+internal type Total = Int where it >= 0
 
 // One draw, with a label for each node. Its patches are in order of size, largest first.
 pub data Labeling { labels: List<Label>, agreeing_links: Int, patches: List<Patch> }
@@ -16,7 +17,7 @@ pub type Run {
   internal readonly draws: Draws,
   internal readonly counts: List<List<u32>>,
   internal readonly link_count: Size,
-  internal readonly agreeing_total: Int,
+  internal readonly agreeing_total: Total,
 }
 
 // Sweeps `burn_in` times, and then once for each draw. It keeps `kept` of the draws in full, evenly
