@@ -1,0 +1,12 @@
+import system { FakeLog, FakeStdout }
+
+test "the chains settle on a map that's much better than the classifier's" {
+  set_time_limit(120s)
+  var stdout = FakeStdout.new()
+  code = with Console = edit stdout, Log = FakeLog.new() { main() }
+  printed = stdout.out.utf8_lossy()
+  expect code == 0
+  expect printed.contains("After 200 draws, the chains still disagree")
+  expect printed.contains("The classifier (71% right)")
+  expect printed.contains("The likeliest labels (90% right)")
+}
