@@ -1,0 +1,49 @@
+// Samples a million nodes, in the shapes that are hardest on the clustering: a grid near its
+// critical strength with evidence at every cell, one long path, and one hub.
+
+import clumps { Labeling, Model, Settings }
+import random
+
+const side = 1000
+const node_count = side * side
+
+fn grid() -> Model {
+  var model = Model.grid(side, side, 4, 1.1), rng = random.new(1)
+  for node in 0..node_count {
+    model.add_evidence(node, List.filled_by(4, _ => 1.0 + rng.float()))
+  }
+
+  model
+}
+
+// It's linked from the far end, so that each bond gives the cluster a new lowest node.
+fn path() -> Model {
+  var model = Model.new(node_count, 4)
+  for node in reverse 1..node_count { model.link(node, node - 1, 30.0) }
+  model
+}
+
+fn hub() -> Model {
+  var model = Model.new(node_count, 4)
+  for node in 1..node_count { model.link(node_count - 1, node - 1, 2.0) }
+  model
+}
+
+fn is_sound(labeling: Labeling) -> Bool {
+  labeling.labels[0] == 3 and labeling.patches.sum(patch => patch.size) == node_count
+}
+
+// Ten draws are far too few for a million frequencies to agree, so each shape has to be unsettled.
+fn passes(name: Str, take model: Model) -> Bool {
+  model.pin(0, 3)
+  start = Clock.monotonic()
+  outcome = clumps.sample(model, Settings { burn_in: 10, draws: 10 })
+  Console.print("{name}: 5 chains of 20 sweeps in {Clock.monotonic() - start}")
+  outcome is :unsettled(report)
+    and report.labelings().size == 5
+    and report.labelings().all(is_sound)
+}
+
+fn main() -> u8 {
+  if passes("grid", grid()) and passes("path", path()) and passes("hub", hub()) { 0 } else { 1 }
+}
