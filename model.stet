@@ -216,17 +216,25 @@ pub fn Model.add_log_evidence(edit self, node: Int, log_weights: [F64]) fails Mo
 
 fn is_forbidding(log_weight: F64) -> Bool { log_weight == -F64.infinity() }
 
-// The largest is moved to 0, or a huge offset at one node would round away its neighbors' evidence.
-// A forbidden label's entry is never used.
 fn Node.add_log_weights(edit self, log_weights: [F64]) {
+  var added = Node { allowed: @allowed, log_weights }
+  added.remove_offset()
+  @log_weights.grow_to(log_weights.size, 0.0)
+  for label, weight in added.log_weights { @log_weights[label] += weight }
+  @remove_offset()
+}
+
+// Moves the largest log weight that's allowed to 0, since a huge offset would round away whatever
+// is added to it, such as a neighbor's evidence. A forbidden label's is never drawn on, and is
+// cleared.
+fn Node.remove_offset(edit self) {
   var largest = -F64.infinity()
-  for label, weight in log_weights {
+  for label, weight in @log_weights {
     if @allows(label) { largest = max(largest, weight) }
   }
 
-  @log_weights.grow_to(log_weights.size, 0.0)
-  for label, weight in log_weights {
-    if @allows(label) { @log_weights[label] += weight - largest }
+  for label in 0..@log_weights.size {
+    @log_weights[label] = if @allows(label) { @log_weights[label] - largest } else { 0.0 }
   }
 }
 
@@ -237,6 +245,7 @@ fn Model.restrict(edit self, node: Size, kept: [Bool]) {
   allowed = List.filled_by(kept.size, label => kept[label] and @nodes[node].allows(label))
   if not allowed.has(true) { fail ModelError.no_label_left(node) }
   @nodes[node].allowed = allowed
+  @nodes[node].remove_offset()
 }
 
 fn Model.check_node(self, node: Int) {

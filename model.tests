@@ -108,3 +108,12 @@ test "a grid may be empty, but its size and strength have to make sense" {
   expect Model.grid(1 << 16, 1 << 16, 2, 1.0) fails :bad_node_count(_)
   expect Model.grid(2, 2, 2, -1.0) fails :bad_strength(_)
 }
+
+test "no huge offset is left when the favored label is forbidden, or other evidence cancels it" {
+  var model = Model.new(2, 3)
+  for node in 0..2 { model.add_log_evidence(node, [0.0, -1e30, -1e30]) }
+  model.forbid(0, 0)
+  model.add_log_evidence(1, [-1e30, 0.0, 0.0])
+  expect model.nodes[0].log_weights[1..] == [0.0, 0.0]
+  expect model.nodes[1].log_weights == [0.0, 0.0, 0.0]
+}
