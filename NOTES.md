@@ -12,3 +12,14 @@
 5. In the long run, each labeling comes up as often as the links and the evidence say it should.
 6. The frequencies and patch sizes that I'm given are those of the labelings that were drawn.
 7. The same model, settings and seed give the same answer.
+
+## Other rules that a user would notice
+- A link from a node to itself, a repeated link and a link of strength 0 are all accepted. Each counts as a link, and joins a patch if its ends agree. Repeated links add their strengths.
+- A strength has to be finite. A log weight has to be minus infinity or within 1e100 of 0, so that a cluster's sum can't overflow.
+- Evidence that's added to a node twice is multiplied.
+- A pin can be repeated, but not moved or removed. Copy the model before pinning to try another.
+- A graph may have no nodes. Nodes, labels and draws each number fewer than 2^32.
+- With the start `:all(label)`, a node that forbids the label begins with a random one that it allows. A `:given` start that breaks a pin or a ban is refused.
+- `sample` needs at least two starts. A gap that equals the threshold is settled.
+- With no links, a chain's agreement is 0.
+- A tie for the likeliest label goes to the lowest. Patches of the same size are in the order of their lowest nodes.

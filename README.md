@@ -1,3 +1,92 @@
 # clumps
+A Stet package that draws labelings of any graph in which neighbors tend to agree, such as land cover maps, image regions and opinions in a network. It uses Swendsen-Wang sampling: each *sweep* randomly bonds agreeing neighbors, and then gives each bonded cluster a new label together.
 
-A Stet package that draws labelings of a graph in which neighbors tend to agree, by Swendsen-Wang sampling.
+Add it with `stet add PATH/TO/THIS/FOLDER local/clumps`, and then:
+
+```stet
+import local/clumps { Model, Settings }
+
+fn main() {
+  // Five people in a row, who each hold opinion 0, 1 or 2.
+  var model = Model.new(node_count: 5, label_count: 3)
+  for node in 1..5 { model.link(node - 1, node, strength: 1.0) }
+  model.pin(0, label: 2)
+  model.forbid(2, label: 1)
+  model.add_evidence(4, [0.7, 0.2, 0.1])
+
+  match clumps.sample(model, Settings { seed: 1, threshold: 0.1 }) {
+    :settled(report) => {
+      Console.print("Likeliest: {report.likeliest_labels()}")
+      Console.print("Node 2: {report.frequencies(2).map(share => share.round_to(2))}")
+      drawn = report.labelings()[0]
+      Console.print("One draw: {drawn.labels}, in patches of {drawn.patches.map(patch => patch.size)}")
+    }
+    :unsettled(report) => {
+      Console.print("Try more draws. Nodes in doubt: {report.comparison.unsettled_nodes()}")
+    }
+  }
+}
+```
+```text
+Likeliest: [2, 2, 2, 0, 0]
+Node 2: [0.47, 0, 0.53]
+One draw: [2, 0, 0, 1, 1], in patches of [2, 2, 1]
+```
+
+demo/main.stet is a longer program, which cleans up a noisy land cover map and prints it.
+
+## The model
+Nodes and labels are numbered from 0. A labeling's chance is proportional to e^strength for each link whose ends agree, times each node's weight for its label.
+
+| Call | What it does |
+|-|-|
+| `Model.new(node_count, label_count)` | Makes a graph with no links. |
+| `Model.grid(width, height, label_count, strength)` | Makes a grid, where node `y * width + x` is linked to the cells beside, above and below it. |
+| `link(a, b, strength)` | Links two nodes. A strength of 0 has no pull, and on a grid, large patches appear at about 1. |
+| `pin(node, label)` | Fixes a node's label. |
+| `forbid(node, label)` | Keeps a label from a node. |
+| `add_evidence(node, weights)` | Gives a weight for each label. Only the ratios matter, and 0 forbids. |
+| `add_log_evidence(node, log_weights)` | The same with logarithms, for weights that are too small for a float. |
+
+A call that makes no sense, or would leave a node with no label, fails with a `ModelError` and changes nothing.
+
+## Sampling
+`sample(model, settings)` runs several chains side by side, and returns `:settled(report)` or `:unsettled(report)`.
+
+| Setting | Default | Meaning |
+|-|-|-|
+| `seed` | 0 | The same seed gives the same answer, on any number of cores. |
+| `burn_in` | 500 | The sweeps that each chain discards first. |
+| `draws` | 2000 | The sweeps that each chain then counts. |
+| `labelings_per_chain` | 1 | How many of those are returned in full. They're evenly spaced, and end with the last. |
+| `threshold` | 0.1 | How far apart two chains may be, from 0 to 1. |
+| `starts` | `contrasting_starts(model)` | A chain for each `:random`, `:all(label)` or `:given(labels)`. By default there's a random one, and one for each label, up to seven of them. |
+
+| In a report | What it is |
+|-|-|
+| `labelings()` | The kept draws, each with its `labels`, `agreeing_links` and `patches`. A patch has a `label`, a `size` and a `first_node`, and the largest comes first. |
+| `frequencies(node)` | The share of all draws in which the node had each label. |
+| `likeliest_labels()` | Each node's most frequent label. |
+| `comparison` | `frequency_gap`, `agreement_gap`, each node's own gap in `node_gaps`, and `unsettled_nodes()`. |
+| `runs` | Each chain's own `labelings`, `frequencies(node)` and `agreement()`, in the order of the starts. |
+
+Chains are **unsettled** if two of them differ by more than the threshold, either in how often some node had some label, or in the average share of links that agreed. Chance alone makes gaps, and the more nodes there are the wider the widest is, so first try more draws: four times as many about halves them. A gap that won't shrink means that chains are stuck, as happens when very strong links meet conflicting pins or evidence. Settled chains are good evidence and not a guarantee, since they could all have missed the same labelings.
+
+To see every sweep, make a chain with `Chain.new(model, seed, start)`, call `sweep()`, and read its `labels`, `agreeing_links` and `patches()`.
+
+A sweep of a 1000 by 1000 grid with four labels takes about 40 ms on one core, or 75 ms with evidence at every cell. Each chain in `sample` keeps four bytes for each label at each node.
+
+## What's proved, and what's tested
+Proved, for calls that return:
+- A pin leaves its node just that label, forbidding a label removes just that one, and no later call brings one back. A link, pin, ban or piece of evidence that's refused changes nothing.
+- Pinned nodes never change, and no node has a label that it forbids. That covers a chain at its start and after every sweep, and every labeling in a report's runs.
+- The running count of agreeing links equals a fresh count, in the same places.
+- `sample` returns `:unsettled` exactly when the counts of some two chains are further apart than the threshold. Keeping those counts and dividing them into shares is only tested.
+
+Only tested:
+- Labelings come up as often as they should. Chains are compared with exact chances on small graphs, and with Onsager's solution on a critical grid.
+- A weight of 0 forbids its label, and links join the nodes that they were given.
+- Frequencies, patches, likeliest labels and the list of unsettled nodes match a plain recount of the labelings.
+- A seed repeats its answer, sound input isn't refused by `sample` and doesn't panic, and a million nodes work.
+
+Checked at run time: asking for the frequencies of a node that doesn't exist panics.
