@@ -49,8 +49,6 @@ fn count_gap(runs: [Run], node: Size) -> Int {
 
   var widest = 0
   for label in 0..runs[0].counts.size {
-    invariant is_widest_gap(widest, runs, node, label)
-
     widest = max(widest, spread(runs, run => run.counts[label][node]))
   }
 

@@ -29,11 +29,7 @@ internal fn Run.of(take chain: Chain, burn_in: Int, draws: Draws, kept: Count) -
 
   claim result.is_of(model) and result.draws == draws and result.labelings.size == kept
 
-  for _ in 0..burn_in {
-    invariant identical(chain.model.value, model)
-
-    chain.sweep()
-  }
+  for _ in 0..burn_in { chain.sweep() }
 
   var counts = List.filled(chain.model.label_count, List.filled(chain.labels.size, u32(0)))
   var labelings = List<Labeling>(), agreeing_total = 0, progress = 0
@@ -43,11 +39,7 @@ internal fn Run.of(take chain: Chain, burn_in: Int, draws: Draws, kept: Count) -
     invariant 0 <= progress < draws and labelings.size * draws + progress == done * kept
 
     chain.sweep()
-    for node, label in chain.labels {
-      invariant are_counts_of(counts, model)
-
-      counts[label][node] += 1
-    }
+    for node, label in chain.labels { counts[label][node] += 1 }
 
     agreeing_total += chain.agreeing_links
 

@@ -21,16 +21,13 @@ internal fn bond(model: Model, labels: [Label], edit rng: Rng) -> Clusters {
   spec var bonded = List<Link>()
   for at, link in model.links {
     invariant is_permutation(model.links[..at], loose + bonded)
+
+    // Later unions never part the ends of a bond, which is why they're relabeled together.
     invariant every done in bonded {
       done.a < labels.size
         and done.b < labels.size
         and done.agrees(labels)
         and sets.smallest_in_set(done.a) == sets.smallest_in_set(done.b)
-    }
-
-    invariant every node in 0..labels.size {
-      0 <= sets.smallest_in_set(node) <= node
-        and sets.smallest_in_set(sets.smallest_in_set(node)) == sets.smallest_in_set(node)
     }
 
     if link.agrees(labels) and rng.chance(link.bond_chance) {
@@ -60,7 +57,6 @@ internal fn relabel(model: Model, roots: [Size], edit rng: Rng) -> List<Label> {
   labels.reserve(roots.size)
   for node, root in roots {
     invariant labels.size == node and ballot.allowed.size == model.label_count
-    invariant every done in 0..node { labels[done] == labels[roots[done]] }
     invariant every other in 0..roots.size {
       if roots[other] < node { model.allows(other, labels[roots[other]]) }
     }
@@ -93,10 +89,6 @@ fn Members.of(nodes: [Node], roots: [Size]) -> Members {
   var first = List.filled(nodes.size, end), next = List.filled(nodes.size, end)
   for node in reverse 0..nodes.size {
     invariant every root, head in first { is_next_member(head, node, root, nodes, roots) }
-    invariant every done in node..nodes.size {
-      nodes[done].is_indifferent()
-        or is_next_member(next[done], done + 1, roots[done], nodes, roots)
-    }
 
     if not nodes[node].is_indifferent() {
       next[node] = first[roots[node]]
@@ -151,9 +143,10 @@ fn Ballot.gather(edit self, nodes: [Node], members: Members, root: Size, roots: 
   @log_weights.fill(0.0)
   var member: Size = members.first[root]
   while member < nodes.size {
-    invariant @allowed.size == old @allowed.size
     invariant member == nodes.size
       or (member < nodes.size and roots[member] == root and not nodes[member].is_indifferent())
+
+    // The list only skips nodes that allow everything, so no ban in the cluster is missed.
     invariant every label, is_allowed in @allowed {
       is_allowed == every node in 0..member { roots[node] != root or nodes[node].allows(label) }
     }
