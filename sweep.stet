@@ -134,6 +134,7 @@ fn Ballot.new(label_count: Size) -> Ballot {
 fn Ballot.gather(edit self, nodes: [Node], members: Members, root: Size, roots: ProofOnly<[Size]>) {
   proved require members.are_of(nodes, roots) and root < nodes.size
 
+  claim terminates
   claim @allowed.size == old @allowed.size
   claim every label, is_allowed in @allowed {
     is_allowed == every node in 0..nodes.size { roots[node] != root or nodes[node].allows(label) }
@@ -143,6 +144,7 @@ fn Ballot.gather(edit self, nodes: [Node], members: Members, root: Size, roots: 
   @log_weights.fill(0.0)
   var member: Size = members.first[root]
   while member < nodes.size {
+    decreases nodes.size - member
     invariant member == nodes.size
       or (member < nodes.size and roots[member] == root and not nodes[member].is_indifferent())
 
