@@ -132,3 +132,19 @@ test "settings that make no sense are refused" {
   expect sample(model, Settings { starts: [:random] }) fails :too_few_starts(1)
   expect sample(model, Settings { starts: [:random, :all(2)] }) fails :no_such_label(2)
 }
+
+test "the README's example gives the answer that it shows" {
+  var model = Model.new(node_count: 5, label_count: 3)
+  for node in 1..5 { model.link(node - 1, node, strength: 1.0) }
+  model.pin(0, label: 2)
+  model.forbid(2, label: 1)
+  model.add_evidence(4, [0.7, 0.2, 0.1])
+
+  outcome = sample(model, Settings { seed: 1, threshold: 0.1 })
+  expect outcome is :settled(_)
+  report = report_of(outcome)
+  expect report.likeliest_labels() == [2, 2, 2, 0, 0]
+  expect report.frequencies(2).map(share => share.round_to(2)) == [0.47, 0.0, 0.53]
+  drawn = report.labelings()[0]
+  expect drawn.labels == [2, 0, 0, 1, 1] and drawn.patches.map(patch => patch.size) == [2, 2, 1]
+}
