@@ -53,10 +53,11 @@ internal fn relabel(model: Model, roots: [Size], edit rng: Rng) -> List<Label> {
   claim every node, root in roots { result[node] == result[root] }
 
   members = Members.of(model.nodes, roots)
-  var ballot = Ballot.new(model.label_count), labels = List<Label>()
+  var ballot = Ballot.new(0), labels = List<Label>()
   labels.reserve(roots.size)
   for node, root in roots {
-    invariant labels.size == node and ballot.allowed.size == model.label_count
+    invariant labels.size == node
+    invariant ballot.allowed.is_empty() or ballot.allowed.size == model.label_count
     invariant every other in 0..roots.size {
       if roots[other] < node { model.allows(other, labels[roots[other]]) }
     }
@@ -66,6 +67,8 @@ internal fn relabel(model: Model, roots: [Size], edit rng: Rng) -> List<Label> {
     } else if members.first[root] == roots.size {
       u32(rng.below(model.label_count))
     } else {
+      // It has room for every label, which a model with no evidence or bans needn't pay for.
+      if ballot.allowed.is_empty() { ballot = Ballot.new(model.label_count) }
       ballot.gather(model.nodes, members, root, proof_only(roots))
       ballot.draw(edit rng)
     }

@@ -85,3 +85,59 @@ test "a grid at its critical strength agrees as often as theory says" {
   share = F64(total) / F64(3000 * model.link_count())
   expect share.is_near((1.0 + 0.5.sqrt()) / 2.0 + 0.005, 0.005)
 }
+
+// Whether each band of labels has its share of these independent draws, to within five standard
+// errors. The bands are equally wide, and `chances` has one for each.
+fn follows(draws: [Label], label_count: Int, chances: [F64]) -> Bool {
+  var counts = List.filled(chances.size, 0)
+  for label in draws { counts[Int(label) * chances.size / label_count] += 1 }
+
+  every band, chance in chances { is_as_expected(counts[band], draws.size, chance) }
+}
+
+fn is_as_expected(count: Int, tries: Int, chance: F64) -> Bool {
+  expected = F64(tries) * chance
+  (F64(count) - expected).abs() <= 5.0 * (expected * (1.0 - chance)).sqrt()
+}
+
+// With no links, each node is a cluster by itself, and so one sweep makes many independent draws.
+test "nodes that nothing is known about take all labels alike, however many there are" {
+  (label_count, bands) = each((11, 11), (300, 300), (100_000, 100), ((1 << 32) - 1, 255))
+  even = List.filled(bands, 1.0 / F64(bands))
+  var chain = Chain.new(Model.new(30_000, label_count), 1)
+  expect follows(chain.labels, label_count, even)
+  chain.sweep()
+  expect follows(chain.labels, label_count, even)
+}
+
+test "bans and evidence are honored among hundreds of labels" {
+  label_count = 300
+  bans = List.filled_by(label_count, label => if label % 7 == 2 { 0.0 } else { 1.0 })
+  leanings = List.filled_by(label_count, label => F64(1 + label % 4))
+  both = List.filled_by(label_count, label => bans[label] * leanings[label])
+  weights = each(bans, leanings, both)
+  var model = Model.new(12_000, label_count)
+  for node in 0..model.node_count() { model.add_evidence(node, weights) }
+
+  // A random start pays no heed to evidence, except where it forbids.
+  var chain = Chain.new(model, 1)
+  expect follows(chain.labels, label_count, shares_of(weights.map(weight => min(weight, 1.0))))
+  chain.sweep()
+  expect follows(chain.labels, label_count, shares_of(weights))
+}
+
+fn shares_of(weights: [F64]) -> List<F64> {
+  var total = 0.0
+  for weight in weights { total += weight }
+  weights.map(weight => weight / total)
+}
+
+test "a cluster of several nodes can take any of many labels" {
+  var model = Model.new(6000, 40)
+  for node in 0..6000 by 2 { model.link(node, node + 1, 1000.0) }
+
+  var chain = Chain.new(model, 1, :all(39))
+  chain.sweep()
+  expect chain.agreeing_links == 3000
+  expect follows(chain.labels.chunks(2).map(pair => pair[0]), 40, List.filled(40, 1.0 / 40.0))
+}
