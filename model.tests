@@ -117,3 +117,13 @@ test "no huge offset is left when the favored label is forbidden, or other evide
   expect model.nodes[0].log_weights[1..] == [0.0, 0.0]
   expect model.nodes[1].log_weights == [0.0, 0.0, 0.0]
 }
+
+test "a bond's chance is 1 - e^-strength, as nearly as a float can say" {
+  strength = each(0.01, 1.0, 5.0, 12.0, 20.0, 30.0, 36.0, 37.0, 38.0, 45.0, 700.0)
+  expect (1.0 - bond_chance(strength)).is_near((-strength).exp(), F64.epsilon() / 2.0)
+}
+
+test "the weakest link still has its pull" {
+  strength = each(1e-300, 1e-20, 1e-9)
+  expect (bond_chance(strength) / strength).is_near(1.0, 1e-9)
+}

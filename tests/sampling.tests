@@ -40,6 +40,32 @@ test "chains that are stuck in different places are unsettled, and the stuck nod
   expect comparison.frequency_gap == 1.0 and comparison.unsettled_nodes() == [1]
 }
 
+// Two linked nodes, whose evidence pulls them apart by e^pull each.
+fn tug_of_war(strength: F64, pull: F64) -> Model {
+  var model = Model.new(2, 2)
+  model.link(0, 1, strength)
+  model.add_log_evidence(0, [0.0, -pull])
+  model.add_log_evidence(1, [-pull, 0.0])
+  model
+}
+
+// A chain that begins with the nodes apart stays so, since it has no agreement to bond.
+test "chains never settle on evidence that a link outweighs" (seed: Int) {
+  (strength, pull) = each((30.0, 15.0), (100.0, 60.0), (1e6, 1e5))
+  settings = Settings { seed, burn_in: 10, draws: 100, threshold: 0.5 }
+  outcome = sample(tug_of_war(strength, pull), settings)
+  runs = report_of(outcome).runs
+  expect runs[1].agreement() == 1.0 and runs[2].agreement() == 1.0
+  if runs[0].agreement() < 0.5 { expect outcome is :unsettled(_) }
+}
+
+test "a start that follows the evidence shows up chains that a weaker link holds" (seed: Int) {
+  settings = Settings { seed, burn_in: 10, draws: 100, starts: [:all(0), :given([0, 1])] }
+  outcome = sample(tug_of_war(40.0, 60.0), settings)
+  expect outcome is :unsettled(_)
+  expect report_of(outcome).runs.map(run => run.agreement()) == [1.0, 0.0]
+}
+
 // When every node is linked to every other, with ten labels and this strength, one big patch and an
 // even mix are both stable (Gore and Jerrum, 1999). The big patch still changes its label freely.
 test "chains in different phases are unsettled, though their frequencies match" {

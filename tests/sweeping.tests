@@ -141,3 +141,34 @@ test "a cluster of several nodes can take any of many labels" {
   expect chain.agreeing_links == 3000
   expect follows(chain.labels.chunks(2).map(pair => pair[0]), 40, List.filled(40, 1.0 / 40.0))
 }
+
+// The ends of each pair begin by agreeing, and their evidence parts them unless they're bonded.
+test "a link lets go as often as its strength says" {
+  pairs = 40_000
+  strength = each(0.002, 0.1, 2.0, 4.0, 6.5, 50.0)
+  var model = Model.new(2 * pairs, 2)
+  for node in 0..2 * pairs by 2 {
+    model.link(node, node + 1, strength)
+    model.add_log_evidence(node, [0.0, -500.0])
+    model.add_log_evidence(node + 1, [-500.0, 0.0])
+  }
+
+  var chain = Chain.new(model, 1, :all(0))
+  chain.sweep()
+  expect is_as_expected(pairs - chain.agreeing_links, pairs, (-strength).exp())
+}
+
+test "strong evidence at bonded nodes cancels, and what's left over decides" {
+  pairs = 4000
+  pull = each(3.0, 60.0, 900.0, 1e9)
+  var model = Model.new(2 * pairs, 2)
+  for node in 0..2 * pairs by 2 {
+    model.link(node, node + 1, 1e12)
+    model.add_log_evidence(node, [pull + 3.0.ln(), 0.0])
+    model.add_log_evidence(node + 1, [0.0, pull])
+  }
+
+  var chain = Chain.new(model, 1, :all(1))
+  chain.sweep()
+  expect follows(chain.labels.chunks(2).map(pair => pair[0]), 2, [0.75, 0.25])
+}
