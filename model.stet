@@ -47,6 +47,12 @@ internal data Link { a: u32, b: u32, bond_chance: F64 }
 
 internal fn Link.agrees(self, labels: [Label]) -> Bool { labels[@a] == labels[@b] }
 
+spec fn Link.joins(self, a: Int, b: Int, strength: F64) -> Bool {
+  @a == a and @b == b and identical(@bond_chance, -(-strength).expm1())
+}
+
+spec fn is_strength(strength: F64) -> Bool { 0.0 <= strength < F64.infinity() }
+
 // Each list has an entry for every label, or is empty if it would say nothing, so a node that
 // nothing is known about costs the same however many labels there are. A pinned node is one that
 // allows a single label.
@@ -130,7 +136,16 @@ pub fn Model.allows(self, node: Int, label: Int) -> Bool {
 
 // Links two nodes, which makes a labeling e^strength times as likely if they agree in it.
 pub fn Model.link(edit self, a: Int, b: Int, strength: F64) fails ModelError {
+  claim succeeds == (0 <= a < @nodes.size and 0 <= b < @nodes.size and is_strength(strength))
   claim if fails { identical(self, old self) }
+
+  // It adds just this link, at its full strength.
+  claim identical(self, Model { ..old self, links: @links })
+  claim if succeeds {
+    @links.size == (old @links).size + 1
+      and identical(@links[..@links.size - 1], old @links)
+      and @links[@links.size - 1].joins(a, b, strength)
+  }
 
   @check_node(a)
   @check_node(b)
