@@ -98,11 +98,7 @@ pub type Model {
 pub fn Model.new(node_count: Int, label_count: Int) -> Model fails ModelError {
   claim succeeds == (0 <= node_count < 1 << 32 and 1 <= label_count < 1 << 32)
   claim if succeeds {
-    result.node_count() == node_count
-      and result.label_count == label_count
-      and every node in 0..node_count {
-        every label in 0..label_count { result.allows(node, label) }
-      }
+    result.is_blank(node_count, label_count) and result.link_count() == 0
   }
 
   if not 0 <= node_count < 1 << 32 { fail ModelError.bad_node_count(node_count) }
@@ -114,9 +110,19 @@ pub fn Model.new(node_count: Int, label_count: Int) -> Model fails ModelError {
 // below it. The cell in column x of row y is node y * width + x.
 pub fn Model.grid(width: Int, height: Int, label_count: Int, strength: F64) -> Model
     fails ModelError {
+  claim succeeds
+    == (width >= 0
+      and height >= 0
+      and width * height < 1 << 32
+      and 1 <= label_count < 1 << 32
+      and is_strength(strength))
+
+  claim if succeeds { result.is_blank(width * height, label_count) }
+
   if width < 0 or height < 0 { fail ModelError.bad_grid_size(width, height) }
   node_count = width.checked_mul(height) else fail ModelError.bad_grid_size(width, height)
   var model = Model.new(node_count, label_count)
+  check_strength(strength)  // A grid of one cell has no link to refuse it.
   for node in 0..node_count {
     if node % width > 0 { model.link(node - 1, node, strength) }
     if node >= width { model.link(node - width, node, strength) }
@@ -153,7 +159,7 @@ pub fn Model.link(edit self, a: Int, b: Int, strength: F64) fails ModelError {
 }
 
 fn bond_chance(strength: F64) -> F64 {
-  if not (strength.is_finite() and strength >= 0.0) { fail ModelError.bad_strength(strength) }
+  check_strength(strength)
   -(-strength).expm1()  // This is 1 - e^-strength, and stays accurate for a weak link.
 }
 
@@ -263,6 +269,10 @@ fn Model.restrict(edit self, node: Size, kept: [Bool]) {
   @nodes[node].remove_offset()
 }
 
+fn check_strength(strength: F64) {
+  if not (strength.is_finite() and strength >= 0.0) { fail ModelError.bad_strength(strength) }
+}
+
 fn Model.check_node(self, node: Int) {
   if not 0 <= node < @nodes.size { fail ModelError.no_such_node(node) }
 }
@@ -275,6 +285,13 @@ internal fn Model.check_labeling(self, labels: [Label]) {
   if labels.size != @nodes.size { fail ModelError.wrong_labeling_size(labels.size) }
   for node, label in labels {
     if not @allows(node, label) { fail ModelError.not_allowed(node, label) }
+  }
+}
+
+// Whether the model is of this size, and every node allows every label.
+pub spec fn Model.is_blank(self, node_count: Int, label_count: Int) -> Bool {
+  @node_count() == node_count and @label_count == label_count and every node in 0..node_count {
+    every label in 0..label_count { @allows(node, label) }
   }
 }
 

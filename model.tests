@@ -101,12 +101,27 @@ test "a grid links each cell to its neighbors, and doesn't wrap around" {
   expect model.node_count() == 6
 }
 
+test "in a grid of any shape, just the cells that are one step apart are linked, once each" {
+  width = each(1, 2, 5, 13)
+  height = each(1, 2, 7)
+  model = Model.grid(width, height, 2, 0.7)
+  expect model.links.all(link => link.bond_chance == bond_chance(0.7))
+  for b in 0..width * height {
+    for a in 0..=b {
+      steps = (a % width - b % width).abs() + (a / width - b / width).abs()
+      links = model.links.count(link => min(link.a, link.b) == a and max(link.a, link.b) == b)
+      expect links == Int(steps == 1)
+    }
+  }
+}
+
 test "a grid may be empty, but its size and strength have to make sense" {
   expect Model.grid(0, 5, 2, 1.0).node_count() == 0
   expect Model.grid(-2, -2, 2, 1.0) fails :bad_grid_size(-2, -2)
   expect Model.grid(1 << 40, 1 << 40, 2, 1.0) fails :bad_grid_size(_, _)
   expect Model.grid(1 << 16, 1 << 16, 2, 1.0) fails :bad_node_count(_)
   expect Model.grid(2, 2, 2, -1.0) fails :bad_strength(_)
+  expect Model.grid(each(0, 1), 1, 2, each(-1.0, F64.nan())) fails :bad_strength(_)
 }
 
 test "no huge offset is left when the favored label is forbidden, or other evidence cancels it" {
