@@ -199,18 +199,41 @@ pub fn Model.forbid(edit self, node: Int, label: Int) fails ModelError {
 // Adds evidence at a node, as a weight for each label, such as a classifier's probabilities. Only
 // their ratios matter, and a weight of 0 forbids its label. It's multiplied into earlier evidence.
 pub fn Model.add_evidence(edit self, node: Int, weights: [F64]) fails ModelError {
+  claim succeeds
+    == (weights.size == @label_count
+      and (every weight in weights { 0.0 <= weight < F64.infinity() })
+      and any label, weight in weights { weight > 0.0 and (old self).allows(node, label) })
+
+  claim if succeeds {
+    every label in 0..@label_count {
+      @allows(node, label) == ((old self).allows(node, label) and weights[label] != 0.0)
+    }
+  }
+
   claim if succeeds { @differs_only_at(node, old self) } else { identical(self, old self) }
 
   for weight in weights {
     if not (weight.is_finite() and weight >= 0.0) { fail ModelError.bad_weight(weight) }
   }
 
-  @add_log_evidence(node, weights.map(weight => weight.ln()))
+  @check_node(node)
+  if weights.size != @label_count { fail ModelError.wrong_weight_count(weights.size) }
+
+  // Bans are read from the weights and not their logarithms, which the prover can't follow.
+  if weights.has(0.0) { @restrict(node, weights.map(weight => weight != 0.0)) }
+  @nodes[node].add_log_weights(weights.map(weight => weight.ln()))
 }
 
 // The same as add_evidence, with the natural logarithms of the weights, for those that would be too
 // small for a float. Minus infinity forbids its label.
 pub fn Model.add_log_evidence(edit self, node: Int, log_weights: [F64]) fails ModelError {
+  claim succeeds
+    == (log_weights.size == @label_count
+      and (every weight in log_weights { weight == -F64.infinity() or -1e100 <= weight <= 1e100 })
+      and any label, weight in log_weights {
+        weight != -F64.infinity() and (old self).allows(node, label)
+      })
+
   claim if succeeds {
     every label in 0..@label_count {
       @allows(node, label)

@@ -1,4 +1,5 @@
 import clumps { Chain, Label, Model, Start }
+import ./chances { follows, is_as_expected, shares_of }
 import ./plain { Knowledge, Plain, Sketch, SmallLabel }
 
 test "every labeling is allowed, and its count matches a fresh one" (
@@ -86,20 +87,6 @@ test "a grid at its critical strength agrees as often as theory says" {
   expect share.is_near((1.0 + 0.5.sqrt()) / 2.0 + 0.005, 0.005)
 }
 
-// Whether each band of labels has its share of these independent draws, to within five standard
-// errors. The bands are equally wide, and `chances` has one for each.
-fn follows(draws: [Label], label_count: Int, chances: [F64]) -> Bool {
-  var counts = List.filled(chances.size, 0)
-  for label in draws { counts[Int(label) * chances.size / label_count] += 1 }
-
-  every band, chance in chances { is_as_expected(counts[band], draws.size, chance) }
-}
-
-fn is_as_expected(count: Int, tries: Int, chance: F64) -> Bool {
-  expected = F64(tries) * chance
-  (F64(count) - expected).abs() <= 5.0 * (expected * (1.0 - chance)).sqrt()
-}
-
 // With no links, each node is a cluster by itself, and so one sweep makes many independent draws.
 test "nodes that nothing is known about take all labels alike, however many there are" {
   (label_count, bands) = each((11, 11), (300, 300), (100_000, 100), ((1 << 32) - 1, 255))
@@ -124,12 +111,6 @@ test "bans and evidence are honored among hundreds of labels" {
   expect follows(chain.labels, label_count, shares_of(weights.map(weight => min(weight, 1.0))))
   chain.sweep()
   expect follows(chain.labels, label_count, shares_of(weights))
-}
-
-fn shares_of(weights: [F64]) -> List<F64> {
-  var total = 0.0
-  for weight in weights { total += weight }
-  weights.map(weight => weight / total)
 }
 
 test "a cluster of several nodes can take any of many labels" {
