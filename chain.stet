@@ -8,6 +8,26 @@ import ./sweep { bond, relabel }
 // Where a chain begins. With `all`, a node that forbids the label gets a random one that it allows.
 pub type Start = random | all(Int) | given(List<Label>)
 
+// Whether a chain on this model can begin here.
+pub spec fn Start.suits(self, model: Model) -> Bool {
+  match self {
+    :random => true
+    :all(label) => 0 <= label < model.label_count
+    :given(labels) => model.permits(labels)
+  }
+}
+
+// Whether a chain that begins here may have these labels at first.
+pub spec fn Start.leads_to(self, labels: [Label], model: Model) -> Bool {
+  match self {
+    :random => true
+    :all(wanted) => every node, label in labels {
+      label == wanted or not model.allows(node, wanted)
+    }
+    :given(wanted) => labels == wanted
+  }
+}
+
 pub type Chain {
   internal readonly model: Frozen<Model>,
   rng: Rng,
@@ -20,13 +40,19 @@ pub type Chain {
 // Starts a chain, which keeps the model as it is now. It fails if the start names a label that
 // doesn't exist, or gives a labeling that the model doesn't allow.
 pub fn Chain.new(take model: Model, seed: Int, start: Start = :random) -> Chain fails ModelError {
-  claim if succeeds { identical(result.model.value, old model) }
+  claim succeeds == start.suits(old model)
+  claim if succeeds {
+    identical(result.model.value, old model) and start.leads_to(result.labels, old model)
+  }
 
   Chain.sharing(Frozen.of(model), random.new(seed), start)
 }
 
 internal fn Chain.sharing(take model: Frozen<Model>, take rng: Rng, start: Start) -> Chain {
-  claim if succeeds { identical(result.model, old model) }
+  claim succeeds == start.suits((old model).value)
+  claim if succeeds {
+    identical(result.model, old model) and start.leads_to(result.labels, (old model).value)
+  }
 
   labels = first_labels(model.value, start, edit rng)
   agreeing_links = model.links.count(link => link.agrees(labels))

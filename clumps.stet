@@ -48,6 +48,17 @@ pub data Settings {
   starts: List<Start>? = none,
 }
 
+// Whether these settings make sense for this model.
+pub spec fn Settings.suit(self, model: Model) -> Bool {
+  @burn_in >= 0
+    and 1 <= @draws < 1 << 32
+    and 0 <= @labelings_per_chain <= @draws
+    and 0.0 <= @threshold <= 1.0
+    and if @starts is some(starts) {
+      starts.size >= 2 and every start in starts { start.suits(model) }
+    }
+}
+
 pub type SettingsError =
   | bad_burn_in(Int)
   | bad_draws(Int)
@@ -82,6 +93,14 @@ pub fn contrasting_starts(
   model: Model,
   most_labels: Count = default_uniform_starts,
 ) -> List<Start> {
+  claim result.size == 1 + min(model.label_count, most_labels) and result[0] == :random
+  claim every at in 1..result.size { result[at] is :all(_) and result[at].suits(model) }
+
+  // No two are the same.
+  claim every later in 0..result.size {
+    every earlier in 0..later { result[earlier] != result[later] }
+  }
+
   count = min(model.label_count, most_labels)
   var starts: List<Start> = [:random]
   for at in 0..count { starts.push(:all(Int(i128(at) * model.label_count / count))) }
@@ -92,6 +111,7 @@ pub fn contrasting_starts(
 // there are. A bad setting or start fails before any sweep is made.
 pub fn sample(take model: Model, settings: Settings = Settings {}) -> Outcome
     fails SettingsError | ModelError {
+  claim succeeds == settings.suit(old model)
   claim if succeeds {
     every each_run in result.report().runs { each_run.is_of(old model) }
   }
