@@ -33,9 +33,14 @@ pub type Chain {
   rng: Rng,
   pub readonly labels: List<Label>,
   pub readonly agreeing_links: Int,
+
+  // The labels at the start and after each sweep, so that a claim can say what was drawn.
+  internal readonly history: ProofOnly<List<List<Label>>>,
 }
   claim @model.value.permits(@labels)
   claim @agreeing_links == @model.value.fresh_count(@labels)
+  claim @history.last() == @labels
+  claim every labels in @history { @model.value.permits(labels) }
 
 // Starts a chain, which keeps the model as it is now. It fails if the start names a label that
 // doesn't exist, or gives a labeling that the model doesn't allow.
@@ -50,13 +55,14 @@ pub fn Chain.new(take model: Model, seed: Int, start: Start = :random) -> Chain 
 
 internal fn Chain.sharing(take model: Frozen<Model>, take rng: Rng, start: Start) -> Chain {
   claim succeeds == start.suits((old model).value)
+  claim if succeeds { result.history.size == 1 }
   claim if succeeds {
     identical(result.model, old model) and start.leads_to(result.labels, (old model).value)
   }
 
   labels = first_labels(model.value, start, edit rng)
   agreeing_links = model.links.count(link => link.agrees(labels))
-  Chain { model, rng, labels, agreeing_links }
+  Chain { model, rng, history: proof_only([labels]), labels, agreeing_links }
 }
 
 fn first_labels(model: Model, start: Start, edit rng: Rng) -> List<Label> {
@@ -78,6 +84,7 @@ fn first_labels(model: Model, start: Start, edit rng: Rng) -> List<Label> {
 // Bonds neighbors that agree, each by its link's chance, and draws a new label for each cluster.
 pub fn Chain.sweep(edit self) {
   claim identical(@model, old @model)
+  claim @history == old @history + [@labels]
 
   clusters = bond(@model.value, @labels, edit @rng)
   labels = relabel(@model.value, clusters.roots, edit @rng)
@@ -87,6 +94,7 @@ pub fn Chain.sweep(edit self) {
   proof count_in_two_parts(@model.links, clusters.loose, clusters.bonded, labels)
   @agreeing_links += change_in_agreement(clusters.loose, @labels, labels)
   @labels = labels
+  @history = proof_only(@history + [@labels])
 }
 
 fn change_in_agreement(links: [Link], before: [Label], after: [Label]) -> Int {

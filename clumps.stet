@@ -59,6 +59,10 @@ pub spec fn Settings.suit(self, model: Model) -> Bool {
     }
 }
 
+spec fn Settings.starts_for(self, model: Model) -> [Start] {
+  @starts else contrasting_starts(model)
+}
+
 pub type SettingsError =
   | bad_burn_in(Int)
   | bad_draws(Int)
@@ -123,8 +127,17 @@ pub fn sample(take model: Model, settings: Settings = Settings {}) -> Outcome
   // The verdict isn't reached by leaving chains or draws out.
   claim if succeeds {
     result.report().runs.size >= 2
-      and (if settings.starts is some(given) { result.report().runs.size == given.size })
+      and result.report().runs.size == settings.starts_for(old model).size
       and every each_run in result.report().runs { each_run.draws == settings.draws }
+  }
+
+  // Each chain begins at its own start, and discards and keeps as many draws as it was told to.
+  claim if succeeds {
+    every at, each_run in result.report().runs {
+      each_run.chain.history.size == 1 + settings.burn_in + settings.draws
+        and each_run.labelings.size == settings.labelings_per_chain
+        and settings.starts_for(old model)[at].leads_to(each_run.chain.history[0], old model)
+    }
   }
 
   if settings.burn_in < 0 { fail SettingsError.bad_burn_in(settings.burn_in) }
@@ -138,7 +151,11 @@ pub fn sample(take model: Model, settings: Settings = Settings {}) -> Outcome
   shared_model = Frozen.of(model)
   var chains = List<Chain>()
   for at, start in starts {
-    invariant every started in chains { identical(started.model.value, old model) }
+    invariant chains.size == at and every before, started in chains {
+      identical(started.model.value, old model)
+        and started.history.size == 1
+        and starts[before].leads_to(started.history[0], old model)
+    }
 
     chains.push(Chain.sharing(shared_model, random.stream(settings.seed, at), start))
   }

@@ -1,4 +1,12 @@
-// A run of ten draws on a graph with five links, whose counts a test chooses.
+// A run of ten draws on a graph with five links, whose counts a test chooses. Its chain is only
+// there for proofs, and is never made.
 pub fn made_up_run(take counts: List<List<u32>>, agreeing_total: Int) -> Run {
-  Run { labelings: [], draws: 10, counts, link_count: 5, agreeing_total }
+  Run {
+    labelings: [],
+    draws: 10,
+    counts,
+    link_count: 5,
+    agreeing_total,
+    chain: proof_only(Chain.new(Model.new(0, 1), 0)),
+  }
 }

@@ -18,7 +18,15 @@ pub type Run {
   internal readonly counts: List<List<u32>>,
   internal readonly link_count: Size,
   internal readonly agreeing_total: Total,
+
+  // The chain as it ended. Only a sweep adds to its history, so no draw can be made up.
+  internal readonly chain: ProofOnly<Chain>,
 }
+  claim @draws < @chain.history.size and @link_count == @chain.model.links.size
+  claim are_counts_of(@counts, @drawn(), @model())
+  claim @agreeing_total == total_agreeing(@drawn(), @model())
+  claim every labeling in @labelings { labeling.is_of(@model()) }
+  claim are_spaced(@labelings, @drawn(), @labelings.size, @draws)
 
 // Sweeps `burn_in` times, and then once for each draw. It keeps `kept` of the draws in full, evenly
 // spaced and ending with the last.
@@ -27,20 +35,32 @@ internal fn Run.of(take chain: Chain, burn_in: Int, draws: Draws, kept: Count) -
 
   spec model = (old chain).model.value
 
-  claim result.is_of(model) and result.draws == draws and result.labelings.size == kept
+  claim identical(result.model(), model) and result.draws == draws and result.labelings.size == kept
+  claim result.chain.history.size == (old chain).history.size + max(burn_in, 0) + draws
+  claim result.chain.history[0] == (old chain).history[0]
 
-  for _ in 0..burn_in { chain.sweep() }
+  for done in 0..burn_in {
+    invariant chain.history.size == (old chain).history.size + done
+    invariant chain.history[0] == (old chain).history[0]
 
+    chain.sweep()
+  }
+
+  spec discarded = chain.history
+  spec var drawn = List<List<Label>>()
   var counts = List.filled(chain.model.label_count, List.filled(chain.labels.size, u32(0)))
   var labelings = List<Labeling>(), agreeing_total = 0, progress = 0
   for done in 0..draws {
-    invariant identical(chain.model.value, model) and are_counts_of(counts, model)
+    invariant identical(chain.model.value, model)
+    invariant chain.history == discarded + drawn and drawn.size == done
+    invariant are_counts_of(counts, drawn, model) and agreeing_total == total_agreeing(drawn, model)
     invariant every labeling in labelings { labeling.is_of(model) }
+    invariant are_spaced(labelings, drawn, kept, draws)
     invariant 0 <= progress < draws and labelings.size * draws + progress == done * kept
 
     chain.sweep()
-    for node, label in chain.labels { counts[label][node] += 1 }
-
+    tally(edit counts, chain.labels)
+    spec drawn = drawn + [chain.labels]
     agreeing_total += chain.agreeing_links
 
     progress += kept
@@ -50,7 +70,29 @@ internal fn Run.of(take chain: Chain, burn_in: Int, draws: Draws, kept: Count) -
     }
   }
 
-  Run { labelings, draws, counts, link_count: chain.model.links.size, agreeing_total }
+  link_count = chain.model.links.size
+  Run { labelings, draws, counts, link_count, agreeing_total, chain: proof_only(chain) }
+}
+
+fn tally(edit counts: List<List<u32>>, labels: [Label]) {
+  proved require every row in counts { row.size == labels.size }
+
+  claim counts.size == (old counts).size
+  claim every label, row in counts {
+    row.size == labels.size and every node, count in row {
+      count == (old counts)[label][node] + Int(labels[node] == label)
+    }
+  }
+
+  for node, label in labels {
+    invariant counts.size == (old counts).size and every other, row in counts {
+      row.size == labels.size and every at, count in row {
+        count == (old counts)[other][at] + Int(at < node and labels[at] == other)
+      }
+    }
+
+    counts[label][node] += 1
+  }
 }
 
 fn Labeling.of(chain: Chain) -> Labeling {
@@ -74,11 +116,16 @@ internal fn Run.share_of_links(self, total: Int) -> F64 {
   if @link_count == 0 { 0.0 } else { F64(total) / (F64(@link_count) * F64(@draws)) }
 }
 
+pub spec fn Run.model(self) -> Model { @chain.model.value }
+
+// The chain's labels after each of the sweeps that were counted.
+pub spec fn Run.drawn(self) -> [List<Label>] { @chain.history.last_items(@draws) }
+
 // Whether the model allows all that this run kept or counted, and the kept counts of agreeing links
 // are right.
 pub spec fn Run.is_of(self, model: Model) -> Bool {
-  @link_count == model.links.size
-    and are_counts_of(@counts, model)
+  identical(@model(), model)
+    and (every labels in @drawn() { model.permits(labels) })
     and every labeling in @labelings { labeling.is_of(model) }
 }
 
@@ -86,9 +133,27 @@ pub spec fn Labeling.is_of(self, model: Model) -> Bool {
   model.permits(@labels) and @agreeing_links == model.fresh_count(@labels)
 }
 
-spec fn are_counts_of(counts: [List<u32>], model: Model) -> Bool {
+// The number of these draws in which the node had the label.
+pub spec fn times_drawn(drawn: [List<Label>], node: Int, label: Int) -> Int {
+  drawn.count(labels => 0 <= node < labels.size and labels[node] == label)
+}
+
+pub spec fn total_agreeing(drawn: [List<Label>], model: Model) -> Int {
+  drawn.sum(labels => model.fresh_count(labels))
+}
+
+spec fn are_counts_of(counts: [List<u32>], drawn: [List<Label>], model: Model) -> Bool {
   counts.size == model.label_count and every label, row in counts {
     row.size == model.nodes.size
-      and every node, count in row { count == 0 or model.allows(node, label) }
+      and every node, count in row { count == times_drawn(drawn, node, label) }
+  }
+}
+
+// Whether the nth labeling is the draw that's n / kept of the way through, rounded up.
+spec fn are_spaced(labelings: [Labeling], drawn: [List<Label>], kept: Int, draws: Int) -> Bool {
+  every at, labeling in labelings {
+    any done, labels in drawn {
+      labels == labeling.labels and done * kept < (at + 1) * draws <= (done + 1) * kept
+    }
   }
 }
