@@ -1,8 +1,8 @@
 // What several chains found, taken together.
 
 import ./comparison { Comparison, are_all_within, are_comparable }
-import ./model { Label }
-import ./run { Labeling, Run }
+import ./model { Label, Model }
+import ./run { Labeling, Run, times_drawn }
 
 // runs has one item for each start, in the same order.
 pub type Report {
@@ -10,9 +10,21 @@ pub type Report {
   pub readonly runs: List<Run>,
   pub readonly comparison: Comparison,
 }
+  claim are_comparable(@runs, @node_count)
+  claim every run in @runs { identical(run.model(), @runs[0].model()) }
+
+pub spec fn Report.model(self) -> Model { @runs[0].model() }
+
+pub spec fn Report.draw_count(self) -> Int { @runs.sum(run => run.drawn().size) }
+
+// The number of draws, in all of the chains, in which the node had the label.
+pub spec fn Report.times_drawn(self, node: Int, label: Int) -> Int {
+  @runs.sum(run => times_drawn(run.drawn(), node, label))
+}
 
 internal fn Report.of(take runs: List<Run>, node_count: Size, threshold: F64) -> Report {
   proved require are_comparable(runs, node_count)
+  proved require every run in runs { identical(run.model(), runs[0].model()) }
 
   claim identical(result.runs, old runs)
   claim if threshold >= 0.0 {
@@ -24,23 +36,70 @@ internal fn Report.of(take runs: List<Run>, node_count: Size, threshold: F64) ->
 }
 
 // The labelings that were kept, from the first chain to the last.
-pub fn Report.labelings(self) -> List<Labeling> { @runs.flat_map(run => run.labelings) }
+pub fn Report.labelings(self) -> List<Labeling> {
+  claim result.size == @runs.sum(run => run.labelings.size)
+  claim every labeling in result { labeling.is_of(@model()) }
+
+  @runs.flat_map(run => run.labelings)
+}
 
 // The share of all the chains' draws in which the node had each label.
 pub fn Report.frequencies(self, node: Size) -> List<F64> {
   require node < @node_count
 
-  draws = F64(@runs.sum(run => run.draws))
-  @counts(node).map(count => F64(count) / draws)
+  claim result.size == @model().label_count
+  claim every label, share in result {
+    share == F64(@times_drawn(node, label)) / F64(@draw_count())
+  }
+
+  // A forbidden label is never reported as even slightly likely.
+  claim every label, share in result { @model().allows(node, label) or share == 0.0 }
+
+  draws = @runs.sum(run => run.draws)
+  proof sum_same(@runs, run => run.draws, run => run.drawn().size)
+  prove draws == @draw_count() and draws >= 1
+  prove F64(0) / F64(draws) == 0.0
+  @counts(node).map(count => F64(count) / F64(draws))
 }
 
 // The label that each node had most often, or the lowest of them in a tie.
 pub fn Report.likeliest_labels(self) -> List<Label> {
-  List.filled_by(@node_count, node => {
-    u32(@counts(node).find_max_by(count => count) else panic("a model has at least one label"))
-  })
+  claim @model().permits(result)
+  claim every node, label in result { @is_likeliest(node, label) }
+
+  List.filled_by(@node_count, node => @likeliest_label(node))
+}
+
+fn Report.likeliest_label(self, node: Size) -> Label {
+  proved require node < @node_count
+
+  claim @is_likeliest(node, result) and @model().allows(node, result)
+
+  u32(@counts(node).find_max_by(count => count) else panic("a model has at least one label"))
+}
+
+pub spec fn Report.is_likeliest(self, node: Int, label: Int) -> Bool {
+  (every lower in 0..label { @times_drawn(node, lower) < @times_drawn(node, label) })
+    and every other in 0..@model().label_count {
+      @times_drawn(node, other) <= @times_drawn(node, label)
+    }
 }
 
 fn Report.counts(self, node: Size) -> List<Int> {
-  List.filled_by(@runs[0].counts.size, label => @runs.sum(run => Int(run.counts[label][node])))
+  proved require node < @node_count
+
+  claim result.size == @model().label_count
+  claim every label, count in result { count == @times_drawn(node, label) }
+
+  // The node has had some label, and none that it forbids.
+  claim any count in result { count > 0 }
+  claim every label, count in result { count == 0 or @model().allows(node, label) }
+
+  spec first = @runs[0].drawn()[0][node]
+  prove times_drawn(@runs[0].drawn(), node, first) > 0
+  prove @times_drawn(node, first) > 0
+  counts =
+    List.filled_by(@runs[0].counts.size, label => @runs.sum(run => Int(run.counts[label][node])))
+  prove counts[first] > 0
+  counts
 }

@@ -103,11 +103,26 @@ fn Labeling.of(chain: Chain) -> Labeling {
 pub fn Run.frequencies(self, node: Size) -> List<F64> {
   require every row in @counts { node < row.size }
 
+  claim result.size == @model().label_count
+  claim every label, share in result {
+    share == F64(times_drawn(@drawn(), node, label)) / F64(@drawn().size)
+  }
+
   @counts.map(row => @share_of_draws(row[node]))
 }
 
 // The share of links that agreed, on average. It's 0 if there are no links.
-pub fn Run.agreement(self) -> F64 { @share_of_links(@agreeing_total) }
+pub fn Run.agreement(self) -> F64 {
+  spec links = @model().link_count()
+
+  claim if links == 0 {
+    result == 0.0
+  } else {
+    result == F64(total_agreeing(@drawn(), @model())) / (F64(links) * F64(@drawn().size))
+  }
+
+  @share_of_links(@agreeing_total)
+}
 
 internal fn Run.share_of_draws(self, count: Int) -> F64 { F64(count) / F64(@draws) }
 
