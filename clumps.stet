@@ -124,6 +124,11 @@ pub fn sample(take model: Model, settings: Settings = Settings {}) -> Outcome
     (result is :settled(_)) == comparison.are_all_within(settings.threshold, result.report().runs)
   }
 
+  claim if succeeds {
+    result.report().node_count == (old model).node_count()
+      and result.report().comparison.threshold == settings.threshold
+  }
+
   // The verdict isn't reached by leaving chains or draws out.
   claim if succeeds {
     result.report().runs.size >= 2

@@ -2,7 +2,7 @@
 
 part proofs/comparison
 
-import ./run { Run }
+import ./run { Run, times_drawn, total_agreeing }
 
 // Each gap is the widest between any two chains, and runs from 0 to 1.
 pub data Comparison {
@@ -22,21 +22,32 @@ pub data Comparison {
 internal fn Comparison.of(runs: [Run], node_count: Size, threshold: F64) -> Comparison {
   proved require are_comparable(runs, node_count)
 
-  claim identical(result.threshold, threshold)
+  claim identical(result.threshold, threshold) and result.measures(runs, node_count)
   claim if threshold >= 0.0 { result.is_settled() == are_all_within(threshold, runs) }
 
   count_gaps = List.filled_by(node_count, node => count_gap(runs, node))
   widest_count_gap = count_gaps.max() else 0
   total_gap = spread(runs, run => run.agreeing_total)
-  proof widest_count_gap_decides(runs, count_gaps, widest_count_gap, threshold)
-  proof total_gap_decides(runs, total_gap, threshold)
-
-  Comparison {
+  comparison = Comparison {
     threshold,
     node_gaps: count_gaps.map(gap => runs[0].share_of_draws(gap)),
     frequency_gap: runs[0].share_of_draws(widest_count_gap),
     agreement_gap: runs[0].share_of_links(total_gap),
   }
+
+  prove every node, gap in comparison.node_gaps { is_node_gap(gap, runs, node) } by {
+    count_gap_is_widest(runs, node_count, node, count_gaps[node])
+  }
+
+  prove every node, gap in comparison.node_gaps { gap <= comparison.frequency_gap } by {
+    share_of_draws_grows(runs[0], count_gaps[node], runs[0], widest_count_gap)
+  }
+
+  prove runs[0].share_of_draws(0) == 0.0
+  proof total_gap_is_widest(runs, node_count, total_gap)
+  prove comparison.measures(runs, node_count)
+  proof widest_gaps_decide(comparison, runs, node_count)
+  comparison
 }
 
 fn count_gap(runs: [Run], node: Size) -> Int {
@@ -85,31 +96,67 @@ pub fn Comparison.is_settled(self) -> Bool {
 
 // The nodes whose gap is beyond the threshold, in order.
 pub fn Comparison.unsettled_nodes(self) -> List<Int> {
+  claim every node: Int {
+    result.has(node) == (0 <= node < @node_gaps.size and @node_gaps[node] > @threshold)
+  }
+
+  claim every at in 1..result.size { result[at - 1] < result[at] }
+
   List.filled_by(@node_gaps.size, node => node).filter(node => @node_gaps[node] > @threshold)
+}
+
+// How much more often the node had the label in a's draws than in b's, as a share of the draws.
+pub spec fn frequency_lead(a: Run, b: Run, node: Int, label: Int) -> F64 {
+  F64(times_drawn(a.drawn(), node, label) - times_drawn(b.drawn(), node, label)) / F64(a.draws)
+}
+
+// How much more often links agreed in a's draws than in b's, as a share of all that could have.
+pub spec fn agreement_lead(a: Run, b: Run) -> F64 {
+  links = a.model().link_count()
+  lead = total_agreeing(a.drawn(), a.model()) - total_agreeing(b.drawn(), b.model())
+  if links == 0 { 0.0 } else { F64(lead) / (F64(links) * F64(a.draws)) }
 }
 
 // Whether no run is further than the threshold from any other, in its agreeing links or in any
 // label at any node.
 pub spec fn are_all_within(threshold: F64, runs: [Run]) -> Bool {
-  are_counts_within(threshold, runs) and are_totals_within(threshold, runs)
-}
-
-spec fn are_counts_within(threshold: F64, runs: [Run]) -> Bool {
   every a in runs {
     every b in runs {
-      every label, row in a.counts {
-        every node, count in row { a.share_of_draws(count - b.counts[label][node]) <= threshold }
+      agreement_lead(a, b) <= threshold and every node in 0..a.model().node_count() {
+        every label in 0..a.model().label_count { frequency_lead(a, b, node, label) <= threshold }
       }
     }
   }
 }
 
-spec fn are_totals_within(threshold: F64, runs: [Run]) -> Bool {
-  every a in runs {
+// Whether each gap is the widest of its kind between two of these runs.
+pub spec fn Comparison.measures(self, runs: [Run], node_count: Int) -> Bool {
+  @node_gaps.size == node_count
+    and (every node, gap in @node_gaps { is_node_gap(gap, runs, node) and gap <= @frequency_gap })
+    and (if node_count == 0 { @frequency_gap == 0.0 } else { @node_gaps.has(@frequency_gap) })
+    and is_agreement_gap(@agreement_gap, runs)
+}
+
+pub spec fn is_node_gap(gap: F64, runs: [Run], node: Int) -> Bool {
+  (every a in runs {
     every b in runs {
-      a.share_of_links(a.agreeing_total - b.agreeing_total) <= threshold
+      every label in 0..a.model().label_count { frequency_lead(a, b, node, label) <= gap }
     }
-  }
+  })
+    and any a in runs {
+      any b in runs {
+        any label in 0..a.model().label_count { frequency_lead(a, b, node, label) == gap }
+      }
+    }
+}
+
+pub spec fn is_agreement_gap(gap: F64, runs: [Run]) -> Bool {
+  (every a in runs {
+    every b in runs { agreement_lead(a, b) <= gap }
+  })
+    and any a in runs {
+      any b in runs { agreement_lead(a, b) == gap }
+    }
 }
 
 // Whether there are some runs, and they're of the same length on graphs of the same size.

@@ -1,6 +1,6 @@
 // What several chains found, taken together.
 
-import ./comparison { Comparison, are_all_within, are_comparable }
+import ./comparison { Comparison, are_all_within, are_comparable, frequency_lead, is_node_gap }
 import ./model { Label, Model }
 import ./run { Labeling, Run, times_drawn }
 
@@ -10,7 +10,7 @@ pub type Report {
   pub readonly runs: List<Run>,
   pub readonly comparison: Comparison,
 }
-  claim are_comparable(@runs, @node_count)
+  claim are_comparable(@runs, @node_count) and @comparison.measures(@runs, @node_count)
   claim every run in @runs { identical(run.model(), @runs[0].model()) }
 
 pub spec fn Report.model(self) -> Model { @runs[0].model() }
@@ -26,7 +26,7 @@ internal fn Report.of(take runs: List<Run>, node_count: Size, threshold: F64) ->
   proved require are_comparable(runs, node_count)
   proved require every run in runs { identical(run.model(), runs[0].model()) }
 
-  claim identical(result.runs, old runs)
+  claim identical(result.runs, old runs) and identical(result.comparison.threshold, threshold)
   claim if threshold >= 0.0 {
     result.comparison.is_settled() == are_all_within(threshold, result.runs)
   }
@@ -95,6 +95,12 @@ fn Report.counts(self, node: Size) -> List<Int> {
   claim any count in result { count > 0 }
   claim every label, count in result { count == 0 or @model().allows(node, label) }
 
+  prove every label in 0..@model().label_count {
+    if not @model().allows(node, label) { @times_drawn(node, label) == 0 }
+  } by {
+    forbidden_is_never_drawn(self, node, label)
+  }
+
   spec first = @runs[0].drawn()[0][node]
   prove times_drawn(@runs[0].drawn(), node, first) > 0
   prove @times_drawn(node, first) > 0
@@ -102,4 +108,29 @@ fn Report.counts(self, node: Size) -> List<Int> {
     List.filled_by(@runs[0].counts.size, label => @runs.sum(run => Int(run.counts[label][node])))
   prove counts[first] > 0
   counts
+}
+
+proof fn forbidden_is_never_drawn(report: Report, node: Int, label: Int) {
+  require not report.model().allows(node, label)
+
+  claim report.times_drawn(node, label) == 0
+
+  prove every run in report.runs { times_drawn(run.drawn(), node, label) == 0 } by {
+    prove every labels in run.drawn() { run.model().permits(labels) }
+  }
+}
+
+// A node is listed as unsettled just when two chains' draws differ there beyond the threshold.
+pub proof fn unsettled_nodes_are_those_in_dispute(report: Report, node: Size) {
+  require node < report.node_count
+
+  claim report.comparison.unsettled_nodes().has(node) == any a in report.runs {
+    any b in report.runs {
+      any label in 0..a.model().label_count {
+        frequency_lead(a, b, node, label) > report.comparison.threshold
+      }
+    }
+  }
+
+  prove is_node_gap(report.comparison.node_gaps[node], report.runs, node)
 }

@@ -1,42 +1,34 @@
-// Why it's enough to compare the widest gap with the threshold: rounding never turns a wider gap
-// into a smaller share.
+// Why it's enough to find the widest gap in whole numbers: rounding never turns a wider gap into a
+// smaller share.
 
 part of comparison
 
-proof fn widest_count_gap_decides(runs: [Run], gaps: [Int], widest: Int, threshold: F64) {
-  require gaps.size <= 1 << 56 and are_comparable(runs, gaps.size)
-  require every node, gap in gaps {
-    is_widest_gap(gap, runs, node, runs[0].counts.size) and gap <= widest
-  }
+proof fn count_gap_is_widest(runs: [Run], node_count: Size, node: Int, gap: Int) {
+  require are_comparable(runs, node_count) and 0 <= node < node_count
+  require is_widest_gap(gap, runs, node, runs[0].counts.size)
 
-  require 0 <= widest <= Int.max_value() and (widest == 0 or gaps.has(widest))
+  claim is_node_gap(runs[0].share_of_draws(gap), runs, node)
 
-  claim if threshold >= 0.0 {
-    (runs[0].share_of_draws(widest) <= threshold) == are_counts_within(threshold, runs)
-  }
-
-  prove if runs[0].share_of_draws(widest) <= threshold { are_counts_within(threshold, runs) } by {
-    prove every a in runs {
-      every b in runs {
-        every label, row in a.counts {
-          every node, count in row { a.share_of_draws(count - b.counts[label][node]) <= threshold }
-        }
+  prove every a in runs {
+    every b in runs {
+      every label in 0..a.model().label_count {
+        identical(
+          frequency_lead(a, b, node, label),
+          runs[0].share_of_draws(a.counts[label][node] - b.counts[label][node]),
+        ) and frequency_lead(a, b, node, label) <= runs[0].share_of_draws(gap)
       }
-    } by {
-      prove count - b.counts[label][node] <= gaps[node]
-      share_of_draws_grows(a, count - b.counts[label][node], runs[0], widest)
     }
+  } by {
+    share_of_draws_grows(a, a.counts[label][node] - b.counts[label][node], runs[0], gap)
   }
 
-  prove runs[0].share_of_draws(0) == 0.0
+  prove if gap == 0 {
+    frequency_lead(runs[0], runs[0], node, 0) == runs[0].share_of_draws(gap)
+  }
 }
 
-proof fn total_gap_decides(runs: [Run], gap: Int, threshold: F64) {
-  require runs.size > 0
-  require every run in runs {
-    run.draws == runs[0].draws and run.link_count == runs[0].link_count
-  }
-
+proof fn total_gap_is_widest(runs: [Run], node_count: Size, gap: Int) {
+  require are_comparable(runs, node_count)
   require every a in runs {
     every b in runs { a.agreeing_total - b.agreeing_total <= gap }
   }
@@ -45,14 +37,27 @@ proof fn total_gap_decides(runs: [Run], gap: Int, threshold: F64) {
     any b in runs { a.agreeing_total - b.agreeing_total == gap }
   }
 
-  claim (runs[0].share_of_links(gap) <= threshold) == are_totals_within(threshold, runs)
+  claim is_agreement_gap(runs[0].share_of_links(gap), runs)
 
   prove every a in runs {
     every b in runs {
-      a.share_of_links(a.agreeing_total - b.agreeing_total) <= runs[0].share_of_links(gap)
+      identical(agreement_lead(a, b), runs[0].share_of_links(a.agreeing_total - b.agreeing_total))
+        and agreement_lead(a, b) <= runs[0].share_of_links(gap)
     }
   } by {
     share_of_links_grows(a, a.agreeing_total - b.agreeing_total, runs[0], gap)
+  }
+}
+
+proof fn widest_gaps_decide(comparison: Comparison, runs: [Run], node_count: Size) {
+  require are_comparable(runs, node_count) and comparison.measures(runs, node_count)
+
+  claim if comparison.threshold >= 0.0 {
+    comparison.is_settled() == are_all_within(comparison.threshold, runs)
+  }
+
+  prove every a in runs { a.model().node_count() == node_count } by {
+    prove a.counts[0].size == node_count
   }
 }
 
