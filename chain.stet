@@ -2,7 +2,7 @@
 
 import random { Rng }
 import ./model { Label, Link, Model, ModelError, count_agreeing }
-import ./patches { Patch, find_patches }
+import ./patches { Patch, are_patches_of, find_patches }
 import ./sweep { bond, relabel }
 
 // Where a chain begins. With `all`, a node that forbids the label gets a random one that it allows.
@@ -113,4 +113,8 @@ proof fn count_in_two_parts(links: [Link], loose: [Link], bonded: [Link], labels
 }
 
 // The patches of the present labeling, largest first. This takes about as long as a sweep.
-pub fn Chain.patches(self) -> List<Patch> { find_patches(@model.value, @labels) }
+pub fn Chain.patches(self) -> List<Patch> {
+  claim are_patches_of(result, @model.value, @labels)
+
+  find_patches(@model.value, @labels)
+}

@@ -2,7 +2,7 @@
 
 import ./chain { Chain }
 import ./model { Count, Label, Model }
-import ./patches { Patch }
+import ./patches { Patch, are_patches_of }
 
 pub type Draws = Int where 1 <= it < 1 << 32
 internal type Total = Int where it >= 0
@@ -136,8 +136,8 @@ pub spec fn Run.model(self) -> Model { @chain.model.value }
 // The chain's labels after each of the sweeps that were counted.
 pub spec fn Run.drawn(self) -> [List<Label>] { @chain.history.last_items(@draws) }
 
-// Whether the model allows all that this run kept or counted, and the kept counts of agreeing links
-// are right.
+// Whether the model allows all that this run kept or counted, and the kept labelings' agreeing
+// links and patches are right.
 pub spec fn Run.is_of(self, model: Model) -> Bool {
   identical(@model(), model)
     and (every labels in @drawn() { model.permits(labels) })
@@ -145,7 +145,9 @@ pub spec fn Run.is_of(self, model: Model) -> Bool {
 }
 
 pub spec fn Labeling.is_of(self, model: Model) -> Bool {
-  model.permits(@labels) and @agreeing_links == model.fresh_count(@labels)
+  model.permits(@labels)
+    and @agreeing_links == model.fresh_count(@labels)
+    and are_patches_of(@patches, model, @labels)
 }
 
 // The number of these draws in which the node had the label.
