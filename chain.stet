@@ -98,6 +98,9 @@ pub fn Chain.sweep(edit self) {
 }
 
 fn change_in_agreement(links: [Link], before: [Label], after: [Label]) -> Int {
+  proved require before.size == after.size
+  proved require every link in links { link.a < after.size and link.b < after.size }
+
   claim result == count_agreeing(links, after) - count_agreeing(links, before)
 
   var change = 0

@@ -5,6 +5,8 @@
 
 pub module
 
+must only panic explicitly
+
 import parallel
 import random
 import ./chain

@@ -45,7 +45,11 @@ ModelError is Shown {
 // bond_chance is how likely a sweep is to bond the two ends, when they agree.
 internal data Link { a: u32, b: u32, bond_chance: F64 }
 
-internal fn Link.agrees(self, labels: [Label]) -> Bool { labels[@a] == labels[@b] }
+internal fn Link.agrees(self, labels: [Label]) -> Bool {
+  proved require @a < labels.size and @b < labels.size
+
+  labels[@a] == labels[@b]
+}
 
 spec fn Link.joins(self, a: Int, b: Int, strength: F64) -> Bool {
   @a == a and @b == b and identical(@bond_chance, -(-strength).expm1())
@@ -62,8 +66,14 @@ internal fn Node.allows(self, label: Size) -> Bool { label >= @allowed.size or @
 
 internal fn Node.is_indifferent(self) -> Bool { @allowed.is_empty() and @log_weights.is_empty() }
 
+internal spec fn Node.fits(self, label_count: Int) -> Bool {
+  @allowed.size <= label_count and @log_weights.size <= label_count
+}
+
 // Returns one of the labels that the node allows, each equally likely.
 internal fn Node.random_label(self, label_count: Count, edit rng: Rng) -> Label {
+  proved require any label in 0..label_count { @allows(label) }
+
   if @allowed.is_empty() { return u32(rng.below(label_count)) }
   choices = List.filled_by(label_count, label => u32(label)).filter(label => @allows(label))
   choices[rng.below(choices.size)]
@@ -76,9 +86,7 @@ pub type Model {
 }
   claim @label_count >= 1 and @nodes.size < 1 << 32
   claim every link in @links { link.a < @nodes.size and link.b < @nodes.size }
-  claim every node in @nodes {
-    node.allowed.size <= @label_count and node.log_weights.size <= @label_count
-  }
+  claim every node in @nodes { node.fits(@label_count) }
 
   // Every node has a label that it allows, so there's always a labeling to draw.
   claim every node in @nodes {

@@ -55,11 +55,19 @@ pub fn Report.frequencies(self, node: Size) -> List<F64> {
   // A forbidden label is never reported as even slightly likely.
   claim every label, share in result { @model().allows(node, label) or share == 0.0 }
 
-  draws = @runs.sum(run => run.draws)
+  draws = @total(run => run.draws)
   proof sum_same(@runs, run => run.draws, run => run.drawn().size)
   prove draws == @draw_count() and draws >= 1
   prove F64(0) / F64(draws) == 0.0
-  @counts(node).map(count => F64(count) / F64(draws))
+  counts = @counts(node)
+  prove every label, count in counts { count == @times_drawn(node, label) }
+  prove identical(F64(draws), F64(@draw_count()))
+  prove every label, count in counts { identical(F64(count), F64(@times_drawn(node, label))) }
+  prove every count in counts { F64(count) / F64(draws) >= 0.0 } by {
+    share_is_a_number(count, draws)
+  }
+
+  counts.map(count => F64(count) / F64(draws))
 }
 
 // The label that each node had most often, or the lowest of them in a tie.
@@ -104,10 +112,21 @@ fn Report.counts(self, node: Size) -> List<Int> {
   spec first = @runs[0].drawn()[0][node]
   prove times_drawn(@runs[0].drawn(), node, first) > 0
   prove @times_drawn(node, first) > 0
-  counts =
-    List.filled_by(@runs[0].counts.size, label => @runs.sum(run => Int(run.counts[label][node])))
+  counts = List.filled_by(@runs[0].counts.size, label => @total(run => run.counts[label][node]))
   prove counts[first] > 0
   counts
+}
+
+fn Report.total(self, count: pure fn(Run) -> Int) -> Int {
+  claim result == @runs.sum(run => count(run))
+
+  Int.of(@runs.sum(run => i128(count(run)))) else panic("no report is made from 2^63 draws")
+}
+
+proof fn share_is_a_number(count: Int, draws: Int) {
+  require 0 <= count <= Int.max_value() and 1 <= draws <= Int.max_value()
+
+  claim F64(count) / F64(draws) >= 0.0
 }
 
 proof fn forbidden_is_never_drawn(report: Report, node: Int, label: Int) {

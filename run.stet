@@ -61,7 +61,8 @@ internal fn Run.of(take chain: Chain, burn_in: Int, draws: Draws, kept: Count) -
     chain.sweep()
     tally(edit counts, chain.labels)
     spec drawn = drawn + [chain.labels]
-    agreeing_total += chain.agreeing_links
+    agreeing_total = agreeing_total.checked_add(chain.agreeing_links)
+      else panic("no run lasts long enough to visit 2^63 links")
 
     progress += kept
     if progress >= draws {
@@ -75,7 +76,10 @@ internal fn Run.of(take chain: Chain, burn_in: Int, draws: Draws, kept: Count) -
 }
 
 fn tally(edit counts: List<List<u32>>, labels: [Label]) {
-  proved require every row in counts { row.size == labels.size }
+  proved require every label in labels { label < counts.size }
+  proved require every row in counts {
+    row.size == labels.size and every count in row { count < u32.max_value() }
+  }
 
   claim counts.size == (old counts).size
   claim every label, row in counts {

@@ -3,7 +3,7 @@
 
 import graph { UnionFind }
 import random { Rng }
-import ./model { Label, Link, Model, Node }
+import ./model { Count, Label, Link, Model, Node }
 
 // roots has the lowest node of each node's cluster, and loose has the links that weren't bonded.
 internal data Clusters { roots: List<Size>, loose: List<Link>, bonded: ProofOnly<List<Link>> }
@@ -128,14 +128,16 @@ type Ballot {
   choices: List<Label> = [],
   weights: List<F64> = [],
 }
+  claim @allowed.size == @log_weights.size < 1 << 32
 
-fn Ballot.new(label_count: Size) -> Ballot {
+fn Ballot.new(label_count: Count) -> Ballot {
   Ballot { allowed: List.filled(label_count, true), log_weights: List.filled(label_count, 0.0) }
 }
 
 // Replaces what the ballot holds with what this root's cluster says.
 fn Ballot.gather(edit self, nodes: [Node], members: Members, root: Size, roots: ProofOnly<[Size]>) {
   proved require members.are_of(nodes, roots) and root < nodes.size
+  proved require every node in nodes { node.fits(@allowed.size) }
 
   claim terminates
   claim @allowed.size == old @allowed.size
@@ -162,6 +164,8 @@ fn Ballot.gather(edit self, nodes: [Node], members: Members, root: Size, roots: 
 }
 
 fn Ballot.add(edit self, node: Node) {
+  proved require node.fits(@allowed.size)
+
   claim @allowed.size == old @allowed.size
   claim every label, is_allowed in @allowed {
     is_allowed == ((old @allowed)[label] and node.allows(label))
