@@ -44,7 +44,8 @@ pub type Chain {
 
 // Starts a chain, which keeps the model as it is now. It fails if the start names a label that
 // doesn't exist, or gives a labeling that the model doesn't allow.
-pub fn Chain.new(take model: Model, seed: Int, start: Start = :random) -> Chain fails ModelError {
+pub fn Chain.new(take model: Model, seed: Int, start: Start = :random) -> Chain fails ModelError
+    uses nothing {
   claim succeeds == start.suits(old model)
   claim if succeeds {
     identical(result.model.value, old model) and start.leads_to(result.labels, old model)
@@ -82,7 +83,7 @@ fn first_labels(model: Model, start: Start, edit rng: Rng) -> List<Label> {
 }
 
 // Bonds neighbors that agree, each by its link's chance, and draws a new label for each cluster.
-pub fn Chain.sweep(edit self) {
+pub fn Chain.sweep(edit self) uses nothing {
   claim identical(@model, old @model)
   claim @history == old @history + [@labels]
 

@@ -116,7 +116,7 @@ pub fn contrasting_starts(
 // Runs the chains side by side, and compares them. The result doesn't depend on how many cores
 // there are. A bad setting or start fails before any sweep is made.
 pub fn sample(take model: Model, settings: Settings = Settings {}) -> Outcome
-    fails SettingsError | ModelError {
+    fails SettingsError | ModelError uses nothing {
   claim succeeds == settings.suit(old model)
   claim if succeeds {
     every each_run in result.report().runs { each_run.is_of(old model) }

@@ -35,6 +35,7 @@ internal fn Run.of(take chain: Chain, burn_in: Int, draws: Draws, kept: Count) -
 
   spec model = (old chain).model.value
 
+  claim terminates
   claim identical(result.model(), model) and result.draws == draws and result.labelings.size == kept
   claim result.chain.history.size == (old chain).history.size + max(burn_in, 0) + draws
   claim result.chain.history[0] == (old chain).history[0]
