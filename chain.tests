@@ -49,3 +49,8 @@ test "a seed repeats its labelings, and another seed gives others" {
   for edit chain in chains { chain.sweep() }
   expect chains[0].labels == chains[1].labels and chains[0].labels != chains[2].labels
 }
+
+test "all of a seed's bits count" {
+  seeds = [0, 1, -1, 1 << 32, 1 << 62, Int.min_value()]
+  expect Set.of(seeds.map(seed => Chain.new(path(60, 3, 1.0), seed).labels)).size == seeds.size
+}

@@ -62,6 +62,15 @@ test "evidence multiplies, and only its ratios matter" {
   expect (second - first).exp().is_near(6.0, 1e-12)
 }
 
+test "weights keep their ratio, however small or large they are" {
+  scale = each(1e-320, 1e-300, 1e-40, 1e40, 1e300)
+  var model = Model.new(2, 2)
+  model.add_evidence(0, [scale, 4.0 * scale])
+  model.add_evidence(1, [scale, 1.0])
+  ratios = model.nodes.map(node => node.log_weights[1] - node.log_weights[0])
+  expect ratios[0].is_near(4.0.ln(), 1e-12) and ratios[1].is_near(-scale.ln(), 1e-12)
+}
+
 test "a huge offset doesn't round away other evidence" {
   var model = Model.new(1, 2)
   model.add_log_evidence(0, [-1.0, 0.0])

@@ -34,7 +34,8 @@ fn is_sound(labeling: Labeling) -> Bool {
 }
 
 // Ten draws are far too few for a million frequencies to agree, so each shape has to be unsettled.
-fn passes(name: Str, take model: Model) -> Bool {
+// The last chain begins with the pinned label everywhere, so its links soon agree as they should.
+fn passes(name: Str, take model: Model, agreement: F64? = none) -> Bool {
   model.pin(0, 3)
   start = Clock.monotonic()
   outcome = clumps.sample(model, Settings { burn_in: 10, draws: 10 })
@@ -42,8 +43,16 @@ fn passes(name: Str, take model: Model) -> Bool {
   outcome is :unsettled(report)
     and report.labelings().size == 5
     and report.labelings().all(is_sound)
+    and (agreement is not some(exact) or report.runs[4].agreement().is_near(exact, 0.003))
 }
 
+// In a graph with no cycles, each link agrees independently of the others.
+fn agreement_in_a_tree(strength: F64) -> F64 { strength.exp() / (strength.exp() + 3.0) }
+
 fn main() -> u8 {
-  if passes("grid", grid()) and passes("path", path()) and passes("hub", hub()) { 0 } else { 1 }
+  all_pass = passes("grid", grid())
+    and passes("path", path(), agreement_in_a_tree(30.0))
+    and passes("hub", hub(), agreement_in_a_tree(2.0))
+
+  if all_pass { 0 } else { 1 }
 }

@@ -1,4 +1,4 @@
-import clumps { Model, Outcome, Report, Settings, contrasting_starts, sample }
+import clumps { Model, Outcome, Report, Settings, Start, contrasting_starts, sample }
 import ./plain { Plain, Sketch }
 
 fn report_of(take outcome: Outcome) -> Report {
@@ -50,7 +50,7 @@ fn tug_of_war(strength: F64, pull: F64) -> Model {
 }
 
 // A chain that begins with the nodes apart stays so, since it has no agreement to bond.
-test "chains never settle on evidence that a link outweighs" (seed: Int) {
+test "in a tug of war, chains don't settle on evidence that the link outweighs" (seed: Int) {
   (strength, pull) = each((30.0, 15.0), (100.0, 60.0), (1e6, 1e5))
   settings = Settings { seed, burn_in: 10, draws: 100, threshold: 0.5 }
   outcome = sample(tug_of_war(strength, pull), settings)
@@ -134,10 +134,17 @@ test "a seed repeats its answer, and no two chains share their random numbers" {
   expect Set.of((first + next).map(labeling => labeling.labels)).size == 4
 }
 
+test "however many chains there are, each has its own random numbers" {
+  settings = Settings { burn_in: 0, draws: 1, starts: List.filled(300, Start.all(0)) }
+  labelings = report_of(sample(Model.grid(8, 8, 3, 0.5), settings)).labelings()
+  expect Set.of(labelings.map(labeling => labeling.labels)).size == 300
+}
+
 test "the default starts cover each label, or a spread of them if there are many" {
   expect contrasting_starts(Model.new(1, 2)) == [:random, :all(0), :all(1)]
   expect contrasting_starts(Model.new(1, 256)).size == 8
   expect contrasting_starts(Model.new(1, 256), 2) == [:random, :all(0), :all(128)]
+  expect contrasting_starts(Model.new(1, 13))[1..] == [0, 1, 3, 5, 7, 9, 11].map(n => Start.all(n))
 }
 
 test "a graph with no nodes, or with one label, is settled at once" {

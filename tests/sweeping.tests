@@ -107,8 +107,13 @@ test "bans and evidence are honored among hundreds of labels" {
   for node in 0..model.node_count() { model.add_evidence(node, weights) }
 
   // A random start pays no heed to evidence, except where it forbids.
+  allowed = shares_of(weights.map(weight => min(weight, 1.0)))
+  if weights[2] == 0.0 {
+    expect follows(Chain.new(model, 1, :all(2)).labels, label_count, allowed)
+  }
+
   var chain = Chain.new(model, 1)
-  expect follows(chain.labels, label_count, shares_of(weights.map(weight => min(weight, 1.0))))
+  expect follows(chain.labels, label_count, allowed)
   chain.sweep()
   expect follows(chain.labels, label_count, shares_of(weights))
 }
