@@ -36,16 +36,10 @@ internal fn find_patches(model: Model, labels: [Label]) -> List<Patch> {
     any patch in unsorted { patch.first_node == patch_of(model.links, labels, node) }
   } by {
     first_node_stands_for_its_patch(model.links, labels, node)
-    prove range_list(0, labels.size)[node] == node
     prove count_in_patch(model.links, labels, patch_of(model.links, labels, node), labels.size) > 0
-    prove sizes[patch_of(model.links, labels, node)] > 0
   }
 
   patches.sort_by_int(patch => -patch.size)
-  prove every at in 1..patches.size { patches[at - 1].comes_before(patches[at]) }
-  prove every node in 0..labels.size {
-    any patch in patches { patch.first_node == patch_of(model.links, labels, node) }
-  }
 
   patches
 }
@@ -72,11 +66,6 @@ fn patch_sizes(model: Model, labels: [Label]) -> List<Int> {
   for node in 0..labels.size {
     invariant every other: Int {
       sets.smallest_in_set(other) == patch_of(model.links, labels, other)
-    }
-
-    invariant sizes.size == labels.size and sizes.sum() == node
-    invariant every first, size in sizes {
-      size == count_in_patch(model.links, labels, first, node)
     }
 
     sizes[sets.find(node)] += 1

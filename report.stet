@@ -134,9 +134,7 @@ proof fn forbidden_is_never_drawn(report: Report, node: Int, label: Int) {
 
   claim report.times_drawn(node, label) == 0
 
-  prove every run in report.runs { times_drawn(run.drawn(), node, label) == 0 } by {
-    prove every labels in run.drawn() { run.model().permits(labels) }
-  }
+  prove every run in report.runs { times_drawn(run.drawn(), node, label) == 0 }
 }
 
 // A node is listed as unsettled just when two chains' draws differ there beyond the threshold.

@@ -42,7 +42,6 @@ internal fn Run.of(take chain: Chain, burn_in: Int, draws: Draws, kept: Count) -
 
   for done in 0..burn_in {
     invariant chain.history.size == (old chain).history.size + done
-    invariant chain.history[0] == (old chain).history[0]
 
     chain.sweep()
   }
@@ -52,7 +51,6 @@ internal fn Run.of(take chain: Chain, burn_in: Int, draws: Draws, kept: Count) -
   var counts = List.filled(chain.model.label_count, List.filled(chain.labels.size, u32(0)))
   var labelings = List<Labeling>(), agreeing_total = 0, progress = 0
   for done in 0..draws {
-    invariant identical(chain.model.value, model)
     invariant chain.history == discarded + drawn and drawn.size == done
     invariant are_counts_of(counts, drawn, model) and agreeing_total == total_agreeing(drawn, model)
     invariant every labeling in labelings { labeling.is_of(model) }

@@ -20,6 +20,7 @@ internal fn bond(model: Model, labels: [Label], edit rng: Rng) -> Clusters {
   var sets = UnionFind.new(), loose = List<Link>()
   spec var bonded = List<Link>()
   for at, link in model.links {
+    // Each link so far is either loose or bonded.
     invariant is_permutation(model.links[..at], loose + bonded)
 
     // Later unions never part the ends of a bond, which is why they're relabeled together.
@@ -91,6 +92,7 @@ fn Members.of(nodes: [Node], roots: [Size]) -> Members {
   end = u32(nodes.size)
   var first = List.filled(nodes.size, end), next = List.filled(nodes.size, end)
   for node in reverse 0..nodes.size {
+    // Each list begins with its first member from this node on.
     invariant every root, head in first { is_next_member(head, node, root, nodes, roots) }
 
     if not nodes[node].is_indifferent() {
