@@ -1,5 +1,7 @@
 // What several chains found, taken together.
 
+part proofs/report
+
 import ./comparison { Comparison, are_all_within, are_comparable, frequency_lead, is_node_gap }
 import ./model { Label, Model }
 import ./run { Labeling, Run, times_drawn }
@@ -56,17 +58,9 @@ pub fn Report.frequencies(self, node: Size) -> List<F64> {
   claim every label, share in result { @model().allows(node, label) or share == 0.0 }
 
   draws = @total(run => run.draws)
-  proof sum_same(@runs, run => run.draws, run => run.drawn().size)
-  prove draws == @draw_count() and draws >= 1
-  prove F64(0) / F64(draws) == 0.0
   counts = @counts(node)
-  prove every label, count in counts { count == @times_drawn(node, label) }
-  prove identical(F64(draws), F64(@draw_count()))
-  prove every label, count in counts { identical(F64(count), F64(@times_drawn(node, label))) }
-  prove every count in counts { F64(count) / F64(draws) >= 0.0 } by {
-    share_is_a_number(count, draws)
-  }
-
+  proof sum_same(@runs, run => run.draws, run => run.drawn().size)
+  proof shares_are_those_drawn(self, node, counts, draws)
   counts.map(count => F64(count) / F64(draws))
 }
 
@@ -103,38 +97,15 @@ fn Report.counts(self, node: Size) -> List<Int> {
   claim any count in result { count > 0 }
   claim every label, count in result { count == 0 or @model().allows(node, label) }
 
-  prove every label in 0..@model().label_count {
-    if not @model().allows(node, label) { @times_drawn(node, label) == 0 }
-  } by {
-    forbidden_is_never_drawn(self, node, label)
-  }
-
-  spec first = @runs[0].drawn()[0][node]
-  prove times_drawn(@runs[0].drawn(), node, first) > 0
-  prove @times_drawn(node, first) > 0
-  counts = List.filled_by(@runs[0].counts.size, label => @total(run => run.counts[label][node]))
-  prove counts[first] > 0
-  counts
+  proof only_allowed_labels_are_drawn(self, node)
+  proof some_label_is_drawn(self, node)
+  List.filled_by(@runs[0].counts.size, label => @total(run => run.counts[label][node]))
 }
 
 fn Report.total(self, count: pure fn(Run) -> Int) -> Int {
   claim result == @runs.sum(run => count(run))
 
   Int.of(@runs.sum(run => i128(count(run)))) else panic("no report is made from 2^63 draws")
-}
-
-proof fn share_is_a_number(count: Int, draws: Int) {
-  require 0 <= count <= Int.max_value() and 1 <= draws <= Int.max_value()
-
-  claim F64(count) / F64(draws) >= 0.0
-}
-
-proof fn forbidden_is_never_drawn(report: Report, node: Int, label: Int) {
-  require not report.model().allows(node, label)
-
-  claim report.times_drawn(node, label) == 0
-
-  prove every run in report.runs { times_drawn(run.drawn(), node, label) == 0 }
 }
 
 // A node is listed as unsettled just when two chains' draws differ there beyond the threshold.
