@@ -98,6 +98,8 @@ test "evidence needs a real node, and a sound weight for each label" {
   var model = Model.new(1, 2)
   expect model.add_evidence(1, [1.0, 1.0]) fails :no_such_node(1)
   expect model.add_evidence(0, [1.0]) fails :wrong_weight_count(1)
+  expect model.add_log_evidence(0, [0.0, 0.0, 0.0]) fails :wrong_weight_count(3)
+  expect model.add_log_evidence(-1, [0.0, 0.0]) fails :no_such_node(-1)
   expect model.add_evidence(0, [1.0, each(-1.0, F64.infinity(), F64.nan())]) fails :bad_weight(_)
   bad = each(-2e100, 2e100, F64.infinity(), F64.nan())
   expect model.add_log_evidence(0, [0.0, bad]) fails :bad_log_weight(_)
