@@ -1,6 +1,7 @@
 # Notes
 
 ## Open questions about the spec
+- **Should the default starts follow the evidence too?** Today they're one random labeling and up to seven with a single label everywhere. Where strong links meet strong evidence, they can all stick in the same wrong place and be reported as settled. Two nodes with a link of 15 and opposite evidence of e^30 do so whenever the random start happens to agree. One more start, with each node at its evidence's favorite, would show that case up, but would cost a chain and change the answer for each seed. README.md tells users to add it themselves.
 - **What does it mean for chains to disagree?** The spec names a threshold but no measure. Here it's the widest gap between two chains, either in how often a node has a label or in the average share of links that agree. Both run from 0 to 1, and one threshold covers them. The second is there because, with no evidence, an ordered chain and a disordered one give the same label frequencies.
 - **May a link favor disagreement?** Here it may not. The spec only speaks of agreement, and Swendsen-Wang bonds have no meaning for a negative strength.
 
@@ -16,6 +17,7 @@
 ## Other rules that a user would notice
 - A link from a node to itself, a repeated link and a link of strength 0 are all accepted. Each counts as a link, and joins a patch if its ends agree. Repeated links add their strengths.
 - A strength has to be finite. A log weight has to be minus infinity or within 1e100 of 0, so that a cluster's sum can't overflow.
+- Chances are floats. From a strength of about 37.4 up, a link whose ends agree always bonds, so all such links act alike: evidence of any size can't part their ends, and they don't pull together ends that disagree. Log weights are added as floats too, so one that's 1e16 times another at the same label, in a node or a cluster, rounds it away.
 - Evidence that's added to a node twice is multiplied.
 - A pin can be repeated, but not moved or removed. Copy the model before pinning to try another.
 - A graph may have no nodes. Nodes, labels and draws each number fewer than 2^32.

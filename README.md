@@ -72,21 +72,34 @@ A call that makes no sense, or would leave a node with no label, fails with a `M
 
 Chains are **unsettled** if two of them differ by more than the threshold, either in how often some node had some label, or in the average share of links that agreed. Chance alone makes gaps, and the more nodes there are the wider the widest is, so first try more draws: four times as many about halves them. A gap that won't shrink means that chains are stuck, as happens when very strong links meet conflicting pins or evidence. Settled chains are good evidence and not a guarantee, since they could all have missed the same labelings.
 
+That's a real risk where strong links meet strong evidence. A link of strength s lets go once in e^s sweeps, and the default starts pay no heed to evidence. So two nodes with a link of 15, and opposite evidence of e^30 each, often settle on agreeing, which is wrong. If your strengths reach about ln(draws), add a `:given` start with each node at the label that its evidence favors. With more than seven labels, also add `:all(label)` for the labels that you pin.
+
 To see every sweep, make a chain with `Chain.new(model, seed, start)`, call `sweep()`, and read its `labels`, `agreeing_links` and `patches()`.
 
 A sweep of a 1000 by 1000 grid with four labels takes about 40 ms on one core, or 75 ms with evidence at every cell. Each chain in `sample` keeps four bytes for each label at each node.
 
 ## What's proved, and what's tested
-Proved, for calls that return:
-- A pin leaves its node just that label, forbidding a label removes just that one, and no later call brings one back. A link, pin, ban or piece of evidence that's refused changes nothing.
-- Pinned nodes never change, and no node has a label that it forbids. That covers a chain at its start and after every sweep, and every labeling in a report's runs.
-- The running count of agreeing links equals a fresh count, in the same places.
-- `sample` returns `:unsettled` exactly when the counts of some two chains are further apart than the threshold. Keeping those counts and dividing them into shares is only tested.
+**Proved,** for calls that return, and taking Stet's libraries to work as documented:
+- **Sound input is accepted, and nothing else is.** That covers making a model or a grid, links, pins, bans, evidence, `Chain.new` and `sample`. A call that's refused changes nothing.
+- **The model holds the links and bans that it was given.** `link` adds one link between its two nodes, with a bond chance of 1 - e^-strength. A pin leaves its node just that label. `forbid`, a weight of 0 and a log weight of minus infinity remove just that label, and no later call brings one back. What other weights do is only tested.
+- **Pinned nodes never change, and no node has a label that it forbids.** That covers a chain at its start and after every sweep, a report's labelings and its likeliest labels. A forbidden label's frequency is 0.
+- **The running count of agreeing links equals a fresh count,** in a chain and in each labeling.
+- **`sample` follows its settings.** There's a chain for each start, which begins there, discards `burn_in` sweeps and counts the next `draws`. It keeps `labelings_per_chain` of those, evenly spaced and ending with the last. That a random start is random is only tested.
+- **A report describes those draws.** Frequencies, likeliest labels, each run's agreement, every gap and the list of unsettled nodes are what a recount of the draws gives, with shares divided as floats.
+- **`sample` returns `:unsettled` exactly when some two chains' draws differ by more than the threshold.** That doesn't make a settled answer right.
+- **Patches are the largest groups that agreeing links connect.** Each is listed once, largest first, with its label, size and first node, and their sizes add up to the number of nodes.
+- **No index is out of range and no integer overflows unnoticed,** and each chain's run comes to an end. The panics that remain are listed below.
 
-Only tested:
-- Labelings come up as often as they should. Chains are compared with exact chances on small graphs, and with Onsager's solution on a critical grid.
-- A weight of 0 forbids its label, and links join the nodes that they were given.
-- Frequencies, patches, likeliest labels and the list of unsettled nodes match a plain recount of the labelings.
-- A seed repeats its answer, sound input isn't refused by `sample` and doesn't panic, and a million nodes work.
+The claims speak of a chain's history of labelings, which only proofs can see, so it takes no memory. The compiler also checks that sampling reads no clock, file or outside randomness.
 
-Checked at run time: asking for the frequencies of a node that doesn't exist panics.
+**Only tested:**
+- **Labelings come up as often as they should.** No proof says which of its allowed labels a cluster draws, or when a link bonds. Chains are compared with exact chances on small graphs, with Onsager's solution on a critical grid, and with a million-node path and hub. Single sweeps are checked with up to 2^32 - 1 labels, with links from 0.002 to 50, and with strong evidence that nearly cancels.
+- Evidence multiplies, in any order with pins and bans, and weights from 1e-320 to 1e300 keep their ratios.
+- A grid links each cell to its neighbors.
+- The default starts are evenly spaced over the labels, and `labelings()` is in the order of the chains.
+- A seed repeats its answer, other seeds and other chains get other numbers, and chains that run side by side match those that are swept one at a time.
+
+**Checked at run time,** with a panic:
+- The node whose frequencies you ask for exists.
+- Each cluster has a label to draw and a finite total weight, and each node has a likeliest label. Only a bug here could break those.
+- A total of draws or of agreeing links stays below 2^63.
