@@ -2,6 +2,7 @@
 // unsettled answer or a right one.
 
 import clumps { Model, Settings, sample }
+import ./plain { Plain }
 
 // Splitting up costs the towns e^20, and gains them 4^30, which is about e^42.
 test "two towns with opposite leanings aren't reported as sharing one opinion" {
@@ -19,5 +20,65 @@ test "two towns with opposite leanings aren't reported as sharing one opinion" {
 
   if sample(model, Settings { seed: each(0..8) }) is :settled(report) {
     expect report.frequencies(0)[0] > 0.99 and report.frequencies(30)[1] > 0.99
+  }
+}
+
+// These are far enough apart that a link either changes every few sweeps, or never does.
+table Strength | value: F64 {
+  weak         | 1.0
+  strong       | 15.0
+  stronger     | 40.0
+  strongest    | 100.0
+}
+
+table Pull | log_weight: F64 {
+  absent   | 0.0
+  slight   | 1.0
+  heavy    | 30.0
+  heavier  | 60.0
+  heaviest | 150.0
+}
+
+// What's known of one end of a link. Its labels are taken modulo the number of labels.
+data End { favorite: u8, pull: Pull, ban: Ban }
+type Ban = nothing | all_but(u8, u8) | just(u8)
+
+fn End.weights(self, label_count: Int) -> List<F64> {
+  List.filled_by(label_count, label => {
+    is_allowed = match @ban {
+      :nothing => true
+      :all_but(a, b) => label == a % label_count or label == b % label_count
+      :just(banned) => label != banned % label_count
+    }
+
+    log_weight = if label == @favorite % label_count { @pull.log_weight } else { 0.0 }
+    if is_allowed { log_weight.exp() } else { 0.0 }
+  })
+}
+
+test "two linked nodes settle on the truth or not at all, whatever is known of them" (
+  ends: [End; 2],
+  seed: Int,
+) {
+  label_count = each(2, 3, 7)
+  strength = each(Strength.all)
+  plain = Plain {
+    links: [(0, 1, strength.value)],
+    weights: ends.map(end => end.weights(label_count)),
+  }
+
+  settings = Settings { seed, burn_in: 200, draws: 1000, threshold: 0.25 }
+  match sample(plain.model(), settings) {
+    :unsettled(_) => expect strength != :weak
+    :settled(report) => {
+      var exact = List.filled(2, List.filled(label_count, 0.0))
+      for labels, chance in plain.chances() {
+        for node, label in labels { exact[node][label] += chance }
+      }
+
+      for node, chances in exact {
+        for label, share in report.frequencies(node) { expect share.is_near(chances[label], 0.15) }
+      }
+    }
   }
 }
