@@ -1,7 +1,6 @@
 # Notes
 
 ## Open questions about the spec
-- **Should the default starts follow the evidence too?** Today they're one random labeling and up to seven with a single label everywhere. Where strong links meet strong evidence, they can all stick in the same wrong place and be reported as settled. Two nodes with a link of 15 and opposite evidence of e^30 do so whenever the random start happens to agree. One more start, with each node at its evidence's favorite, would show that case up, but would cost a chain and change the answer for each seed. README.md tells users to add it themselves.
 - **What does it mean for chains to disagree?** The spec names a threshold but no measure. Here it's the widest gap between two chains, either in how often a node has a label or in the average share of links that agree. Both run from 0 to 1, and one threshold covers them. The second is there because, with no evidence, an ordered chain and a disordered one give the same label frequencies.
 - **May a link favor disagreement?** Here it may not. The spec only speaks of agreement, and Swendsen-Wang bonds have no meaning for a negative strength.
 

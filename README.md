@@ -29,7 +29,7 @@ fn main() {
 ```
 ```text
 Likeliest: [2, 2, 2, 0, 0]
-Node 2: [0.47, 0, 0.53]
+Node 2: [0.48, 0, 0.52]
 One draw: [2, 0, 0, 1, 1], in patches of [2, 2, 1]
 ```
 
@@ -60,7 +60,14 @@ A call that makes no sense, or would leave a node with no label, fails with a `M
 | `draws` | 2000 | The sweeps that each chain then counts. |
 | `labelings_per_chain` | 1 | How many of those are returned in full. They're evenly spaced, and end with the last. |
 | `threshold` | 0.1 | How far apart two chains may be, from 0 to 1. |
-| `starts` | `contrasting_starts(model)` | A chain for each `:random`, `:all(label)` or `:given(labels)`. By default there's a random one, and one for each label, up to seven of them. |
+| `starts` | `contrasting_starts(model)` | There's a chain for each. |
+
+| Start | Where the chain begins | Used by default |
+|-|-|-|
+| `:random` | Each node has any label that it allows. | Always |
+| `:all(label)` | Every node that allows the label has it. | For each label, up to seven of them |
+| `:favorites` | Each node has the label that its own evidence favors, and ties fall at random. | If there's evidence |
+| `:given(labels)` | The labeling that you give. | No |
 
 | In a report | What it is |
 |-|-|
@@ -72,7 +79,7 @@ A call that makes no sense, or would leave a node with no label, fails with a `M
 
 Chains are **unsettled** if two of them differ by more than the threshold, either in how often some node had some label, or in the average share of links that agreed. Chance alone makes gaps, and the more nodes there are the wider the widest is, so first try more draws: four times as many about halves them. A gap that won't shrink means that chains are stuck, as happens when very strong links meet conflicting pins or evidence. Settled chains are good evidence and not a guarantee, since they could all have missed the same labelings.
 
-That's a real risk where strong links meet strong evidence. A link of strength s lets go once in e^s sweeps, and the default starts pay no heed to evidence. So two nodes with a link of 15, and opposite evidence of e^30 each, often settle on agreeing, which is wrong. If your strengths reach about ln(draws), add a `:given` start with each node at the label that its evidence favors. With more than seven labels, also add `:all(label)` for the labels that you pin.
+That's a real risk where strong links meet strong evidence. A link of strength s lets go once in e^s sweeps, so if you choose your own starts, keep `:favorites` among them. With more than seven labels, add `:all(label)` for the labels that you pin.
 
 To see every sweep, make a chain with `Chain.new(model, seed, start)`, call `sweep()`, and read its `labels`, `agreeing_links` and `patches()`.
 

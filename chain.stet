@@ -6,12 +6,13 @@ import ./patches { Patch, are_patches_of, find_patches }
 import ./sweep { bond, relabel }
 
 // Where a chain begins. With `all`, a node that forbids the label gets a random one that it allows.
-pub type Start = random | all(Int) | given(List<Label>)
+// With `favorites`, each node has the label that its own evidence favors, and ties fall at random.
+pub type Start = random | all(Int) | given(List<Label>) | favorites
 
 // Whether a chain on this model can begin here.
 pub spec fn Start.suits(self, model: Model) -> Bool {
   match self {
-    :random => true
+    :random | :favorites => true
     :all(label) => 0 <= label < model.label_count
     :given(labels) => model.permits(labels)
   }
@@ -25,6 +26,8 @@ pub spec fn Start.leads_to(self, labels: [Label], model: Model) -> Bool {
       label == wanted or not model.allows(node, wanted)
     }
     :given(wanted) => labels == wanted
+    :favorites => labels.size == model.nodes.size
+      and every node, label in labels { model.nodes[node].favors(label, model.label_count) }
   }
 }
 
@@ -79,6 +82,7 @@ fn first_labels(model: Model, start: Start, edit rng: Rng) -> List<Label> {
       model.check_labeling(labels)
       labels
     }
+    :favorites => model.nodes.map(node => node.favorite_label(model.label_count, edit rng))
   }
 }
 

@@ -94,13 +94,17 @@ spec fn Outcome.report(self) -> Report {
 }
 
 // A random start, and then one for each label with that label everywhere. If there are more labels
-// than `most_labels`, it picks that many, evenly spaced.
+// than `most_labels`, it picks that many, evenly spaced. If there's evidence, `:favorites` follows.
 pub fn contrasting_starts(
   model: Model,
   most_labels: Count = default_uniform_starts,
 ) -> List<Start> {
-  claim result.size == 1 + min(model.label_count, most_labels) and result[0] == :random
-  claim every at in 1..result.size { result[at] is :all(_) and result[at].suits(model) }
+  spec uniform = min(model.label_count, most_labels)
+
+  claim result.size == 1 + uniform + Int(model.has_evidence()) and result[0] == :random
+  claim every at in 1..1 + uniform { result[at] is :all(_) }
+  claim every start in result { start.suits(model) }
+  claim result.has(:favorites) == model.has_evidence()
 
   // No two are the same.
   claim every later in 0..result.size {
@@ -110,6 +114,9 @@ pub fn contrasting_starts(
   count = min(model.label_count, most_labels)
   var starts: List<Start> = [:random]
   for at in 0..count { starts.push(:all(Int(i128(at) * model.label_count / count))) }
+
+  // Those can all bond nodes that the evidence would keep apart, and strong bonds don't let go.
+  if model.has_evidence() { starts.push(:favorites) }
   starts
 }
 

@@ -47,7 +47,7 @@ test "the defaults are those that the README lists" {
   }
 
   (:settled(found) | :unsettled(found)) = sample(pinned_grid())
-  for at, start in [Start.random, :all(0), :all(1), :all(2)] {
+  for at, start in [Start.random, :all(0), :all(1), :all(2), :favorites] {
     expect found.runs[at].labelings[0].labels == draws_by_hand(Settings {}, at, start)[1999]
   }
 }

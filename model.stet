@@ -64,6 +64,10 @@ internal data Node { allowed: List<Bool> = [], log_weights: List<F64> = [] }
 
 internal fn Node.allows(self, label: Size) -> Bool { label >= @allowed.size or @allowed[label] }
 
+fn Node.log_weight(self, label: Size) -> F64 {
+  if label < @log_weights.size { @log_weights[label] } else { 0.0 }
+}
+
 internal fn Node.is_indifferent(self) -> Bool { @allowed.is_empty() and @log_weights.is_empty() }
 
 internal spec fn Node.fits(self, label_count: Int) -> Bool {
@@ -77,6 +81,43 @@ internal fn Node.random_label(self, label_count: Count, edit rng: Rng) -> Label 
   if @allowed.is_empty() { return u32(rng.below(label_count)) }
   choices = List.filled_by(label_count, label => u32(label)).filter(label => @allows(label))
   choices[rng.below(choices.size)]
+}
+
+// Returns the allowed label that has the most weight. In a tie, each is equally likely.
+internal fn Node.favorite_label(self, label_count: Count, edit rng: Rng) -> Label {
+  proved require any label in 0..label_count { @allows(label) }
+
+  claim @favors(result, label_count)
+
+  if @log_weights.is_empty() { return @random_label(label_count, edit rng) }
+  var choices = List<Label>(), largest = -F64.infinity()
+  for label in 0..label_count {
+    invariant not largest.is_nan()
+    invariant every done in 0..label { not (@allows(done) and @log_weight(done) > largest) }
+    invariant every choice in choices {
+      choice < label and @allows(choice) and not @log_weight(choice) < largest
+    }
+
+    invariant choices.size > 0
+      or (largest == -F64.infinity() and every done in 0..label { not @allows(done) })
+
+    if not @allows(label) or @log_weight(label) < largest { continue }
+    if @log_weight(label) > largest {
+      largest = @log_weight(label)
+      choices.clear()
+    }
+
+    choices.push(u32(label))
+  }
+
+  choices[rng.below(choices.size)]
+}
+
+// Whether the node allows this label, and no other that it allows has more weight.
+internal spec fn Node.favors(self, label: Size, label_count: Count) -> Bool {
+  label < label_count and @allows(label) and every other in 0..label_count {
+    not (@allows(other) and @log_weight(other) > @log_weight(label))
+  }
 }
 
 pub type Model {
@@ -147,6 +188,8 @@ pub fn Model.link_count(self) -> Size { @links.size }
 pub fn Model.allows(self, node: Int, label: Int) -> Bool {
   0 <= node < @nodes.size and 0 <= label < @label_count and @nodes[node].allows(label)
 }
+
+internal fn Model.has_evidence(self) -> Bool { @nodes.any(node => not node.log_weights.is_empty()) }
 
 // Links two nodes, which makes a labeling e^strength times as likely if they agree in it.
 pub fn Model.link(edit self, a: Int, b: Int, strength: F64) fails ModelError {

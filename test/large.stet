@@ -34,14 +34,15 @@ fn is_sound(labeling: Labeling) -> Bool {
 }
 
 // Ten draws are far too few for a million frequencies to agree, so each shape has to be unsettled.
-// The last chain begins with the pinned label everywhere, so its links soon agree as they should.
+// The fifth chain begins with the pinned label everywhere, so its links soon agree as they should.
 fn passes(name: Str, take model: Model, agreement: F64? = none) -> Bool {
   model.pin(0, 3)
+  chains = clumps.contrasting_starts(model).size
   start = Clock.monotonic()
   outcome = clumps.sample(model, Settings { burn_in: 10, draws: 10 })
-  Console.print("{name}: 5 chains of 20 sweeps in {Clock.monotonic() - start}")
+  Console.print("{name}: {chains} chains of 20 sweeps in {Clock.monotonic() - start}")
   outcome is :unsettled(report)
-    and report.labelings().size == 5
+    and report.labelings().size == chains
     and report.labelings().all(is_sound)
     and (agreement is not some(exact) or report.runs[4].agreement().is_near(exact, 0.003))
 }

@@ -96,7 +96,8 @@ test "a report matches what its labelings show" (sketch: Sketch, seed: Int, tent
   outcome = sample(plain.model(), settings)
   report = report_of(outcome)
   labelings = report.labelings()
-  expect labelings.size == 40
+  draws = if sketch.nodes.any(known => known is :favors(_) | :ranks(_)) { 50 } else { 40 }
+  expect labelings.size == draws
   for labeling in labelings {
     expect plain.is_allowed(labeling.labels)
     expect labeling.agreeing_links == plain.agreeing_links(labeling.labels)
@@ -106,7 +107,7 @@ test "a report matches what its labelings show" (sketch: Sketch, seed: Int, tent
   var unsettled_nodes = List<Int>()
   for node in 0..6 {
     counts = [0, 1, 2].map(label => labelings.count(drawn => drawn.labels[node] == label))
-    expect report.frequencies(node) == counts.map(count => F64(count) / 40.0)
+    expect report.frequencies(node) == counts.map(count => F64(count) / F64(draws))
     likeliest = Int(report.likeliest_labels()[node])
     expect counts.find_where(count => count == counts.max()) == likeliest
     for label in 0..3 {
@@ -147,6 +148,14 @@ test "the default starts cover each label, or a spread of them if there are many
   expect contrasting_starts(Model.new(1, 13))[1..] == [0, 1, 3, 5, 7, 9, 11].map(n => Start.all(n))
 }
 
+test "the default starts end with the nodes' favorites, once there's evidence" {
+  var model = Model.new(2, 2)
+  model.pin(0, 1)
+  expect contrasting_starts(model) == [:random, :all(0), :all(1)]
+  model.add_evidence(1, [1.0, 2.0])
+  expect contrasting_starts(model) == [:random, :all(0), :all(1), :favorites]
+}
+
 test "a graph with no nodes, or with one label, is settled at once" {
   model = each(Model.new(0, 3), Model.grid(2, 2, 1, 1.0))
   expect sample(model, Settings { draws: 1, threshold: 0.0 }) is :settled(_)
@@ -177,7 +186,7 @@ test "the README's example gives the answer that it shows" {
   expect outcome is :settled(_)
   report = report_of(outcome)
   expect report.likeliest_labels() == [2, 2, 2, 0, 0]
-  expect report.frequencies(2).map(share => share.round_to(2)) == [0.47, 0.0, 0.53]
+  expect report.frequencies(2).map(share => share.round_to(2)) == [0.48, 0.0, 0.52]
   drawn = report.labelings()[0]
   expect drawn.labels == [2, 0, 0, 1, 1] and drawn.patches.map(patch => patch.size) == [2, 2, 1]
 }

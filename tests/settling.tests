@@ -18,9 +18,8 @@ test "two towns with opposite leanings aren't reported as sharing one opinion" {
     model.add_evidence(30 + a, [0.2, 0.8])
   }
 
-  if sample(model, Settings { seed: each(0..8) }) is :settled(report) {
-    expect report.frequencies(0)[0] > 0.99 and report.frequencies(30)[1] > 0.99
-  }
+  expect sample(model, Settings { seed: each(0..8) }) is not :settled(report)
+    or (report.frequencies(0)[0] > 0.99 and report.frequencies(30)[1] > 0.99)
 }
 
 // These are far enough apart that a link either changes every few sweeps, or never does.

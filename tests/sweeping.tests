@@ -118,6 +118,13 @@ test "bans and evidence are honored among hundreds of labels" {
   expect follows(chain.labels, label_count, shares_of(weights))
 }
 
+test "a start at the favorites takes each node's best allowed labels alike" (known: Knowledge) {
+  weights = known.weights()
+  model = Plain { links: [], weights: List.filled(3000, weights) }.model()
+  best = shares_of(weights.map(weight => F64(Int(weights.all(other => other <= weight)))))
+  expect follows(Chain.new(model, 1, :favorites).labels, 3, best)
+}
+
 test "a cluster of several nodes can take any of many labels" {
   var model = Model.new(6000, 40)
   for node in 0..6000 by 2 { model.link(node, node + 1, 1000.0) }
