@@ -22,6 +22,28 @@ test "two towns with opposite leanings aren't reported as sharing one opinion" {
     or (report.frequencies(0)[0] > 0.99 and report.frequencies(30)[1] > 0.99)
 }
 
+// The link is worth e^100, and the evidence against it only e^60.
+test "a node that's tied to a pin isn't reported as leaving it, whichever of 20 labels it has" {
+  pinned = each(1..20)
+  var model = Model.new(2, 20)
+  model.link(0, 1, 100.0)
+  model.pin(0, pinned)
+  model.add_log_evidence(1, List.filled_by(20, label => if label == 0 { 60.0 } else { 0.0 }))
+  expect sample(model) is not :settled(report) or report.frequencies(1)[pinned] > 0.99
+}
+
+// With ten labels, one big patch and an even mix are both stable here, as in sampling.tests.
+test "labels that every node forbids don't hide chains that would disagree" {
+  label_count = each(11, 100)
+  var model = Model.new(200, label_count)
+  for a in 0..200 {
+    for b in 0..a { model.link(a, b, 5.1 / 200.0) }
+    model.add_evidence(a, List.filled_by(label_count, label => F64(Int(1 <= label <= 10))))
+  }
+
+  expect sample(model, Settings { burn_in: 0, draws: 200, threshold: 0.25 }) is :unsettled(_)
+}
+
 // These are far enough apart that a link either changes every few sweeps, or never does.
 table Strength | value: F64 {
   weak         | 1.0
