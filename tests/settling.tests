@@ -81,7 +81,7 @@ test "two linked nodes settle on the truth or not at all, whatever is known of t
   ends: [End; 2],
   seed: Int,
 ) {
-  label_count = each(2, 3, 7)
+  label_count = each(2, 3, 7, 8, 30)
   strength = each(Strength.all)
   plain = Plain {
     links: [(0, 1, strength.value)],
