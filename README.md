@@ -67,6 +67,7 @@ A call that makes no sense, or would leave a node with no label, fails with a `M
 | `:random` | Each node has any label that it allows. | Always |
 | `:all(label)` | Every node that allows the label has it. | For each label, up to seven of them |
 | `:favorites` | Each node has the label that its own evidence favors, and ties fall at random. | If there's evidence |
+| `:joined` | Linked nodes agree as far as pins and bans let them, strongest link first. | If there are pins or bans, and more than seven labels |
 | `:given(labels)` | The labeling that you give. | No |
 
 | In a report | What it is |
@@ -79,7 +80,7 @@ A call that makes no sense, or would leave a node with no label, fails with a `M
 
 Chains are **unsettled** if two of them differ by more than the threshold, either in how often some node had some label, or in the average share of links that agreed. Chance alone makes gaps, and the more nodes there are the wider the widest is, so first try more draws: four times as many about halves them. A gap that won't shrink means that chains are stuck, as happens when very strong links meet conflicting pins or evidence. Settled chains are good evidence and not a guarantee, since they could all have missed the same labelings.
 
-That's a real risk where strong links meet strong evidence. A link of strength s lets go once in e^s sweeps, so if you choose your own starts, keep `:favorites` among them. With more than seven labels, add `:all(label)` for the labels that you pin.
+That's a real risk where strong links meet strong evidence. A link of strength s lets go once in e^s sweeps, so if you choose your own starts, keep `:favorites` and `:joined` among them. With more than seven labels, `:joined` tries just one side wherever strong links lead to pins that conflict, so add `:all(label)` for each of those pins.
 
 To see every sweep, make a chain with `Chain.new(model, seed, start)`, call `sweep()`, and read its `labels`, `agreeing_links` and `patches()`.
 

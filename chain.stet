@@ -1,18 +1,20 @@
 // A labeling that changes a sweep at a time.
 
 import random { Rng }
+import ./join { join }
 import ./model { Label, Link, Model, ModelError, count_agreeing }
 import ./patches { Patch, are_patches_of, find_patches }
 import ./sweep { bond, relabel }
 
 // Where a chain begins. With `all`, a node that forbids the label gets a random one that it allows.
 // With `favorites`, each node has the label that its own evidence favors, and ties fall at random.
-pub type Start = random | all(Int) | given(List<Label>) | favorites
+// With `joined`, linked nodes agree as far as pins and bans let them, strongest link first.
+pub type Start = random | all(Int) | given(List<Label>) | favorites | joined
 
 // Whether a chain on this model can begin here.
 pub spec fn Start.suits(self, model: Model) -> Bool {
   match self {
-    :random | :favorites => true
+    :random | :favorites | :joined => true
     :all(label) => 0 <= label < model.label_count
     :given(labels) => model.permits(labels)
   }
@@ -21,7 +23,7 @@ pub spec fn Start.suits(self, model: Model) -> Bool {
 // Whether a chain that begins here may have these labels at first.
 pub spec fn Start.leads_to(self, labels: [Label], model: Model) -> Bool {
   match self {
-    :random => true
+    :random | :joined => true
     :all(wanted) => every node, label in labels {
       label == wanted or not model.allows(node, wanted)
     }
@@ -83,6 +85,10 @@ fn first_labels(model: Model, start: Start, edit rng: Rng) -> List<Label> {
       labels
     }
     :favorites => model.nodes.map(node => node.favorite_label(model.label_count, edit rng))
+    :joined => {
+      roots = join(model, edit rng)
+      relabel(model, roots, edit rng)
+    }
   }
 }
 

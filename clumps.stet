@@ -94,17 +94,20 @@ spec fn Outcome.report(self) -> Report {
 }
 
 // A random start, and then one for each label with that label everywhere. If there are more labels
-// than `most_labels`, it picks that many, evenly spaced. If there's evidence, `:favorites` follows.
+// than `most_labels`, it picks that many, evenly spaced. If there's evidence, `:favorites` follows,
+// and if labels were left out of a model that has pins or bans, so does `:joined`.
 pub fn contrasting_starts(
   model: Model,
   most_labels: Count = default_uniform_starts,
 ) -> List<Start> {
   spec uniform = min(model.label_count, most_labels)
+  spec needs_joining = most_labels < model.label_count and model.has_bans()
 
-  claim result.size == 1 + uniform + Int(model.has_evidence()) and result[0] == :random
+  claim result.size == 1 + uniform + Int(model.has_evidence()) + Int(needs_joining)
+  claim result[0] == :random
   claim every at in 1..1 + uniform { result[at] is :all(_) }
   claim every start in result { start.suits(model) }
-  claim result.has(:favorites) == model.has_evidence()
+  claim result.has(:favorites) == model.has_evidence() and result.has(:joined) == needs_joining
 
   // No two are the same.
   claim every later in 0..result.size {
@@ -117,6 +120,9 @@ pub fn contrasting_starts(
 
   // Those can all bond nodes that the evidence would keep apart, and strong bonds don't let go.
   if model.has_evidence() { starts.push(:favorites) }
+
+  // The only labels that some nodes can agree on may be among those that were left out.
+  if count < model.label_count and model.has_bans() { starts.push(:joined) }
   starts
 }
 

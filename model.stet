@@ -191,6 +191,8 @@ pub fn Model.allows(self, node: Int, label: Int) -> Bool {
 
 internal fn Model.has_evidence(self) -> Bool { @nodes.any(node => not node.log_weights.is_empty()) }
 
+internal fn Model.has_bans(self) -> Bool { @nodes.any(node => not node.allowed.is_empty()) }
+
 // Links two nodes, which makes a labeling e^strength times as likely if they agree in it.
 pub fn Model.link(edit self, a: Int, b: Int, strength: F64) fails ModelError {
   claim succeeds == (0 <= a < @nodes.size and 0 <= b < @nodes.size and is_strength(strength))

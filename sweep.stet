@@ -193,6 +193,6 @@ fn Ballot.draw(edit self, edit rng: Rng) -> Label {
   // The weights are relative to the largest, or a large cluster's would all round to 0.
   @weights.clear()
   for label in @choices { @weights.push((@log_weights[label] - largest).exp()) }
-  at = rng.weighted(@weights) else panic("a cluster allows the label that it already has")
+  at = rng.weighted(@weights) else panic("nodes are only bonded if they allow some label in common")
   @choices[at]
 }

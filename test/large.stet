@@ -1,7 +1,7 @@
 // Samples a million nodes, in the shapes that are hardest on the clustering: a grid near its
 // critical strength with evidence at every cell, one long path, and one hub.
 
-import clumps { Labeling, Model, Settings }
+import clumps { Chain, Labeling, Model, Settings }
 import random
 
 const side = 1000
@@ -50,10 +50,18 @@ fn passes(name: Str, take model: Model, agreement: F64? = none) -> Bool {
 // In a graph with no cycles, each link agrees independently of the others.
 fn agreement_in_a_tree(strength: F64) -> F64 { strength.exp() / (strength.exp() + 3.0) }
 
+// Each pin has a label of its own, so a joined start has to have just one patch for each.
+fn joins_around_pins() -> Bool {
+  var model = Model.grid(side, side, 200, 1.0)
+  for label in 0..200 { model.pin(label * 4999, label) }
+  Chain.new(model, 1, :joined).patches().size == 200
+}
+
 fn main() -> u8 {
   all_pass = passes("grid", grid())
     and passes("path", path(), agreement_in_a_tree(30.0))
     and passes("hub", hub(), agreement_in_a_tree(2.0))
+    and joins_around_pins()
 
   if all_pass { 0 } else { 1 }
 }

@@ -156,6 +156,14 @@ test "the default starts end with the nodes' favorites, once there's evidence" {
   expect contrasting_starts(model) == [:random, :all(0), :all(1), :favorites]
 }
 
+test "the default starts join the nodes, if there are bans and some labels have no start" {
+  var model = Model.new(2, 3)
+  expect contrasting_starts(model, 1) == [:random, :all(0)]
+  model.forbid(0, 1)
+  expect contrasting_starts(model, 1) == [:random, :all(0), :joined]
+  expect not contrasting_starts(model, 3).has(:joined)
+}
+
 test "a graph with no nodes, or with one label, is settled at once" {
   model = each(Model.new(0, 3), Model.grid(2, 2, 1, 1.0))
   expect sample(model, Settings { draws: 1, threshold: 0.0 }) is :settled(_)
