@@ -89,7 +89,7 @@ A sweep of a 1000 by 1000 grid with four labels takes about 40 ms on one core, o
 ## What's proved, and what's tested
 **Proved,** for calls that return, and taking Stet's libraries to work as documented:
 - **Sound input is accepted, and nothing else is.** That covers making a model or a grid, links, pins, bans, evidence, `Chain.new` and `sample`. A call that's refused changes nothing.
-- **The model holds the links and bans that it was given.** `link` adds one link between its two nodes, with a bond chance of 1 - e^-strength. A pin leaves its node just that label. `forbid`, a weight of 0 and a log weight of minus infinity remove just that label, and no later call brings one back. What other weights do is only tested.
+- **The model holds the links and bans that it was given.** `link` adds one link between its two nodes, with a bond chance of 1 - e^-strength, and a grid links each pair of neighbors once, and nothing else. A pin leaves its node just that label. `forbid`, a weight of 0 and a log weight of minus infinity remove just that label, and no later call brings one back. What other weights do is only tested.
 - **Pinned nodes never change, and no node has a label that it forbids.** That covers a chain at its start and after every sweep, a report's labelings and its likeliest labels. A forbidden label's frequency is 0.
 - **The running count of agreeing links equals a fresh count,** in a chain and in each labeling.
 - **`sample` follows its settings.** There's a chain for each start, which begins there, discards `burn_in` sweeps and counts the next `draws`. It keeps `labelings_per_chain` of those, evenly spaced and ending with the last. That a random start is random is only tested.
@@ -103,7 +103,6 @@ The claims speak of a chain's history of labelings, which only proofs can see, s
 **Only tested:**
 - **Labelings come up as often as they should.** No proof says which of its allowed labels a cluster draws, or when a link bonds. Chains are compared with exact chances on small graphs, with Onsager's solution on a critical grid, and with a million-node path and hub. Single sweeps are checked with up to 2^32 - 1 labels, with links from 0.002 to 50, and with strong evidence that nearly cancels.
 - Evidence multiplies, in any order with pins and bans, and weights from 1e-320 to 1e300 keep their ratios.
-- A grid links each cell to its neighbors.
 - The default starts are evenly spaced over the labels, and `labelings()` is in the order of the chains.
 - A seed repeats its answer, other seeds and other chains get other numbers, and chains that run side by side match those that are swept one at a time.
 

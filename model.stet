@@ -168,16 +168,35 @@ pub fn Model.grid(width: Int, height: Int, label_count: Int, strength: F64) -> M
 
   claim if succeeds { result.is_blank(width * height, label_count) }
 
+  // Just the neighbors are linked, and no pair of them twice.
+  claim if succeeds {
+    are_grid_links(result.links, width, width * height, strength)
+  }
+
   if width < 0 or height < 0 { fail ModelError.bad_grid_size(width, height) }
   node_count = width.checked_mul(height) else fail ModelError.bad_grid_size(width, height)
   var model = Model.new(node_count, label_count)
   check_strength(strength)  // A grid of one cell has no link to refuse it.
   for node in 0..node_count {
+    invariant are_grid_links(model.links, width, node, strength)
+
     if node % width > 0 { model.link(node - 1, node, strength) }
     if node >= width { model.link(node - width, node, strength) }
   }
 
   model
+}
+
+// Whether each cell before `end` is linked once to the cell on its left and once to the one above
+// it, and there are no other links.
+spec fn are_grid_links(links: [Link], width: Int, end: Int, strength: F64) -> Bool {
+  (every link in links { link.joins(link.a, link.b, strength) }) and every a: Int {
+    every b: Int {
+      links.count(link => link.a == a and link.b == b) == Int(
+        0 <= a < b < end and width > 0 and (b - a == width or (b - a == 1 and b % width > 0))
+      )
+    }
+  }
 }
 
 pub fn Model.node_count(self) -> Size { @nodes.size }
