@@ -42,6 +42,15 @@ pub fn Report.labelings(self) -> List<Labeling> {
   claim result.size == @runs.sum(run => run.labelings.size)
   claim every labeling in result { labeling.is_of(@model()) }
 
+  // Each is one that a chain drew, and not just one that the model allows.
+  claim every labeling in result {
+    any run in @runs { run.labelings.has(labeling) }
+  }
+
+  claim every run in @runs {
+    every labeling in run.labelings { result.has(labeling) }
+  }
+
   @runs.flat_map(run => run.labelings)
 }
 
