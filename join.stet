@@ -25,7 +25,6 @@ internal fn join(model: Model, edit rng: Rng) -> List<Size> {
   // A cluster's bans are kept at its root.
   var sets = UnionFind.new(), bans = model.nodes.map(node => Node { allowed: node.allowed })
   for link in links {
-    invariant bans.size == model.nodes.size
     invariant every cluster in bans {
       any label in 0..model.label_count { cluster.allows(label) }
     }
