@@ -80,7 +80,9 @@ A call that makes no sense, or would leave a node with no label, fails with a `M
 
 Chains are **unsettled** if two of them differ by more than the threshold, either in how often some node had some label, or in the average share of links that agreed. Chance alone makes gaps, and the more nodes there are the wider the widest is, so first try more draws: four times as many about halves them. A gap that won't shrink means that chains are stuck, as happens when very strong links meet conflicting pins or evidence. Settled chains are good evidence and not a guarantee, since they could all have missed the same labelings.
 
-That's a real risk where strong links meet strong evidence. A link of strength s lets go once in e^s sweeps, so if you choose your own starts, keep `:favorites` and `:joined` among them. With more than seven labels, `:joined` tries just one side wherever strong links lead to pins that conflict, so add `:all(label)` for each of those pins.
+Links whose strengths add up to s all let go together once in e^s sweeps, so twenty links of strength 1 can hold two groups together for good, against any evidence. Only a chain that begins with them apart shows that up, so if you choose your own starts, add them to `contrasting_starts(model)`. Two ways to be wrongly settled are known:
+- With more than seven labels, `:joined` tries just one side where strong links lead to pins that conflict. Add `:all(label)` for each of those pins.
+- Agreement is averaged over all links. So a region with no evidence, which is one patch in one chain and in pieces in another, goes unseen if it has a small share of the links. Compare the chains' patches, or sample it by itself.
 
 To see every sweep, make a chain with `Chain.new(model, seed, start)`, call `sweep()`, and read its `labels`, `agreeing_links` and `patches()`.
 
@@ -92,9 +94,9 @@ A sweep of a 1000 by 1000 grid with four labels takes about 40 ms on one core, o
 - **The model holds the links and bans that it was given.** `link` adds one link between its two nodes, with a bond chance of 1 - e^-strength, and a grid links each pair of neighbors once, and nothing else. A pin leaves its node just that label. `forbid`, a weight of 0 and a log weight of minus infinity remove just that label, and no later call brings one back. What other weights do is only tested.
 - **Pinned nodes never change, and no node has a label that it forbids.** That covers a chain at its start and after every sweep, a report's labelings and its likeliest labels. A forbidden label's frequency is 0.
 - **The running count of agreeing links equals a fresh count,** in a chain and in each labeling.
-- **`sample` follows its settings.** There's a chain for each start, which begins there, discards `burn_in` sweeps and counts the next `draws`. It keeps `labelings_per_chain` of those, evenly spaced and ending with the last. That a random start is random is only tested.
-- **A report describes those draws.** Frequencies, likeliest labels, each run's agreement, every gap and the list of unsettled nodes are what a recount of the draws gives, with shares divided as floats.
-- **`sample` returns `:unsettled` exactly when some two chains' draws differ by more than the threshold.** That doesn't make a settled answer right.
+- **`sample` follows its settings.** There's a chain for each start, which begins there, discards `burn_in` sweeps and counts the next `draws`. It keeps `labelings_per_chain` of those, evenly spaced and ending with the last. A `:favorites` start gives each node an allowed label of the greatest weight that the model holds. That random starts and ties are random, and which nodes `:joined` joins, are only tested.
+- **A report describes those draws.** Frequencies, likeliest labels, each run's agreement, every gap and the list of unsettled nodes are what a recount of the draws gives, with shares divided as floats. `labelings()` has the ones that the chains kept, and no others.
+- **`sample` returns `:unsettled` exactly when some two chains' draws differ by more than the threshold,** in a label's frequency at a node or in their average agreement. That doesn't make a settled answer right.
 - **Patches are the largest groups that agreeing links connect.** Each is listed once, largest first, with its label, size and first node, and their sizes add up to the number of nodes.
 - **No index is out of range and no integer overflows unnoticed,** and each chain's run comes to an end. The panics that remain are listed below.
 
@@ -102,11 +104,12 @@ The claims speak of a chain's history of labelings, which only proofs can see, s
 
 **Only tested:**
 - **Labelings come up as often as they should.** No proof says which of its allowed labels a cluster draws, or when a link bonds. Chains are compared with exact chances on small graphs, with Onsager's solution on a critical grid, and with a million-node path and hub. Single sweeps are checked with up to 2^32 - 1 labels, with links from 0.002 to 50, and with strong evidence that nearly cancels.
-- Evidence multiplies, in any order with pins and bans, and weights from 1e-320 to 1e300 keep their ratios.
-- The default starts are evenly spaced over the labels, and `labelings()` is in the order of the chains.
+- The default starts show up stuck chains. Two linked nodes, with drawn evidence and bans and up to 30 labels, either settle on their exact chances or don't settle.
+- Evidence of ordinary size multiplies, in any order with pins and bans, and weights from 1e-320 to 1e300 keep their ratios.
+- The default `:all` starts are evenly spaced over the labels, and `labelings()` is in the order of the chains.
 - A seed repeats its answer, other seeds and other chains get other numbers, and chains that run side by side match those that are swept one at a time.
 
 **Checked at run time,** with a panic:
-- The node whose frequencies you ask for exists.
+- The node whose frequencies you ask for exists, and a `most_labels` that you give `contrasting_starts` is from 0 to 2^32 - 1.
 - Each cluster has a label to draw and a finite total weight, and each node has a likeliest label. Only a bug here could break those.
 - A total of draws or of agreeing links stays below 2^63.
