@@ -103,3 +103,47 @@ test "two linked nodes settle on the truth or not at all, whatever is known of t
     }
   }
 }
+
+// Thirty people who are all linked. Node 2 is pinned to 6, and those after it lean that way too.
+fn town() -> Model {
+  var model = Model.new(30, 10)
+  for a in 0..30 {
+    for b in a + 1..30 { model.link(a, b, 1.0) }
+    if a >= 3 {
+      model.add_evidence(a, List.filled_by(10, label => if label == 6 { 1.5 } else { 1.0 }))
+    }
+  }
+
+  model.pin(2, 6)
+  model
+}
+
+// The two pins win by about e^16.
+test "a town with ten opinions isn't reported as siding with one pin against two" {
+  var model = town()
+  for node in 0..2 { model.pin(node, 3) }
+  expect sample(model, Settings { seed: each(0..100) }) is not :settled(report)
+    or report.frequencies(10)[3] >= 0.9
+}
+
+test "a town with ten opinions isn't reported as siding with one pin against two bans" {
+  var model = town()
+  for label in [0, 1, 2, 4, 5, 6, 7, 8] {
+    for node in 0..2 { model.forbid(node, label) }
+  }
+
+  expect sample(model, Settings { seed: each(0..100) }) is not :settled(report)
+    or report.frequencies(10)[6] <= 0.1
+}
+
+// Label 41 is worth e^100 to node 0, and label 43 only e^80.
+test "a node between two pins isn't reported as taking the weaker side, among 100 labels" {
+  var model = Model.new(3, 100)
+  model.pin(1, 41)
+  model.pin(2, 43)
+  model.link(0, 1, 100.0)
+  model.link(0, 2, 50.0)
+  model.add_log_evidence(0, List.filled_by(100, label => if label == 43 { 30.0 } else { 0.0 }))
+  expect sample(model, Settings { seed: each(0..40) }) is not :settled(report)
+    or report.frequencies(0)[41] >= 0.9
+}
