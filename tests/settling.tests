@@ -2,6 +2,7 @@
 // unsettled answer or a right one.
 
 import clumps { Model, Settings, sample }
+import ./chances { shares_of }
 import ./plain { Plain }
 
 // Splitting up costs the towns e^20, and gains them 4^30, which is about e^42.
@@ -146,4 +147,61 @@ test "a node between two pins isn't reported as taking the weaker side, among 10
   model.add_log_evidence(0, List.filled_by(100, label => if label == 43 { 30.0 } else { 0.0 }))
   expect sample(model, Settings { seed: each(0..40) }) is not :settled(report)
     or report.frequencies(0)[41] >= 0.9
+}
+
+// Some nodes that are each linked to node 0, and allow only this label, or it and a spare one.
+// Labels are taken modulo the number of labels.
+data Side { label: u8, spare: u8?, size: SideSize, strength: Strength }
+type SideSize = Int where 1 <= it <= 2
+
+// Node 0 has evidence for the first side's label, so that's where stuck chains would gather.
+fn contest(sides: [Side], pull: Pull, label_count: Int) -> Plain {
+  var links = List<(Int, Int, F64)>()
+  var weights: List<List<F64>> = [
+    End { favorite: sides[0].label, pull, ban: :nothing }.weights(label_count),
+  ]
+  for side in sides {
+    ban: Ban = :all_but(side.label, side.spare else side.label)
+    for _ in 0..side.size {
+      links.push((0, weights.size, side.strength.value))
+      weights.push(End { favorite: 0, pull: :absent, ban }.weights(label_count))
+    }
+  }
+
+  Plain { links, weights }
+}
+
+// Once node 0 has a label, the others are independent, so each can be summed over by itself.
+fn chances_at_the_hub(plain: Plain) -> List<F64> {
+  var weights = plain.weights[0]
+  for (_, node, strength) in plain.links {
+    for label in 0..weights.size {
+      var total = 0.0
+      for other, weight in plain.weights[node] {
+        total += if other == label { weight * strength.exp() } else { weight }
+      }
+
+      weights[label] *= total
+    }
+  }
+
+  shares_of(weights)
+}
+
+test "a node that two sides compete for settles on the truth or not at all" (
+  sides: [Side; 2],
+  pull: Pull,
+  seed: Int,
+) {
+  // Beyond 32 labels, only the pinned ones are sure of a start.
+  label_count = each(3, 8, 19, 32, 70)
+  pinned = sides.map(side => Side { ..side, spare: none })
+  plain = contest(if label_count <= 32 { sides[..] } else { pinned[..] }, pull, label_count)
+  match sample(plain.model(), Settings { seed, threshold: 0.25 }) {
+    :unsettled(_) => expect sides.any(side => side.strength != :weak)
+    :settled(report) => {
+      exact = chances_at_the_hub(plain)
+      for label, share in report.frequencies(0) { expect share.is_near(exact[label], 0.15) }
+    }
+  }
 }
