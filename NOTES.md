@@ -2,7 +2,6 @@
 
 ## Open questions about the spec
 - **Should each link's agreement be compared, and not just the average over all links?** Today a region can be outvoted by the rest of the graph. Take 400 nodes that are all linked, with ten labels and a strength of 5.1/400. One chain's largest patch has about 60 of them and the others' have about 370, which is reported as unsettled. Put 1500 more nodes beside them, all linked very weakly to each other, and it's reported as settled. A gap for each link would show it. That would cost each chain four bytes a link and another pass in each sweep, and chance alone would leave more runs unsettled.
-- **Should every pinned label get a start of its own?** With more than seven labels, one `:joined` start stands in for those that are left out, and it tries just one side where pins compete. Take 20 labels and a node with links of 100 and 50 to pins at labels 1 and 3, and evidence of e^30 for label 3. It settles on 3, which is wrong, for about a third of seeds. A start for each pinned label would show it, but the number of chains would then have no limit.
 - **Should evidence beyond about e^1e15 be refused, or added exactly?** Today it's accepted, and rounds away small differences between the labels that it's against. That only matters if its own label is then overruled. Log weights of `[1e17, 0, ln 3]` and then a ban on label 0 leave even chances, where the ban first leaves 1 to 3. Refusing it would turn away the common -1e30 for "impossible", and exact sums would slow every sweep.
 - **What does it mean for chains to disagree?** The spec names a threshold but no measure. Here it's the widest gap between two chains, either in how often a node has a label or in the average share of links that agree. Both run from 0 to 1, and one threshold covers them. The second is there because, with no evidence, an ordered chain and a disordered one give the same label frequencies.
 - **May a link favor disagreement?** Here it may not. The spec only speaks of agreement, and Swendsen-Wang bonds have no meaning for a negative strength.
@@ -22,6 +21,8 @@
 - Chances are floats. From a strength of about 37.4 up, a link whose ends agree always bonds, so all such links act alike: evidence of any size can't part their ends, and they don't pull together ends that disagree. A `:joined` start takes such links, like any others of equal strength, in a random order.
 - Log weights are floats too. They're kept relative to the node's largest and added up over a cluster, and one that's 1e16 times another rounds it away.
 - Evidence that's added to a node twice is multiplied. Any evidence adds `:favorites` to the default starts, even if its weights are all equal.
+- A weight of 0 is a ban, and a node that bans leave just one label counts as pinned to it.
+- The default `:all` starts are in the order of their labels. If there's room for just some of the pinned labels, those are evenly spaced among the pinned ones, however many nodes each has. Any room that's left goes to labels that are evenly spaced among the rest.
 - A pin can be repeated, but not moved or removed. Copy the model before pinning to try another.
 - A graph may have no nodes. Nodes, labels and draws each number fewer than 2^32.
 - With the start `:all(label)`, a node that forbids the label begins with a random one that it allows. A `:given` start that breaks a pin or a ban is refused.

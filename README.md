@@ -65,10 +65,14 @@ A call that makes no sense, or would leave a node with no label, fails with a `M
 | Start | Where the chain begins | Used by default |
 |-|-|-|
 | `:random` | Each node has any label that it allows. | Always |
-| `:all(label)` | Every node that allows the label has it. | For each label, up to seven of them |
+| `:all(label)` | Every node that allows the label has it. | For each label, up to 32 of them if there are pins or bans, and otherwise up to seven |
 | `:favorites` | Each node has the label that its own evidence favors, and ties fall at random. | If there's evidence |
-| `:joined` | Linked nodes agree as far as pins and bans let them, strongest link first. | If there are pins or bans, and more than seven labels |
+| `:joined` | Linked nodes agree as far as pins and bans let them, strongest link first. | If there are pins or bans, and more than 32 labels |
 | `:given(labels)` | The labeling that you give. | No |
+
+If there are more labels than `:all` starts, those that nodes are pinned to are chosen first. `contrasting_starts(model, most_labels)` gives the same starts with a limit of your own, and has `:joined` if that leaves out any label of a model with pins or bans.
+
+**Beyond 32 labels, a run can still be wrongly settled** on a model with pins or bans. The label that should win may have no start, if bans alone single it out or more than 32 labels are pinned, and `:joined` tries just one side where they compete. So set `starts` to `contrasting_starts(model, most_labels: model.label_count)`. If that's too many chains, add `:all(label)` to the default starts for each label that your pins and bans favor.
 
 | In a report | What it is |
 |-|-|
@@ -80,13 +84,12 @@ A call that makes no sense, or would leave a node with no label, fails with a `M
 
 Chains are **unsettled** if two of them differ by more than the threshold, either in how often some node had some label, or in the average share of links that agreed. Chance alone makes gaps, and the more nodes there are the wider the widest is, so first try more draws: four times as many about halves them. A gap that won't shrink means that chains are stuck, as happens when very strong links meet conflicting pins or evidence. Settled chains are good evidence and not a guarantee, since they could all have missed the same labelings.
 
-Links whose strengths add up to s all let go together once in e^s sweeps, so twenty links of strength 1 can hold two groups together for good, against any evidence. Only a chain that begins with them apart shows that up, so if you choose your own starts, add them to `contrasting_starts(model)`. Two ways to be wrongly settled are known:
-- With more than seven labels, `:joined` tries just one side where strong links lead to pins that conflict. Add `:all(label)` for each of those pins.
+Links whose strengths add up to s all let go together once in e^s sweeps, so twenty links of strength 1 can hold two groups together for good, against any evidence. Only a chain that begins with them apart shows that up, so if you choose your own starts, add them to `contrasting_starts(model)`. Another way to be wrongly settled is known:
 - Agreement is averaged over all links. So a region with no evidence, which is one patch in one chain and in pieces in another, goes unseen if it has a small share of the links. Compare the chains' patches, or sample it by itself.
 
 To see every sweep, make a chain with `Chain.new(model, seed, start)`, call `sweep()`, and read its `labels`, `agreeing_links` and `patches()`.
 
-A sweep of a 1000 by 1000 grid with four labels takes about 40 ms on one core, or 75 ms with evidence at every cell. Each chain in `sample` keeps four bytes for each label at each node.
+A sweep of a 1000 by 1000 grid with four labels takes about 40 ms on one core, or 75 ms with evidence at every cell. Each chain in `sample` keeps four bytes for each label at each node, so 32 labels and a pin make 33 chains, and about 4 kB a node.
 
 ## What's proved, and what's tested
 **Proved,** for calls that return, and taking Stet's libraries to work as documented:
@@ -95,6 +98,7 @@ A sweep of a 1000 by 1000 grid with four labels takes about 40 ms on one core, o
 - **Pinned nodes never change, and no node has a label that it forbids.** That covers a chain at its start and after every sweep, a report's labelings and its likeliest labels. A forbidden label's frequency is 0.
 - **The running count of agreeing links equals a fresh count,** in a chain and in each labeling.
 - **`sample` follows its settings.** There's a chain for each start, which begins there, discards `burn_in` sweeps and counts the next `draws`. It keeps `labelings_per_chain` of those, evenly spaced and ending with the last. A `:favorites` start gives each node an allowed label of the greatest weight that the model holds. That random starts and ties are random, and which nodes `:joined` joins, are only tested.
+- **With any pin or ban and up to 32 labels, the default starts have an `:all` start for every label.** With more labels they have 32, and `:joined`. There are never more than `most_labels`, no two starts are the same, and a pinned label is only left out if every `:all` start is for a pinned label.
 - **A report describes those draws.** Frequencies, likeliest labels, each run's agreement, every gap and the list of unsettled nodes are what a recount of the draws gives, with shares divided as floats. `labelings()` has the ones that the chains kept, and no others.
 - **`sample` returns `:unsettled` exactly when some two chains' draws differ by more than the threshold,** in a label's frequency at a node or in their average agreement. That doesn't make a settled answer right.
 - **Patches are the largest groups that agreeing links connect.** Each is listed once, largest first, with its label, size and first node, and their sizes add up to the number of nodes.
@@ -104,9 +108,9 @@ The claims speak of a chain's history of labelings, which only proofs can see, s
 
 **Only tested:**
 - **Labelings come up as often as they should.** No proof says which of its allowed labels a cluster draws, or when a link bonds. Chains are compared with exact chances on small graphs, with Onsager's solution on a critical grid, and with a million-node path and hub. Single sweeps are checked with up to 2^32 - 1 labels, with links from 0.002 to 50, and with strong evidence that nearly cancels.
-- The default starts show up stuck chains. Two linked nodes, with drawn evidence and bans and up to 30 labels, either settle on their exact chances or don't settle.
+- The default starts show up stuck chains. Two linked nodes, with drawn evidence and bans and up to 40 labels, either settle on their exact chances or don't settle. So does a node that two sides compete for, with bans among up to 32 labels or pins among 70.
 - Evidence of ordinary size multiplies, in any order with pins and bans, and weights from 1e-320 to 1e300 keep their ratios.
-- The default `:all` starts are evenly spaced over the labels, and `labelings()` is in the order of the chains.
+- A model with no pin or ban has at most seven `:all` starts. The `:all` starts of any model are in order and evenly spaced, as NOTES.md says, and `labelings()` is in the order of the chains.
 - A seed repeats its answer, other seeds and other chains get other numbers, and chains that run side by side match those that are swept one at a time.
 
 **Checked at run time,** with a panic:

@@ -13,6 +13,7 @@ import ./chain
 import ./comparison
 import ./model
 import ./patches
+import ./picks { pick_labels }
 import ./report
 import ./run
 
@@ -31,7 +32,9 @@ pub type Labeling = run.Labeling
 pub type Comparison = comparison.Comparison
 
 // Each chain costs time and memory, so a model with more labels than this starts from just some.
+// Pins and bans can make any label the one that wins, so they call for more.
 const default_uniform_starts = 7
+const default_uniform_starts_with_bans = 32
 
 pub data Settings {
   seed: Int = 0,
@@ -94,14 +97,12 @@ spec fn Outcome.report(self) -> Report {
 }
 
 // A random start, and then one for each label with that label everywhere. If there are more labels
-// than `most_labels`, it picks that many, evenly spaced. If there's evidence, `:favorites` follows,
-// and if labels were left out of a model that has pins or bans, so does `:joined`.
-pub fn contrasting_starts(
-  model: Model,
-  most_labels: Count = default_uniform_starts,
-) -> List<Start> {
-  spec uniform = min(model.label_count, most_labels)
-  spec needs_joining = most_labels < model.label_count and model.has_bans()
+// than `most_labels`, it picks that many, beginning with those that nodes are pinned to. By default
+// that's 32 in a model that has pins or bans, and otherwise 7. If there's evidence, `:favorites`
+// follows, and if labels were left out of a model that has pins or bans, so does `:joined`.
+pub fn contrasting_starts(model: Model, most_labels: Count? = none) -> List<Start> {
+  spec uniform = min(model.label_count, most_labels else if model.has_bans() { 32 } else { 7 })
+  spec needs_joining = uniform < model.label_count and model.has_bans()
 
   claim result.size == 1 + uniform + Int(model.has_evidence()) + Int(needs_joining)
   claim result[0] == :random
@@ -109,14 +110,31 @@ pub fn contrasting_starts(
   claim every start in result { start.suits(model) }
   claim result.has(:favorites) == model.has_evidence() and result.has(:joined) == needs_joining
 
+  // If there's room for every label, each has a start.
+  claim if uniform == model.label_count {
+    every label in 0..uniform { result[1 + label] == :all(label) }
+  }
+
+  // A pinned label is only left out if other pinned labels have taken all of the room.
+  claim (every start in result { start is not :all(label) or model.has_pin_at(label) })
+    or every label in 0..model.label_count {
+      result.has(:all(label)) or not model.has_pin_at(label)
+    }
+
   // No two are the same.
   claim every later in 0..result.size {
     every earlier in 0..later { result[earlier] != result[later] }
   }
 
-  count = min(model.label_count, most_labels)
+  by_default = if model.has_bans() {
+    default_uniform_starts_with_bans
+  } else {
+    default_uniform_starts
+  }
+
+  count = min(model.label_count, most_labels else by_default)
   var starts: List<Start> = [:random]
-  for at in 0..count { starts.push(:all(Int(i128(at) * model.label_count / count))) }
+  for label in pick_labels(model, count) { starts.push(:all(label)) }
 
   // Those can all bond nodes that the evidence would keep apart, and strong bonds don't let go.
   if model.has_evidence() { starts.push(:favorites) }

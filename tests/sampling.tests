@@ -148,6 +148,74 @@ test "the default starts cover each label, or a spread of them if there are many
   expect contrasting_starts(Model.new(1, 13))[1..] == [0, 1, 3, 5, 7, 9, 11].map(n => Start.all(n))
 }
 
+fn all_labels(starts: [Start]) -> List<Int> {
+  starts.filter_map(start => if start is :all(label) { some(label) } else { none })
+}
+
+test "with any pin or ban, the default starts cover up to 32 labels, and join beyond that" {
+  label_count = each(8, 10, 32, 33, 100)
+  var model = Model.new(2, label_count)
+  match each(0..3) {
+    0 => model.pin(1, 3)
+    1 => model.forbid(1, 3)
+    else => model.add_evidence(1, List.filled_by(label_count, label => F64(label)))
+  }
+
+  starts = contrasting_starts(model)
+  expect all_labels(starts).size == min(label_count, 32)
+  expect starts.has(:joined) == (label_count > 32)
+  expect label_count > 32 or all_labels(starts) == List.filled_by(label_count, label => label)
+}
+
+test "evidence that forbids nothing doesn't add to the seven labels that have a start" {
+  var model = Model.new(1, 13)
+  model.add_evidence(0, List.filled_by(13, label => F64(label + 1)))
+  expect all_labels(contrasting_starts(model)) == [0, 1, 3, 5, 7, 9, 11]
+}
+
+test "pinned labels get their starts first, and the others are evenly spaced" {
+  var model = Model.new(4, 100)
+  model.pin(0, 43)
+  model.pin(1, 41)
+  model.pin(2, 43)
+  model.forbid(3, 7)
+  starts = contrasting_starts(model)
+  expect all_labels(starts).size == 32 and starts.last() == :joined
+  expect starts.has(:all(41)) and starts.has(:all(43))
+  expect contrasting_starts(model, 2) == [:random, :all(41), :all(43), :joined]
+  expect contrasting_starts(model, 0) == [:random, :joined]
+  expect all_labels(contrasting_starts(model, 7)) == [0, 19, 39, 41, 43, 60, 80]
+  expect all_labels(contrasting_starts(model, 500)).size == 100
+}
+
+type Twelfth = Int where 0 <= it < 12
+
+test "the labels that get a start are those of a plain list" (pins: List<Twelfth>, by_bans: Bool) {
+  var model = Model.new(pins.size, 12)
+  for node, pin in pins {
+    if not by_bans { model.pin(node, pin) }
+    for label in 0..12 {
+      if by_bans and label != pin { model.forbid(node, label) }
+    }
+  }
+
+  most_labels = each(0..14)
+  var expected = List<Int>()
+  for is_pinned in [true, false] {
+    kind =
+      List.filled_by(12, label => label).filter(label => pins.any(pin => pin == label) == is_pinned)
+    room = min(most_labels - expected.size, kind.size)
+    for at in 0..room { expected.push(kind[at * kind.size / room]) }
+  }
+
+  expect all_labels(contrasting_starts(model, most_labels)) == expected.sorted()
+}
+
+test "picking the starts takes no longer with billions of labels" {
+  expect all_labels(contrasting_starts(Model.new(1000, u32.max_value()), 3))
+    == [0, 1_431_655_765, 2_863_311_530]
+}
+
 test "the default starts end with the nodes' favorites, once there's evidence" {
   var model = Model.new(2, 2)
   model.pin(0, 1)

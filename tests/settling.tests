@@ -1,7 +1,7 @@
 // Chains can be stuck, but the default starts have to show that up. So these tests accept an
 // unsettled answer or a right one.
 
-import clumps { Model, Settings, sample }
+import clumps { Model, Settings, Start, contrasting_starts, sample }
 import ./chances { shares_of }
 import ./plain { Plain }
 
@@ -42,7 +42,10 @@ test "labels that every node forbids don't hide chains that would disagree" {
     model.add_evidence(a, List.filled_by(label_count, label => F64(Int(1 <= label <= 10))))
   }
 
-  expect sample(model, Settings { burn_in: 0, draws: 200, threshold: 0.25 }) is :unsettled(_)
+  // Seven of 100 labels are all forbidden ones, so then only `:joined` can show it.
+  starts = contrasting_starts(model, each<Int?>(none, 7))
+  expect sample(model, Settings { burn_in: 0, draws: 200, threshold: 0.25, starts })
+    is :unsettled(_)
 }
 
 // These are far enough apart that a link either changes every few sweeps, or never does.
@@ -82,7 +85,7 @@ test "two linked nodes settle on the truth or not at all, whatever is known of t
   ends: [End; 2],
   seed: Int,
 ) {
-  label_count = each(2, 3, 7, 8, 30)
+  label_count = each(2, 3, 7, 8, 30, 40)
   strength = each(Strength.all)
   plain = Plain {
     links: [(0, 1, strength.value)],
@@ -117,6 +120,14 @@ fn town() -> Model {
 
   model.pin(2, 6)
   model
+}
+
+test "a town with ten opinions has a start for each" {
+  var model = town()
+  for node in 0..2 { model.pin(node, 3) }
+  starts = contrasting_starts(model)
+  expect starts.size == 12 and starts[0] == :random and starts[11] == :favorites
+  expect starts[1..11] == List.filled_by(10, label => Start.all(label))
 }
 
 // The two pins win by about e^16.
