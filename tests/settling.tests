@@ -216,3 +216,23 @@ test "a node that two sides compete for settles on the truth or not at all" (
     }
   }
 }
+
+fn link_all(edit model: Model, first: Int, end: Int, strength: F64) {
+  for a in first..end {
+    for b in a + 1..end { model.link(a, b, strength) }
+  }
+}
+
+// One chain's largest patch has about 55 of the first 400 nodes, and the others' have about 365.
+test "a region whose chains disagree isn't outvoted by a larger one beside it" {
+  set_time_limit(120s)
+  var model = Model.new(1200, 10)
+  link_all(edit model, 0, 400, 5.1 / 400.0)
+  link_all(edit model, 400, 1200, 0.0001)
+  outcome = sample(model, Settings { seed: 0, burn_in: 50, draws: 300, threshold: 0.2 })
+  (:settled(report) | :unsettled(report)) = outcome
+  expect report.comparison.agreement_gap.round_to(2) == 0.15
+  expect report.comparison.unsettled_nodes().is_empty()
+  is_settled = outcome is :settled(_)
+  expect not is_settled
+}
