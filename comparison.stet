@@ -2,7 +2,7 @@
 
 part proofs/comparison
 
-import ./run { Run, times_drawn, total_agreeing }
+import ./run { Run, times_drawn, total_agreeing, total_agreeing_at }
 
 // Each gap is the widest between any two chains, and runs from 0 to 1.
 pub data Comparison {
@@ -117,13 +117,23 @@ pub spec fn agreement_lead(a: Run, b: Run) -> F64 {
   if links == 0 { 0.0 } else { F64(lead) / (F64(links) * F64(a.draws)) }
 }
 
-// Whether no run is further than the threshold from any other, in its agreeing links or in any
-// label at any node.
+// The same for just this node's own links.
+pub spec fn node_agreement_lead(a: Run, b: Run, node: Int) -> F64 {
+  links = a.model().links_at(node)
+  lead =
+    total_agreeing_at(a.drawn(), a.model(), node) - total_agreeing_at(b.drawn(), b.model(), node)
+  if links == 0 { 0.0 } else { F64(lead) / (F64(links) * F64(a.draws)) }
+}
+
+// Whether no run is further than the threshold from any other, in its agreeing links, in those of
+// any node, or in any label at any node.
 pub spec fn are_all_within(threshold: F64, runs: [Run]) -> Bool {
   every a in runs {
     every b in runs {
       agreement_lead(a, b) <= threshold and every node in 0..a.model().node_count() {
-        every label in 0..a.model().label_count { frequency_lead(a, b, node, label) <= threshold }
+        node_agreement_lead(a, b, node) <= threshold and every label in 0..a.model().label_count {
+          frequency_lead(a, b, node, label) <= threshold
+        }
       }
     }
   }

@@ -449,6 +449,22 @@ internal spec fn count_agreeing(links: [Link], labels: [Label]) -> Int {
   links.count(link => labels.get(link.a) == labels.get(link.b))
 }
 
+// The number of links that have an end at this node. One with both ends there counts once.
+pub spec fn Model.links_at(self, node: Int) -> Int {
+  @links.count(link => link.a == node or link.b == node)
+}
+
+// The number of this node's links whose two ends have the same label.
+pub spec fn Model.agreeing_at(self, node: Int, labels: [Label]) -> Int {
+  count_agreeing_at(@links, node, labels)
+}
+
+internal spec fn count_agreeing_at(links: [Link], node: Int, labels: [Label]) -> Int {
+  links.count(
+    link => (link.a == node or link.b == node) and labels.get(link.a) == labels.get(link.b)
+  )
+}
+
 pub spec fn Model.differs_only_at(self, node: Int, before: Model) -> Bool {
   @label_count == before.label_count
     and identical(@links, before.links)

@@ -162,6 +162,10 @@ pub spec fn total_agreeing(drawn: [List<Label>], model: Model) -> Int {
   drawn.sum(labels => model.fresh_count(labels))
 }
 
+pub spec fn total_agreeing_at(drawn: [List<Label>], model: Model, node: Int) -> Int {
+  drawn.sum(labels => model.agreeing_at(node, labels))
+}
+
 spec fn are_counts_of(counts: [List<u32>], drawn: [List<Label>], model: Model) -> Bool {
   counts.size == model.label_count and every label, row in counts {
     row.size == model.nodes.size

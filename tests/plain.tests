@@ -30,6 +30,11 @@ pub fn Plain.agreeing_links(self, labels: [Label]) -> Int {
   @links.count(((a, b, _)) => labels[a] == labels[b])
 }
 
+// The same model with just the links that have an end at this node.
+pub fn Plain.around(self, node: Int) -> Plain {
+  Plain { ..self, links: @links.filter(((a, b, _)) => a == node or b == node) }
+}
+
 pub fn Plain.is_allowed(self, labels: [Label]) -> Bool {
   labels.size == @weights.size and every node, label in labels { @weights[node][label] > 0.0 }
 }

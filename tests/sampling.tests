@@ -116,10 +116,19 @@ test "a report matches what its labelings show" (sketch: Sketch, seed: Int, tent
     }
   }
 
+  var nodes_in_doubt = List<Int>()
+  for node in 0..6 {
+    own = plain.around(node)
+    by_chain = report.runs.map(run => run.labelings.sum(drawn => own.agreeing_links(drawn.labels)))
+    if differ_by_more(by_chain, tenths * own.links.size) { nodes_in_doubt.push(node) }
+  }
+
   agreeing = report.runs.map(run => run.labelings.sum(drawn => drawn.agreeing_links))
   expect report.comparison.unsettled_nodes() == unsettled_nodes
   expect (outcome is :unsettled(_))
-    == (unsettled_nodes.size > 0 or differ_by_more(agreeing, tenths * plain.links.size))
+    == (unsettled_nodes.size > 0
+      or nodes_in_doubt.size > 0
+      or differ_by_more(agreeing, tenths * plain.links.size))
 }
 
 fn differ_by_more(values: [Int], limit: Int) -> Bool {
