@@ -1,16 +1,14 @@
 # Notes
 
 ## Open questions about the spec
-- **Should each link's agreement be compared, and not just the average over all links?** Today a region can be outvoted by the rest of the graph. Take 400 nodes that are all linked, with ten labels and a strength of 5.1/400. One chain's largest patch has about 60 of them and the others' have about 370, which is reported as unsettled. Put 1500 more nodes beside them, all linked very weakly to each other, and it's reported as settled. A gap for each link would show it. That would cost each chain four bytes a link and another pass in each sweep, and chance alone would leave more runs unsettled.
 - **Should evidence beyond about e^1e15 be refused, or added exactly?** Today it's accepted, and rounds away small differences between the labels that it's against. That only matters if its own label is then overruled. Log weights of `[1e17, 0, ln 3]` and then a ban on label 0 leave even chances, where the ban first leaves 1 to 3. Refusing it would turn away the common -1e30 for "impossible", and exact sums would slow every sweep.
-- **What does it mean for chains to disagree?** The spec names a threshold but no measure. Here it's the widest gap between two chains, either in how often a node has a label or in the average share of links that agree. Both run from 0 to 1, and one threshold covers them. The second is there because, with no evidence, an ordered chain and a disordered one give the same label frequencies.
 - **May a link favor disagreement?** Here it may not. The spec only speaks of agreement, and Swendsen-Wang bonds have no meaning for a negative strength.
 
 ## Rules that must always hold
 1. A pinned node never changes.
 2. No node receives a label that it forbids, not even at the start of a chain.
 3. The running count of agreeing links always equals a fresh count.
-4. Chains that disagree beyond the chosen threshold are reported as unsettled.
+4. A run is unsettled exactly when two chains differ by more than the threshold in a label's frequency at a node, in a node's agreement or in their average agreement.
 5. In the long run, each labeling comes up as often as the links and the evidence say it should.
 6. The frequencies and patch sizes that I'm given are those of the labelings that were drawn.
 7. The same model, settings and seed give the same answer.
@@ -26,6 +24,6 @@
 - A pin can be repeated, but not moved or removed. Copy the model before pinning to try another.
 - A graph may have no nodes. Nodes, labels and draws each number fewer than 2^32.
 - With the start `:all(label)`, a node that forbids the label begins with a random one that it allows. A `:given` start that breaks a pin or a ban is refused.
-- `sample` needs at least two starts. A gap that equals the threshold is settled.
+- `sample` needs at least two starts.
 - With no links, a chain's agreement is 0.
 - A tie for the likeliest label goes to the lowest. Patches of the same size are in the order of their lowest nodes.

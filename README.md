@@ -22,7 +22,8 @@ fn main() {
       Console.print("One draw: {drawn.labels}, in patches of {drawn.patches.map(patch => patch.size)}")
     }
     :unsettled(report) => {
-      Console.print("Try more draws. Nodes in doubt: {report.comparison.unsettled_nodes()}")
+      Console.print("Try more draws. Labels in doubt at: {report.comparison.unsettled_nodes()}")
+      Console.print("Agreement in doubt at: {report.comparison.unsettled_agreement_nodes()}")
     }
   }
 }
@@ -79,17 +80,28 @@ If there are more labels than `:all` starts, those that nodes are pinned to are 
 | `labelings()` | The kept draws, each with its `labels`, `agreeing_links` and `patches`. A patch has a `label`, a `size` and a `first_node`, and the largest comes first. |
 | `frequencies(node)` | The share of all draws in which the node had each label. |
 | `likeliest_labels()` | Each node's most frequent label. |
-| `comparison` | `frequency_gap`, `agreement_gap`, each node's own gap in `node_gaps`, and `unsettled_nodes()`. |
+| `comparison` | The `threshold`, and the gaps between chains that are listed below. |
 | `runs` | Each chain's own `labelings`, `frequencies(node)` and `agreement()`, in the order of the starts. |
 
-Chains are **unsettled** if two of them differ by more than the threshold, either in how often some node had some label, or in the average share of links that agreed. Chance alone makes gaps, and the more nodes there are the wider the widest is, so first try more draws: four times as many about halves them. A gap that won't shrink means that chains are stuck, as happens when very strong links meet conflicting pins or evidence. Settled chains are good evidence and not a guarantee, since they could all have missed the same labelings.
+Chains are **unsettled** if two of them differ by more than the threshold in any of three things. A gap that equals the threshold is settled.
 
-Links whose strengths add up to s all let go together once in e^s sweeps, so twenty links of strength 1 can hold two groups together for good, against any evidence. Only a chain that begins with them apart shows that up, so if you choose your own starts, add them to `contrasting_starts(model)`. Another way to be wrongly settled is known:
-- Agreement is averaged over all links. So a region with no evidence, which is one patch in one chain and in pieces in another, goes unseen if it has a small share of the links. Compare the chains' patches, or sample it by itself.
+| What's compared | The widest gap | Each node's gap | The nodes beyond the threshold, in order |
+|-|-|-|-|
+| How often a node had a label | `frequency_gap` | `node_gaps` | `unsettled_nodes()` |
+| A node's agreement | `widest_node_agreement_gap` | `node_agreement_gaps` | `unsettled_agreement_nodes()` |
+| The average share of all links that agreed | `agreement_gap` | | |
+
+A node's *agreement* is the share of its own links that agreed, averaged over a chain's draws. Each repeated link counts, a link from the node to itself counts once, and a node with no links has 0. It shows up a region that's one patch in one chain and in pieces in another, however large the rest of the graph is.
+
+Chance alone makes gaps, and the more nodes there are the wider the widest is, so first try more draws: four times as many about halves them. A gap that won't shrink means that chains are stuck, as happens when very strong links meet conflicting pins or evidence. Settled chains are good evidence and not a guarantee, since they could all have missed the same labelings.
+
+Links whose strengths add up to s all let go together once in e^s sweeps, so twenty links of strength 1 can hold two groups together for good, against any evidence. Only a chain that begins with them apart shows that up, so if you choose your own starts, add them to `contrasting_starts(model)`.
 
 To see every sweep, make a chain with `Chain.new(model, seed, start)`, call `sweep()`, and read its `labels`, `agreeing_links` and `patches()`.
 
 A sweep of a 1000 by 1000 grid with four labels takes about 40 ms on one core, or 75 ms with evidence at every cell. Each chain in `sample` keeps four bytes for each label at each node, so 32 labels and a pin make 33 chains, and about 4 kB a node.
+
+Comparing each node's agreement takes one more pass over the links for each draw, and none in the burn-in. That adds about 4 ms a draw on that grid, or an eighth, and about a third where every node is linked to every other. It keeps eight bytes a node for each chain, and eight for the gaps, with eight more while they're worked out.
 
 ## What's proved, and what's tested
 **Proved,** for calls that return, and taking Stet's libraries to work as documented:
@@ -99,8 +111,8 @@ A sweep of a 1000 by 1000 grid with four labels takes about 40 ms on one core, o
 - **The running count of agreeing links equals a fresh count,** in a chain and in each labeling.
 - **`sample` follows its settings.** There's a chain for each start, which begins there, discards `burn_in` sweeps and counts the next `draws`. It keeps `labelings_per_chain` of those, evenly spaced and ending with the last. A `:favorites` start gives each node an allowed label of the greatest weight that the model holds. That random starts and ties are random, and which nodes `:joined` joins, are only tested.
 - **With any pin or ban and up to 32 labels, the default starts have an `:all` start for every label.** With more labels they have 32, and `:joined`. There are never more than `most_labels`, no two starts are the same, and a pinned label is only left out if every `:all` start is for a pinned label.
-- **A report describes those draws.** Frequencies, likeliest labels, each run's agreement, every gap and the list of unsettled nodes are what a recount of the draws gives, with shares divided as floats. `labelings()` has the ones that the chains kept, and no others.
-- **`sample` returns `:unsettled` exactly when some two chains' draws differ by more than the threshold,** in a label's frequency at a node or in their average agreement. That doesn't make a settled answer right.
+- **A report describes those draws.** Frequencies, likeliest labels, each run's agreement, every gap and both lists of unsettled nodes are what a recount of the draws gives, with shares divided as floats. `labelings()` has the ones that the chains kept, and no others.
+- **`sample` returns `:unsettled` exactly when some two chains' draws differ by more than the threshold,** in a label's frequency at a node, in a node's agreement or in their average agreement. That doesn't make a settled answer right.
 - **Patches are the largest groups that agreeing links connect.** Each is listed once, largest first, with its label, size and first node, and their sizes add up to the number of nodes.
 - **No index is out of range and no integer overflows unnoticed,** and each chain's run comes to an end. The panics that remain are listed below.
 

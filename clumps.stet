@@ -199,6 +199,6 @@ pub fn sample(take model: Model, settings: Settings = Settings {}) -> Outcome
   }
 
   runs = parallel.map(chains, chain => Run.of(chain, settings.burn_in, draws, kept))
-  report = Report.of(runs, shared_model.nodes.size, settings.threshold)
+  report = Report.of(runs, shared_model.value, settings.threshold)
   if report.comparison.is_settled() { :settled(report) } else { :unsettled(report) }
 }

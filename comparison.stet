@@ -15,24 +15,33 @@ pub data Comparison {
   // The gap in the share of links that agreed. If the model treats all labels alike, then so do its
   // frequencies, and only this can tell a chain that's one big patch from one that's in pieces.
   agreement_gap: F64,
+
+  // For each node, that gap in just its own links, which the rest of the graph can't outvote.
+  node_agreement_gaps: List<F64>,
+  widest_node_agreement_gap: F64,
 }
 
 // Gaps are found in whole numbers and divided last, so that 8 draws in 10 against 7 is a gap of
-// just 0.1, which 0.8 - 0.7 isn't.
-internal fn Comparison.of(runs: [Run], node_count: Size, threshold: F64) -> Comparison {
-  proved require are_comparable(runs, node_count)
+// just 0.1, which 0.8 - 0.7 isn't. link_counts has the number of links at each node.
+internal fn Comparison.of(runs: [Run], link_counts: [Size], threshold: F64) -> Comparison {
+  proved require are_comparable(runs, link_counts.size) and are_link_counts_of(link_counts, runs)
 
-  claim identical(result.threshold, threshold) and result.measures(runs, node_count)
+  claim identical(result.threshold, threshold) and result.measures(runs, link_counts.size)
   claim if threshold >= 0.0 { result.is_settled() == are_all_within(threshold, runs) }
 
+  node_count = link_counts.size
   count_gaps = List.filled_by(node_count, node => count_gap(runs, node))
   widest_count_gap = count_gaps.max() else 0
   total_gap = spread(runs, run => run.agreeing_total)
+  node_agreement_gaps =
+    List.filled_by(node_count, node => node_agreement_gap(runs, link_counts, node))
   comparison = Comparison {
     threshold,
     node_gaps: count_gaps.map(gap => runs[0].share_of_draws(gap)),
     frequency_gap: runs[0].share_of_draws(widest_count_gap),
-    agreement_gap: runs[0].share_of_links(total_gap),
+    agreement_gap: runs[0].share_of_links(total_gap, runs[0].link_count),
+    widest_node_agreement_gap: node_agreement_gaps.max() else 0.0,
+    node_agreement_gaps,
   }
 
   prove every node, gap in comparison.node_gaps { is_node_gap(gap, runs, node) } by {
@@ -66,6 +75,17 @@ fn count_gap(runs: [Run], node: Size) -> Int {
   widest
 }
 
+fn node_agreement_gap(runs: [Run], link_counts: [Size], node: Size) -> F64 {
+  proved require are_comparable(runs, link_counts.size) and are_link_counts_of(link_counts, runs)
+  proved require node < link_counts.size
+
+  claim result >= 0.0 and is_node_agreement_gap(result, runs, node)
+
+  gap = spread(runs, run => run.node_totals[node])
+  proof node_total_gap_is_widest(runs, link_counts, node, gap)
+  runs[0].share_of_links(gap, link_counts[node])
+}
+
 // The highest value less the lowest.
 fn spread(runs: [Run], value: pure fn(Run) -> Int) -> Int {
   claim every a in runs {
@@ -91,18 +111,33 @@ fn spread(runs: [Run], value: pure fn(Run) -> Int) -> Int {
 
 // A gap that equals the threshold isn't beyond it.
 pub fn Comparison.is_settled(self) -> Bool {
-  @frequency_gap <= @threshold and @agreement_gap <= @threshold
+  @frequency_gap <= @threshold
+    and @agreement_gap <= @threshold
+    and @widest_node_agreement_gap <= @threshold
 }
 
-// The nodes whose gap is beyond the threshold, in order.
+// The nodes whose gap in a label's frequency is beyond the threshold, in order.
 pub fn Comparison.unsettled_nodes(self) -> List<Int> {
-  claim every node: Int {
-    result.has(node) == (0 <= node < @node_gaps.size and @node_gaps[node] > @threshold)
-  }
+  claim are_nodes_beyond(result, @node_gaps, @threshold)
 
-  claim every at in 1..result.size { result[at - 1] < result[at] }
+  nodes_beyond(@node_gaps, @threshold)
+}
 
-  List.filled_by(@node_gaps.size, node => node).filter(node => @node_gaps[node] > @threshold)
+// The nodes whose gap in agreement is beyond the threshold, in order.
+pub fn Comparison.unsettled_agreement_nodes(self) -> List<Int> {
+  claim are_nodes_beyond(result, @node_agreement_gaps, @threshold)
+
+  nodes_beyond(@node_agreement_gaps, @threshold)
+}
+
+fn nodes_beyond(gaps: [F64], threshold: F64) -> List<Int> {
+  List.filled_by(gaps.size, node => node).filter(node => gaps[node] > threshold)
+}
+
+pub spec fn are_nodes_beyond(nodes: [Int], gaps: [F64], threshold: F64) -> Bool {
+  (every node: Int {
+    nodes.has(node) == (0 <= node < gaps.size and gaps[node] > threshold)
+  }) and every at in 1..nodes.size { nodes[at - 1] < nodes[at] }
 }
 
 // How much more often the node had the label in a's draws than in b's, as a share of the draws.
@@ -145,6 +180,15 @@ pub spec fn Comparison.measures(self, runs: [Run], node_count: Int) -> Bool {
     and (every node, gap in @node_gaps { is_node_gap(gap, runs, node) and gap <= @frequency_gap })
     and (if node_count == 0 { @frequency_gap == 0.0 } else { @node_gaps.has(@frequency_gap) })
     and is_agreement_gap(@agreement_gap, runs)
+    and @node_agreement_gaps.size == node_count
+    and (every node, gap in @node_agreement_gaps {
+      is_node_agreement_gap(gap, runs, node) and gap <= @widest_node_agreement_gap
+    })
+    and (if node_count == 0 {
+      @widest_node_agreement_gap == 0.0
+    } else {
+      @node_agreement_gaps.has(@widest_node_agreement_gap)
+    })
 }
 
 pub spec fn is_node_gap(gap: F64, runs: [Run], node: Int) -> Bool {
@@ -169,12 +213,28 @@ pub spec fn is_agreement_gap(gap: F64, runs: [Run]) -> Bool {
     }
 }
 
+pub spec fn is_node_agreement_gap(gap: F64, runs: [Run], node: Int) -> Bool {
+  (every a in runs {
+    every b in runs { node_agreement_lead(a, b, node) <= gap }
+  })
+    and any a in runs {
+      any b in runs { node_agreement_lead(a, b, node) == gap }
+    }
+}
+
+spec fn are_link_counts_of(link_counts: [Size], runs: [Run]) -> Bool {
+  every run in runs {
+    every node, count in link_counts { count == run.model().links_at(node) }
+  }
+}
+
 // Whether there are some runs, and they're of the same length on graphs of the same size.
 internal spec fn are_comparable(runs: [Run], node_count: Size) -> Bool {
   runs.size > 0 and every run in runs {
     run.draws == runs[0].draws
       and run.link_count == runs[0].link_count
       and run.counts.size == runs[0].counts.size
+      and run.node_totals.size == node_count
       and every row in run.counts { row.size == node_count }
   }
 }

@@ -237,6 +237,23 @@ internal fn Model.has_bans(self) -> Bool {
   @nodes.any(node => not node.allowed.is_empty())
 }
 
+// The number of links at each node.
+internal fn Model.link_counts(self) -> List<Size> {
+  claim result.size == @nodes.size and every node, count in result { count == @links_at(node) }
+
+  var counts = List<Size>.filled(@nodes.size, 0)
+  for at, link in @links {
+    invariant counts.size == @nodes.size and every node, count in counts {
+      count == @links[..at].count(done => done.a == node or done.b == node)
+    }
+
+    counts[link.a] += 1
+    if link.b != link.a { counts[link.b] += 1 }
+  }
+
+  counts
+}
+
 // The labels that nodes are pinned to, in order.
 internal fn Model.pinned_labels(self) -> List<Int> {
   claim is_rising(result)

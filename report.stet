@@ -2,7 +2,10 @@
 
 part proofs/report
 
-import ./comparison { Comparison, are_all_within, are_comparable, frequency_lead, is_node_gap }
+import ./comparison {
+  Comparison, are_all_within, are_comparable, frequency_lead, is_node_agreement_gap, is_node_gap,
+  node_agreement_lead,
+}
 import ./model { Label, Model }
 import ./run { Labeling, Run, times_drawn }
 
@@ -24,17 +27,17 @@ pub spec fn Report.times_drawn(self, node: Int, label: Int) -> Int {
   @runs.sum(run => times_drawn(run.drawn(), node, label))
 }
 
-internal fn Report.of(take runs: List<Run>, node_count: Size, threshold: F64) -> Report {
-  proved require are_comparable(runs, node_count)
-  proved require every run in runs { identical(run.model(), runs[0].model()) }
+internal fn Report.of(take runs: List<Run>, model: Model, threshold: F64) -> Report {
+  proved require are_comparable(runs, model.nodes.size)
+  proved require every run in runs { identical(run.model(), model) }
 
   claim identical(result.runs, old runs) and identical(result.comparison.threshold, threshold)
   claim if threshold >= 0.0 {
     result.comparison.is_settled() == are_all_within(threshold, result.runs)
   }
 
-  comparison = Comparison.of(runs, node_count, threshold)
-  Report { node_count, runs, comparison }
+  comparison = Comparison.of(runs, model.link_counts(), threshold)
+  Report { node_count: model.nodes.size, runs, comparison }
 }
 
 // The labelings that were kept, from the first chain to the last.
@@ -130,4 +133,17 @@ pub proof fn unsettled_nodes_are_those_in_dispute(report: Report, node: Size) {
   }
 
   prove is_node_gap(report.comparison.node_gaps[node], report.runs, node)
+}
+
+// The same goes for the nodes whose agreement is listed as unsettled.
+pub proof fn unsettled_agreement_nodes_are_those_in_dispute(report: Report, node: Size) {
+  require node < report.node_count
+
+  claim report.comparison.unsettled_agreement_nodes().has(node) == any a in report.runs {
+    any b in report.runs {
+      node_agreement_lead(a, b, node) > report.comparison.threshold
+    }
+  }
+
+  prove is_node_agreement_gap(report.comparison.node_agreement_gaps[node], report.runs, node)
 }

@@ -1,7 +1,7 @@
 // Runs one chain, and keeps what it saw.
 
 import ./chain { Chain }
-import ./model { Count, Label, Model }
+import ./model { Count, Label, Model, count_agreeing, count_agreeing_at }
 import ./patches { Patch, are_patches_of }
 
 pub type Draws = Int where 1 <= it < 1 << 32
@@ -11,13 +11,15 @@ internal type Total = Int where it >= 0
 pub data Labeling { labels: List<Label>, agreeing_links: Int, patches: List<Patch> }
 
 // What one chain drew after its burn-in. counts[label][node] is the number of draws in which the
-// node had that label, and agreeing_total adds up the agreeing links of every draw.
+// node had that label, and agreeing_total adds up the agreeing links of every draw. node_totals
+// does that for each node's own links.
 pub type Run {
   pub readonly labelings: List<Labeling>,
   internal readonly draws: Draws,
   internal readonly counts: List<List<u32>>,
   internal readonly link_count: Size,
   internal readonly agreeing_total: Total,
+  internal readonly node_totals: List<Total>,
 
   // The chain as it ended. Only a sweep adds to its history, so no draw can be made up.
   internal readonly chain: ProofOnly<Chain>,
@@ -25,6 +27,7 @@ pub type Run {
   claim @draws < @chain.history.size and @link_count == @chain.model.links.size
   claim are_counts_of(@counts, @drawn(), @model())
   claim @agreeing_total == total_agreeing(@drawn(), @model())
+  claim are_node_totals_of(@node_totals, @drawn(), @model())
   claim every labeling in @labelings { labeling.is_of(@model()) }
   claim are_spaced(@labelings, @drawn(), @labelings.size, @draws)
 
@@ -49,10 +52,13 @@ internal fn Run.of(take chain: Chain, burn_in: Int, draws: Draws, kept: Count) -
   spec discarded = chain.history
   spec var drawn = List<List<Label>>()
   var counts = List.filled(chain.model.label_count, List.filled(chain.labels.size, u32(0)))
+  var node_totals = List<Total>.filled(chain.labels.size, 0)
   var labelings = List<Labeling>(), agreeing_total = 0, progress = 0
   for done in 0..draws {
     invariant chain.history == discarded + drawn and drawn.size == done
     invariant are_counts_of(counts, drawn, model) and agreeing_total == total_agreeing(drawn, model)
+    invariant are_node_totals_of(node_totals, drawn, model)
+    invariant every total in node_totals { total <= agreeing_total }
     invariant every labeling in labelings { labeling.is_of(model) }
     invariant are_spaced(labelings, drawn, kept, draws)
     invariant 0 <= progress < draws and labelings.size * draws + progress == done * kept
@@ -62,6 +68,7 @@ internal fn Run.of(take chain: Chain, burn_in: Int, draws: Draws, kept: Count) -
     spec drawn = drawn + [chain.labels]
     agreeing_total = agreeing_total.checked_add(chain.agreeing_links)
       else panic("no run lasts long enough to visit 2^63 links")
+    tally_agreeing(edit node_totals, chain.model.value, chain.labels)
 
     progress += kept
     if progress >= draws {
@@ -71,7 +78,15 @@ internal fn Run.of(take chain: Chain, burn_in: Int, draws: Draws, kept: Count) -
   }
 
   link_count = chain.model.links.size
-  Run { labelings, draws, counts, link_count, agreeing_total, chain: proof_only(chain) }
+  Run {
+    labelings,
+    draws,
+    counts,
+    link_count,
+    agreeing_total,
+    node_totals,
+    chain: proof_only(chain),
+  }
 }
 
 fn tally(edit counts: List<List<u32>>, labels: [Label]) {
@@ -95,6 +110,28 @@ fn tally(edit counts: List<List<u32>>, labels: [Label]) {
     }
 
     counts[label][node] += 1
+  }
+}
+
+// Adds the number of each node's links that agree to its total.
+fn tally_agreeing(edit totals: [Total], model: Model, labels: [Label]) {
+  proved require totals.size == labels.size == model.nodes.size
+  proved require every total in totals { total + model.fresh_count(labels) <= Int.max_value() }
+
+  claim every node, total in totals {
+    total == (old totals)[node] + model.agreeing_at(node, labels)
+      and total <= (old totals)[node] + model.fresh_count(labels)
+  }
+
+  for at, link in model.links {
+    invariant every node, total in totals {
+      total == (old totals)[node] + count_agreeing_at(model.links[..at], node, labels)
+        and total <= (old totals)[node] + count_agreeing(model.links[..at], labels)
+    }
+
+    agreeing = Int(link.agrees(labels))
+    totals[link.a] += agreeing
+    if link.b != link.a { totals[link.b] += agreeing }
   }
 }
 
@@ -124,14 +161,14 @@ pub fn Run.agreement(self) -> F64 {
     result == F64(total_agreeing(@drawn(), @model())) / (F64(links) * F64(@drawn().size))
   }
 
-  @share_of_links(@agreeing_total)
+  @share_of_links(@agreeing_total, @link_count)
 }
 
 internal fn Run.share_of_draws(self, count: Int) -> F64 { F64(count) / F64(@draws) }
 
-// The total is over all of the draws.
-internal fn Run.share_of_links(self, total: Int) -> F64 {
-  if @link_count == 0 { 0.0 } else { F64(total) / (F64(@link_count) * F64(@draws)) }
+// The total is over this many links, in all of the draws.
+internal fn Run.share_of_links(self, total: Int, links: Size) -> F64 {
+  if links == 0 { 0.0 } else { F64(total) / (F64(links) * F64(@draws)) }
 }
 
 pub spec fn Run.model(self) -> Model { @chain.model.value }
@@ -163,6 +200,14 @@ pub spec fn total_agreeing(drawn: [List<Label>], model: Model) -> Int {
 }
 
 pub spec fn total_agreeing_at(drawn: [List<Label>], model: Model, node: Int) -> Int {
+  claim 0 <= result <= total_agreeing(drawn, model) by {
+    prove every labels in drawn {
+      0 <= model.agreeing_at(node, labels) <= model.fresh_count(labels)
+    }
+
+    sum_le(drawn, labels => model.agreeing_at(node, labels), labels => model.fresh_count(labels))
+  }
+
   drawn.sum(labels => model.agreeing_at(node, labels))
 }
 
@@ -171,6 +216,11 @@ spec fn are_counts_of(counts: [List<u32>], drawn: [List<Label>], model: Model) -
     row.size == model.nodes.size
       and every node, count in row { count == times_drawn(drawn, node, label) }
   }
+}
+
+spec fn are_node_totals_of(totals: [Total], drawn: [List<Label>], model: Model) -> Bool {
+  totals.size == model.nodes.size
+    and every node, total in totals { total == total_agreeing_at(drawn, model, node) }
 }
 
 // Whether the nth labeling is the draw that's n / kept of the way through, rounded up.

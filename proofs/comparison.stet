@@ -37,15 +37,44 @@ proof fn total_gap_is_widest(runs: [Run], node_count: Size, gap: Int) {
     any b in runs { a.agreeing_total - b.agreeing_total == gap }
   }
 
-  claim is_agreement_gap(runs[0].share_of_links(gap), runs)
+  claim is_agreement_gap(runs[0].share_of_links(gap, runs[0].link_count), runs)
 
   prove every a in runs {
     every b in runs {
-      identical(agreement_lead(a, b), runs[0].share_of_links(a.agreeing_total - b.agreeing_total))
-        and agreement_lead(a, b) <= runs[0].share_of_links(gap)
+      identical(
+        agreement_lead(a, b),
+        runs[0].share_of_links(a.agreeing_total - b.agreeing_total, runs[0].link_count),
+      ) and agreement_lead(a, b) <= runs[0].share_of_links(gap, runs[0].link_count)
     }
   } by {
-    share_of_links_grows(a, a.agreeing_total - b.agreeing_total, runs[0], gap)
+    share_of_links_grows(a, a.agreeing_total - b.agreeing_total, runs[0], gap, runs[0].link_count)
+  }
+}
+
+proof fn node_total_gap_is_widest(runs: [Run], link_counts: [Size], node: Size, gap: Int) {
+  require are_comparable(runs, link_counts.size) and are_link_counts_of(link_counts, runs)
+  require node < link_counts.size
+  require every a in runs {
+    every b in runs { a.node_totals[node] - b.node_totals[node] <= gap }
+  }
+
+  require any a in runs {
+    any b in runs { a.node_totals[node] - b.node_totals[node] == gap }
+  }
+
+  spec links = link_counts[node]
+
+  claim is_node_agreement_gap(runs[0].share_of_links(gap, links), runs, node)
+
+  prove every a in runs {
+    every b in runs {
+      identical(
+        node_agreement_lead(a, b, node),
+        runs[0].share_of_links(a.node_totals[node] - b.node_totals[node], links),
+      ) and node_agreement_lead(a, b, node) <= runs[0].share_of_links(gap, links)
+    }
+  } by {
+    share_of_links_grows(a, a.node_totals[node] - b.node_totals[node], runs[0], gap, links)
   }
 }
 
@@ -67,9 +96,9 @@ proof fn share_of_draws_grows(a: Run, less: Int, b: Run, more: Int) {
   claim a.share_of_draws(less) <= b.share_of_draws(more)
 }
 
-proof fn share_of_links_grows(a: Run, less: Int, b: Run, more: Int) {
-  require a.draws == b.draws, a.link_count == b.link_count
+proof fn share_of_links_grows(a: Run, less: Int, b: Run, more: Int, links: Size) {
+  require a.draws == b.draws
   require Int.min_value() <= less <= more <= Int.max_value()
 
-  claim a.share_of_links(less) <= b.share_of_links(more)
+  claim a.share_of_links(less, links) <= b.share_of_links(more, links)
 }

@@ -40,6 +40,28 @@ test "chains that are stuck in different places are unsettled, and the stuck nod
   expect comparison.frequency_gap == 1.0 and comparison.unsettled_nodes() == [1]
 }
 
+// One chain stays at [0, 0, 1, 0], and the other at [0, 1, 1, 0].
+test "a node's agreement counts a repeated link each time, a loop once, and no links as 0" {
+  var model = Model.new(4, 2)
+  for (node, label) in [(0, 0), (2, 1), (3, 0)] { model.pin(node, label) }
+  for (a, b) in [(0, 1), (1, 2), (1, 2), (0, 0)] { model.link(a, b, 60.0) }
+  settings = Settings { threshold: 0.5, starts: [:all(0), :all(1)] }
+  outcome = sample(copy model, settings)
+  expect outcome is :unsettled(_)
+  comparison = report_of(outcome).comparison
+  expect comparison.node_agreement_gaps == [0.5, 1.0 / 3.0, 1.0, 0.0]
+  expect comparison.widest_node_agreement_gap == 1.0
+  expect comparison.agreement_gap == 0.25 and comparison.node_gaps == [0.0, 1.0, 0.0, 0.0]
+  expect comparison.unsettled_agreement_nodes() == [2] and comparison.unsettled_nodes() == [1]
+  expect sample(model, Settings { ..settings, threshold: 1.0 }) is :settled(_)
+}
+
+test "chance alone doesn't unsettle the nodes' agreement on a small critical grid" {
+  outcome = sample(Model.grid(12, 12, 2, 0.88), Settings { seed: 1 })
+  expect outcome is :settled(_)
+  expect report_of(outcome).comparison.widest_node_agreement_gap.round_to(3) == 0.047
+}
+
 // Two linked nodes, whose evidence pulls them apart by e^pull each.
 fn tug_of_war(strength: F64, pull: F64) -> Model {
   var model = Model.new(2, 2)
@@ -121,10 +143,15 @@ test "a report matches what its labelings show" (sketch: Sketch, seed: Int, tent
     own = plain.around(node)
     by_chain = report.runs.map(run => run.labelings.sum(drawn => own.agreeing_links(drawn.labels)))
     if differ_by_more(by_chain, tenths * own.links.size) { nodes_in_doubt.push(node) }
+    gap = (by_chain.max() else 0) - (by_chain.min() else 0)
+    share = if own.links.is_empty() { 0.0 } else { F64(gap) / F64(10 * own.links.size) }
+    expect report.comparison.node_agreement_gaps[node] == share
   }
 
   agreeing = report.runs.map(run => run.labelings.sum(drawn => drawn.agreeing_links))
   expect report.comparison.unsettled_nodes() == unsettled_nodes
+  expect report.comparison.unsettled_agreement_nodes() == nodes_in_doubt
+  expect report.comparison.node_agreement_gaps.max() == report.comparison.widest_node_agreement_gap
   expect (outcome is :unsettled(_))
     == (unsettled_nodes.size > 0
       or nodes_in_doubt.size > 0

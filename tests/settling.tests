@@ -233,6 +233,6 @@ test "a region whose chains disagree isn't outvoted by a larger one beside it" {
   (:settled(report) | :unsettled(report)) = outcome
   expect report.comparison.agreement_gap.round_to(2) == 0.15
   expect report.comparison.unsettled_nodes().is_empty()
-  is_settled = outcome is :settled(_)
-  expect not is_settled
+  expect outcome is :unsettled(_)
+  expect report.comparison.unsettled_agreement_nodes() == List.filled_by(400, node => node)
 }
