@@ -1,7 +1,7 @@
 // Samples a million nodes, in the shapes that are hardest on the clustering: a grid near its
 // critical strength with evidence at every cell, one long path, and one hub.
 
-import clumps { Chain, Labeling, Model, Settings }
+import clumps { Chain, Labeling, Model, Settings, Start }
 import random
 
 const side = 1000
@@ -57,11 +57,28 @@ fn joins_around_pins() -> Bool {
   Chain.new(model, 1, :joined).patches().size == 200
 }
 
+// Every link is the hub's own, so its agreement is that of the whole graph.
+fn compares_at_the_hub() -> Bool {
+  clumps.sample(hub(), Settings { burn_in: 0, draws: 5 }) is :unsettled(report)
+    and report.comparison.agreement_gap > 0.0
+    and report.comparison.node_agreement_gaps[node_count - 1] == report.comparison.agreement_gap
+}
+
+// Every node is pinned, to one of the 32 highest labels.
+fn starts_at_pins() -> Bool {
+  var model = Model.new(node_count, 100)
+  for node in 0..node_count { model.pin(node, 99 - node % 32) }
+  starts = clumps.contrasting_starts(model)
+  starts.size == 34 and starts[1..33] == List.filled_by(32, at => Start.all(68 + at))
+}
+
 fn main() -> u8 {
   all_pass = passes("grid", grid())
     and passes("path", path(), agreement_in_a_tree(30.0))
     and passes("hub", hub(), agreement_in_a_tree(2.0))
     and joins_around_pins()
+    and compares_at_the_hub()
+    and starts_at_pins()
 
   if all_pass { 0 } else { 1 }
 }
