@@ -1,8 +1,7 @@
 # Notes
 
 ## Open questions about the spec
-- **Should evidence beyond about e^1e15 be refused, or added exactly?** Today it's accepted, and rounds away small differences between the labels that it's against. That only matters if its own label is then overruled. Log weights of `[1e17, 0, ln 3]` and then a ban on label 0 leave even chances, where the ban first leaves 1 to 3. Refusing it would turn away the common -1e30 for "impossible", and exact sums would slow every sweep.
-- **May a link favor disagreement?** Here it may not. The spec only speaks of agreement, and Swendsen-Wang bonds have no meaning for a negative strength.
+None.
 
 ## Rules that must always hold
 1. A pinned node never changes.
@@ -17,9 +16,8 @@
 - A link from a node to itself, a repeated link and a link of strength 0 are all accepted. Each counts as a link, and joins a patch if its ends agree. Repeated links add their strengths.
 - A strength has to be finite. A log weight has to be minus infinity or within 1e100 of 0, so that a cluster's sum can't overflow.
 - Chances are floats. From a strength of about 37.4 up, a link whose ends agree always bonds, so all such links act alike: evidence of any size can't part their ends, and they don't pull together ends that disagree. A `:joined` start takes such links, like any others of equal strength, in a random order.
-- Log weights are floats too. They're kept relative to the node's largest and added up over a cluster, and one that's 1e16 times another rounds it away.
 - Evidence that's added to a node twice is multiplied. Any evidence adds `:favorites` to the default starts, even if its weights are all equal.
-- A weight of 0 is a ban, and a node that bans leave just one label counts as pinned to it.
+- For the default starts, a weight of 0 counts as a ban, and a node whose bans leave it just one label counts as pinned.
 - The default `:all` starts are in the order of their labels. If there's room for just some of the pinned labels, those are evenly spaced among the pinned ones, however many nodes each has. Any room that's left goes to labels that are evenly spaced among the rest.
 - A pin can be repeated, but not moved or removed. Copy the model before pinning to try another.
 - A graph may have no nodes. Nodes, labels and draws each number fewer than 2^32.

@@ -43,13 +43,15 @@ Nodes and labels are numbered from 0. A labeling's chance is proportional to e^s
 |-|-|
 | `Model.new(node_count, label_count)` | Makes a graph with no links. |
 | `Model.grid(width, height, label_count, strength)` | Makes a grid, where node `y * width + x` is linked to the cells beside, above and below it. |
-| `link(a, b, strength)` | Links two nodes. A strength of 0 has no pull, and on a grid, large patches appear at about 1. |
+| `link(a, b, strength)` | Links two nodes. A strength of 0 has no pull, and on a grid, large patches appear at about 1. A negative strength is refused. |
 | `pin(node, label)` | Fixes a node's label. |
 | `forbid(node, label)` | Keeps a label from a node. |
 | `add_evidence(node, weights)` | Gives a weight for each label. Only the ratios matter, and 0 forbids. |
 | `add_log_evidence(node, log_weights)` | The same with logarithms, for weights that are too small for a float. |
 
 A call that makes no sense, or would leave a node with no label, fails with a `ModelError` and changes nothing.
+
+**Evidence beyond about e^1e15 rounds away small differences** between the labels that it's against. Log weights are floats, which are kept relative to the node's largest and added up over a cluster. So one that's 1e12 below the largest is rounded to about 0.0001, at 1e15 to 0.125, and at 1e17 to 16. That only matters if the favored label is then overruled, as by a ban or by other evidence. Log weights of `[1e17, 0, ln 3]` and then a ban on label 0 leave even chances, where the ban first leaves 1 to 3. Using -1e30 for "impossible" doesn't round the labels that are possible.
 
 ## Sampling
 `sample(model, settings)` runs several chains side by side, and returns `:settled(report)` or `:unsettled(report)`.
@@ -121,7 +123,7 @@ The claims speak of a chain's history of labelings, which only proofs can see, s
 **Only tested:**
 - **Labelings come up as often as they should.** No proof says which of its allowed labels a cluster draws, or when a link bonds. Chains are compared with exact chances on small graphs, with Onsager's solution on a critical grid, and with a million-node path and hub. Single sweeps are checked with up to 2^32 - 1 labels, with links from 0.002 to 50, and with strong evidence that nearly cancels.
 - The default starts show up stuck chains. Two linked nodes, with drawn evidence and bans and up to 40 labels, either settle on their exact chances or don't settle. So does a node that two sides compete for, with bans among up to 32 labels or pins among 70.
-- Evidence of ordinary size multiplies, in any order with pins and bans, and weights from 1e-320 to 1e300 keep their ratios.
+- Evidence of ordinary size multiplies, in any order with pins and bans, and weights from 1e-320 to 1e300 keep their ratios. Huge evidence rounds as described above.
 - A model with no pin or ban has at most seven `:all` starts. The `:all` starts of any model are in order and evenly spaced, as NOTES.md says, and `labelings()` is in the order of the chains.
 - A seed repeats its answer, other seeds and other chains get other numbers, and chains that run side by side match those that are swept one at a time.
 

@@ -144,6 +144,17 @@ test "no huge offset is left when the favored label is forbidden, or other evide
   expect model.nodes[1].log_weights == [0.0, 0.0, 0.0]
 }
 
+test "huge evidence rounds the labels that it's against, where the README says it does" {
+  (huge, step) = each((1e12, 1.0 / 8192.0), (1e15, 0.125), (1e17, 16.0))
+  var model = Model.new(3, 3)
+  model.forbid(0, 0)
+  for node in 0..2 { model.add_log_evidence(node, [huge, 0.0, 3.0.ln()]) }
+  model.forbid(1, 0)
+  model.add_log_evidence(2, [-1e30, 0.0, 3.0.ln()])
+  leads = model.nodes.map(node => node.log_weights[2] - node.log_weights[1])
+  expect leads == [3.0.ln(), (3.0.ln() / step).round() * step, 3.0.ln()]
+}
+
 test "a bond's chance is 1 - e^-strength, as nearly as a float can say" {
   strength = each(0.01, 1.0, 5.0, 12.0, 20.0, 30.0, 36.0, 37.0, 38.0, 45.0, 700.0)
   expect (1.0 - bond_chance(strength)).is_near((-strength).exp(), F64.epsilon() / 2.0)
