@@ -161,6 +161,7 @@ pub fn Run.agreement(self) -> F64 {
     result == F64(total_agreeing(@drawn(), @model())) / (F64(links) * F64(@drawn().size))
   }
 
+  proof share_of_links_is_a_number(self, @agreeing_total, @link_count)
   @share_of_links(@agreeing_total, @link_count)
 }
 
@@ -169,6 +170,10 @@ internal fn Run.share_of_draws(self, count: Int) -> F64 { F64(count) / F64(@draw
 // The total is over this many links, in all of the draws.
 internal fn Run.share_of_links(self, total: Int, links: Size) -> F64 {
   if links == 0 { 0.0 } else { F64(total) / (F64(links) * F64(@draws)) }
+}
+
+proof fn share_of_links_is_a_number(run: Run, total: Total, links: Size) {
+  claim run.share_of_links(total, links) >= 0.0
 }
 
 pub spec fn Run.model(self) -> Model { @chain.model.value }
