@@ -81,7 +81,6 @@ fn Node.pinned_label(self, label_count: Count) -> Int? {
   var found: Int? = none
   for label in 0..label_count {
     invariant every done in 0..label { @allows(done) == (found == done) }
-    invariant if found is some(first) { 0 <= first < label }
 
     if not @allows(label) { continue }
     if found is not none { return none }
@@ -242,11 +241,7 @@ internal fn Model.link_counts(self) -> List<Size> {
   claim result.size == @nodes.size and every node, count in result { count == @links_at(node) }
 
   var counts = List<Size>.filled(@nodes.size, 0)
-  for at, link in @links {
-    invariant counts.size == @nodes.size and every node, count in counts {
-      count == @links[..at].count(done => done.a == node or done.b == node)
-    }
-
+  for link in @links {
     counts[link.a] += 1
     if link.b != link.a { counts[link.b] += 1 }
   }
@@ -473,11 +468,7 @@ pub spec fn Model.links_at(self, node: Int) -> Int {
 
 // The number of this node's links whose two ends have the same label.
 pub spec fn Model.agreeing_at(self, node: Int, labels: [Label]) -> Int {
-  count_agreeing_at(@links, node, labels)
-}
-
-internal spec fn count_agreeing_at(links: [Link], node: Int, labels: [Label]) -> Int {
-  links.count(
+  @links.count(
     link => (link.a == node or link.b == node) and labels.get(link.a) == labels.get(link.b)
   )
 }

@@ -1,7 +1,7 @@
 // Runs one chain, and keeps what it saw.
 
 import ./chain { Chain }
-import ./model { Count, Label, Model, count_agreeing, count_agreeing_at }
+import ./model { Count, Label, Model }
 import ./patches { Patch, are_patches_of }
 
 pub type Draws = Int where 1 <= it < 1 << 32
@@ -123,12 +123,7 @@ fn tally_agreeing(edit totals: [Total], model: Model, labels: [Label]) {
       and total <= (old totals)[node] + model.fresh_count(labels)
   }
 
-  for at, link in model.links {
-    invariant every node, total in totals {
-      total == (old totals)[node] + count_agreeing_at(model.links[..at], node, labels)
-        and total <= (old totals)[node] + count_agreeing(model.links[..at], labels)
-    }
-
+  for link in model.links {
     agreeing = Int(link.agrees(labels))
     totals[link.a] += agreeing
     if link.b != link.a { totals[link.b] += agreeing }

@@ -85,9 +85,7 @@ proof fn widest_gaps_decide(comparison: Comparison, runs: [Run], node_count: Siz
     comparison.is_settled() == are_all_within(comparison.threshold, runs)
   }
 
-  prove every a in runs { a.model().node_count() == node_count } by {
-    prove a.counts[0].size == node_count
-  }
+  prove every a in runs { a.model().node_count() == node_count }
 }
 
 proof fn share_of_draws_grows(a: Run, less: Int, b: Run, more: Int) {

@@ -16,7 +16,6 @@ proof fn some_label_is_drawn(report: Report, node: Size) {
   claim any label in 0..report.model().label_count { report.times_drawn(node, label) > 0 }
 
   first = report.runs[0].drawn()[0][node]
-  prove times_drawn(report.runs[0].drawn(), node, first) > 0
   prove report.times_drawn(node, first) > 0
 }
 
