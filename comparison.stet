@@ -13,7 +13,8 @@ pub data Comparison {
   frequency_gap: F64,
 
   // The gap in the share of links that agreed. If the model treats all labels alike, then so do its
-  // frequencies, and only this can tell a chain that's one big patch from one that's in pieces.
+  // frequencies, and only agreement can tell a chain that's one big patch from one that's in
+  // pieces.
   agreement_gap: F64,
 
   // For each node, that gap in just its own links, which the rest of the graph can't outvote.
