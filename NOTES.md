@@ -4,6 +4,8 @@
 None.
 
 ## Rules that must always hold
+They hold for plain and fine sweeps alike.
+
 1. A pinned node never changes.
 2. No node receives a label that it forbids, not even at the start of a chain.
 3. The running count of agreeing links always equals a fresh count.
@@ -11,11 +13,16 @@ None.
 5. In the long run, each labeling comes up as often as the links and the evidence say it should.
 6. The frequencies and patch sizes that I'm given are those of the labelings that were drawn.
 7. The same model, settings and seed give the same answer.
+8. However a run was split into rounds or taken up again, its verdict, labelings, frequencies and gaps are exactly those of a single round with the same model, seed, starts and other settings, and its last round's burn-in and draws.
 
 ## Other rules that a user would notice
 - A link from a node to itself, a repeated link and a link of strength 0 are all accepted. Each counts as a link, and joins a patch if its ends agree. Repeated links add their strengths.
 - A strength has to be finite. A log weight has to be minus infinity or within 1e100 of 0, so that a cluster's sum can't overflow.
-- Chances are floats. From a strength of about 37.4 up, a link whose ends agree always bonds, so all such links act alike: evidence of any size can't part their ends, and they don't pull together ends that disagree. A `:joined` start takes such links, like any others of equal strength, in a random order.
+- Chances are floats. From a strength of about 37.4 up, a link whose ends agree always bonds, so in a plain sweep all such links act alike: evidence of any size can't part their ends, and they don't pull together ends that disagree. A fine sweep bonds them alike too, but weighs their full strengths when it redraws a node by itself. With either kind of sweep, a `:joined` start takes such links, like any others of equal strength, in a random order.
+- A fine sweep is a plain one, after which each node in order is redrawn by itself, given its neighbors' labels. A link from a node to itself has no pull on it.
+- A limit on sweeps counts all of a chain's sweeps since its start, also when I go on from a report. A round that ends just at the limit fits.
+- Every round keeps the same number of labelings, spaced over its own draws.
+- If I go on with no new threshold, the one in that report applies, even if an earlier going on set it. Only the last round is judged again, so an earlier one that would meet a new threshold doesn't settle the run.
 - Evidence that's added to a node twice is multiplied. Any evidence adds `:favorites` to the default starts, even if its weights are all equal.
 - For the default starts, a weight of 0 counts as a ban, and a node whose bans leave it just one label counts as pinned.
 - The default `:all` starts are in the order of their labels. If there's room for just some of the pinned labels, those are evenly spaced among the pinned ones, however many nodes each has. Any room that's left goes to labels that are evenly spaced among the rest.
