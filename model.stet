@@ -144,8 +144,12 @@ pub type Model {
   pub readonly label_count: Count,
   internal readonly nodes: List<Node>,
   internal readonly links: List<Link>,
+
+  // There's one for each link. A plain sweep doesn't read them, and is slower if a Link holds one.
+  internal readonly strengths: List<F64>,
 }
   claim @label_count >= 1 and @nodes.size < 1 << 32
+  claim @strengths.size == @links.size
   claim every link in @links { link.a < @nodes.size and link.b < @nodes.size }
   claim every node in @nodes { node.fits(@label_count) }
 
@@ -172,7 +176,7 @@ pub fn Model.new(node_count: Int, label_count: Int) -> Model fails ModelError {
 
   if not 0 <= node_count < 1 << 32 { fail ModelError.bad_node_count(node_count) }
   if not 1 <= label_count < 1 << 32 { fail ModelError.bad_label_count(label_count) }
-  Model { label_count, nodes: List.filled(node_count, Node {}), links: [] }
+  Model { label_count, nodes: List.filled(node_count, Node {}), links: [], strengths: [] }
 }
 
 // Returns a model of a map or an image, in which each cell is linked to those beside, above and
@@ -191,6 +195,7 @@ pub fn Model.grid(width: Int, height: Int, label_count: Int, strength: F64) -> M
   // Just the neighbors are linked, and no pair of them twice.
   claim if succeeds {
     are_grid_links(result.links, width, width * height, strength)
+      and every held in result.strengths { identical(held, strength) }
   }
 
   if width < 0 or height < 0 { fail ModelError.bad_grid_size(width, height) }
@@ -199,6 +204,7 @@ pub fn Model.grid(width: Int, height: Int, label_count: Int, strength: F64) -> M
   check_strength(strength)  // A grid of one cell has no link to refuse it.
   for node in 0..node_count {
     invariant are_grid_links(model.links, width, node, strength)
+    invariant every held in model.strengths { identical(held, strength) }
 
     if node % width > 0 { model.link(node - 1, node, strength) }
     if node >= width { model.link(node - width, node, strength) }
@@ -266,16 +272,18 @@ pub fn Model.link(edit self, a: Int, b: Int, strength: F64) fails ModelError {
   claim if fails { identical(self, old self) }
 
   // It adds just this link, at its full strength.
-  claim identical(self, Model { ..old self, links: @links })
+  claim identical(self, Model { ..old self, links: @links, strengths: @strengths })
   claim if succeeds {
     @links.size == (old @links).size + 1
       and identical(@links[..@links.size - 1], old @links)
       and @links[@links.size - 1].joins(a, b, strength)
+      and identical(@strengths, old @strengths + [strength])
   }
 
   @check_node(a)
   @check_node(b)
   @links.push(Link { a: u32(a), b: u32(b), bond_chance: bond_chance(strength) })
+  @strengths.push(strength)
 }
 
 fn bond_chance(strength: F64) -> F64 {
@@ -476,6 +484,7 @@ pub spec fn Model.agreeing_at(self, node: Int, labels: [Label]) -> Int {
 pub spec fn Model.differs_only_at(self, node: Int, before: Model) -> Bool {
   @label_count == before.label_count
     and identical(@links, before.links)
+    and identical(@strengths, before.strengths)
     and @nodes.size == before.nodes.size
     and every other in 0..@nodes.size {
       other == node or identical(@nodes[other], before.nodes[other])

@@ -16,6 +16,7 @@ test "loops, repeated links and links of no strength are all accepted" {
   model.link(0, 1, 0.0)
   model.link(1, 0, F64.max_value())
   expect model.links.map(link => link.bond_chance)[1..] == [0.0, 1.0]
+  expect model.strengths == [1.0, 0.0, F64.max_value()]
   expect model.link_count() == 3
 }
 
@@ -24,7 +25,7 @@ test "a link needs two real nodes and a finite strength that isn't negative" {
   expect model.link(0, 2, 1.0) fails :no_such_node(2)
   expect model.link(-1, 1, 1.0) fails :no_such_node(-1)
   expect model.link(0, 1, each(-0.1, F64.infinity(), F64.nan())) fails :bad_strength(_)
-  expect model.link_count() == 0
+  expect model.link_count() == 0 and model.strengths.is_empty()
 }
 
 test "a pin leaves one label, and can be repeated but not moved" {
