@@ -1,6 +1,7 @@
 // A labeling that changes a sweep at a time.
 
 import random { Rng }
+import ./fine { Neighbors, are_neighbors_in, neighbors_of, redraw_each }
 import ./join { join }
 import ./model { Label, Link, Model, ModelError, count_agreeing }
 import ./patches { Patch, are_patches_of, find_patches }
@@ -33,8 +34,35 @@ pub spec fn Start.leads_to(self, labels: [Label], model: Model) -> Bool {
   }
 }
 
+// A plain sweep relabels bonded clusters. A fine one then also redraws each node by itself.
+pub type SweepKind = plain | fine
+
+// A kind of sweep with what it needs to know of a model, which that model's chains can share.
+internal type Sweeper = plain | fine(Frozen<Neighbors>)
+
+internal fn Sweeper.of(kind: SweepKind, model: Model) -> Sweeper {
+  claim result.kind() == kind and result.suits(model)
+
+  match kind {
+    :plain => :plain
+    :fine => :fine(Frozen.of(neighbors_of(model)))
+  }
+}
+
+internal spec fn Sweeper.kind(self) -> SweepKind {
+  match self {
+    :plain => :plain
+    :fine(_) => :fine
+  }
+}
+
+internal spec fn Sweeper.suits(self, model: Model) -> Bool {
+  self is not :fine(neighbors) or are_neighbors_in(neighbors.value, model)
+}
+
 pub type Chain {
   internal readonly model: Frozen<Model>,
+  internal readonly sweeper: Sweeper,
   rng: Rng,
   pub readonly labels: List<Label>,
   pub readonly agreeing_links: Int,
@@ -42,33 +70,50 @@ pub type Chain {
   // The labels at the start and after each sweep, so that a claim can say what was drawn.
   internal readonly history: ProofOnly<List<List<Label>>>,
 }
-  claim @model.value.permits(@labels)
+  claim @model.value.permits(@labels) and @sweeper.suits(@model.value)
   claim @agreeing_links == @model.value.fresh_count(@labels)
   claim @history.last() == @labels
   claim every labels in @history { @model.value.permits(labels) }
 
 // Starts a chain, which keeps the model as it is now. It fails if the start names a label that
 // doesn't exist, or gives a labeling that the model doesn't allow.
-pub fn Chain.new(take model: Model, seed: Int, start: Start = :random) -> Chain fails ModelError
-    uses nothing {
+pub fn Chain.new(
+  take model: Model,
+  seed: Int,
+  start: Start = :random,
+  sweep_kind: SweepKind = :plain,
+) -> Chain fails ModelError uses nothing {
   claim succeeds == start.suits(old model)
   claim if succeeds {
     identical(result.model.value, old model) and start.leads_to(result.labels, old model)
   }
 
-  Chain.sharing(Frozen.of(model), random.new(seed), start)
+  claim if succeeds { result.sweeper.kind() == sweep_kind }
+
+  sweeper = Sweeper.of(sweep_kind, model)
+  Chain.sharing(Frozen.of(model), random.new(seed), start, sweeper)
 }
 
-internal fn Chain.sharing(take model: Frozen<Model>, take rng: Rng, start: Start) -> Chain {
+internal fn Chain.sharing(
+  take model: Frozen<Model>,
+  take rng: Rng,
+  start: Start,
+  take sweeper: Sweeper = :plain,
+) -> Chain {
+  proved require sweeper.suits(model.value)
+
   claim succeeds == start.suits((old model).value)
-  claim if succeeds { result.history.size == 1 }
+  claim if succeeds {
+    result.history.size == 1 and identical(result.sweeper, old sweeper)
+  }
+
   claim if succeeds {
     identical(result.model, old model) and start.leads_to(result.labels, (old model).value)
   }
 
   labels = first_labels(model.value, start, edit rng)
   agreeing_links = model.links.count(link => link.agrees(labels))
-  Chain { model, rng, history: proof_only([labels]), labels, agreeing_links }
+  Chain { model, sweeper, rng, history: proof_only([labels]), labels, agreeing_links }
 }
 
 fn first_labels(model: Model, start: Start, edit rng: Rng) -> List<Label> {
@@ -93,17 +138,26 @@ fn first_labels(model: Model, start: Start, edit rng: Rng) -> List<Label> {
 }
 
 // Bonds neighbors that agree, each by its link's chance, and draws a new label for each cluster.
+// A fine sweep then redraws each node by itself.
 pub fn Chain.sweep(edit self) uses nothing {
-  claim identical(@model, old @model)
+  claim identical(@model, old @model) and identical(@sweeper, old @sweeper)
   claim @history == old @history + [@labels]
 
   clusters = bond(@model.value, @labels, edit @rng)
-  labels = relabel(@model.value, clusters.roots, edit @rng)
+  var labels = relabel(@model.value, clusters.roots, edit @rng)
+  match @sweeper {
+    :plain => {
+      // A bonded link agreed before and still does, so only the loose ones can change the count.
+      proof count_in_two_parts(@model.links, clusters.loose, clusters.bonded, @labels)
+      proof count_in_two_parts(@model.links, clusters.loose, clusters.bonded, labels)
+      @agreeing_links += change_in_agreement(clusters.loose, @labels, labels)
+    }
+    :fine(neighbors) => {
+      redraw_each(@model.value, neighbors.value, edit labels, edit @rng)
+      @agreeing_links += change_in_agreement(@model.links, @labels, labels)
+    }
+  }
 
-  // A bonded link agreed before and still does, so only the loose ones can change the count.
-  proof count_in_two_parts(@model.links, clusters.loose, clusters.bonded, @labels)
-  proof count_in_two_parts(@model.links, clusters.loose, clusters.bonded, labels)
-  @agreeing_links += change_in_agreement(clusters.loose, @labels, labels)
   @labels = labels
   @history = proof_only(@history + [@labels])
 }

@@ -23,7 +23,7 @@ test "a start that breaks the model's rules is refused" {
 }
 
 test "a tightly linked graph flips as a whole" {
-  var chain = Chain.new(path(50, 3, 1000.0), 1, :all(0)), seen = Set<Label>()
+  var chain = Chain.new(path(50, 3, 1000.0), 1, :all(0), each(SweepKind.all)), seen = Set<Label>()
   for _ in 0..40 {
     chain.sweep()
     expect chain.agreeing_links == 49

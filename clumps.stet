@@ -24,6 +24,7 @@ pub type Count = model.Count
 
 pub type Chain = chain.Chain
 pub type Start = chain.Start
+pub type SweepKind = chain.SweepKind
 pub type Patch = patches.Patch
 
 pub type Report = report.Report

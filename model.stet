@@ -64,7 +64,7 @@ internal data Node { allowed: List<Bool> = [], log_weights: List<F64> = [] }
 
 internal fn Node.allows(self, label: Size) -> Bool { label >= @allowed.size or @allowed[label] }
 
-fn Node.log_weight(self, label: Size) -> F64 {
+internal fn Node.log_weight(self, label: Size) -> F64 {
   if label < @log_weights.size { @log_weights[label] } else { 0.0 }
 }
 

@@ -124,15 +124,15 @@ spec fn is_next_member(member: Int, start: Int, root: Int, nodes: [Node], roots:
 
 // Gathers what the nodes of one cluster say about each label. It's reused from one cluster to the
 // next, since most clusters are tiny and allocating would take longer than the draw.
-type Ballot {
-  allowed: List<Bool>,
+internal type Ballot {
+  internal readonly allowed: List<Bool>,
   log_weights: List<F64>,
   choices: List<Label> = [],
   weights: List<F64> = [],
 }
   claim @allowed.size == @log_weights.size < 1 << 32
 
-fn Ballot.new(label_count: Count) -> Ballot {
+internal fn Ballot.new(label_count: Count) -> Ballot {
   Ballot { allowed: List.filled(label_count, true), log_weights: List.filled(label_count, 0.0) }
 }
 
@@ -177,8 +177,19 @@ fn Ballot.add(edit self, node: Node) {
   for label, log_weight in node.log_weights { @log_weights[label] += log_weight }
 }
 
+// Replaces what the ballot holds with one node's bans, and these log weights.
+internal fn Ballot.set(edit self, node: Node, log_weight: pure fn(Size) -> F64) {
+  claim @allowed.size == old @allowed.size
+  claim every label, is_allowed in @allowed { is_allowed == node.allows(label) }
+
+  for label in 0..@allowed.size {
+    @allowed[label] = node.allows(label)
+    @log_weights[label] = log_weight(label)
+  }
+}
+
 // Draws one of the labels that all the nodes allow, in proportion to the product of their weights.
-fn Ballot.draw(edit self, edit rng: Rng) -> Label {
+internal fn Ballot.draw(edit self, edit rng: Rng) -> Label {
   claim result < @allowed.size and @allowed[result] and @allowed == old @allowed
 
   var largest = -F64.infinity()

@@ -1,4 +1,4 @@
-import clumps { Chain, Label, Model, Start }
+import clumps { Chain, Label, Model, Start, SweepKind }
 import ./chances { follows, is_as_expected, shares_of }
 import ./plain { Knowledge, Plain, Sketch, SmallLabel }
 
@@ -9,7 +9,7 @@ test "every labeling is allowed, and its count matches a fresh one" (
 ) {
   plain = sketch.plain()
   start: Start = if everywhere is some(label) { :all(label) } else { :random }
-  var chain = Chain.new(plain.model(), seed, start)
+  var chain = Chain.new(plain.model(), seed, start, each(SweepKind.all))
   for _ in 0..12 {
     expect plain.is_allowed(chain.labels)
     expect chain.agreeing_links == plain.agreeing_links(chain.labels)
@@ -18,8 +18,8 @@ test "every labeling is allowed, and its count matches a fresh one" (
 }
 
 // The furthest that any labeling's share of a chain's sweeps is from its exact chance.
-fn worst_error(plain: Plain, sweeps: Int) -> F64 {
-  var chain = Chain.new(plain.model(), 1), counts = Map<List<Label>, Int>()
+fn worst_error(plain: Plain, sweeps: Int, kind: SweepKind) -> F64 {
+  var chain = Chain.new(plain.model(), 1, :random, kind), counts = Map<List<Label>, Int>()
   for _ in 0..sweeps {
     chain.sweep()
     counts.increment(chain.labels)
@@ -56,12 +56,13 @@ test "labelings come up as often as they should" {
     },
   )
 
-  expect worst_error(plain, 60_000) < 0.012
+  expect worst_error(plain, 60_000, each(SweepKind.all)) < 0.012
 }
 
 test "they do on a triangle, whatever is known of its nodes" (nodes: [Knowledge; 3]) {
   links: List<(Int, Int, F64)> = [(0, 1, 0.3), (1, 2, 0.6), (2, 0, 0.9)]
-  expect worst_error(Plain { links, weights: nodes.map(node => node.weights()) }, 8000) < 0.05
+  plain = Plain { links, weights: nodes.map(node => node.weights()) }
+  expect worst_error(plain, 8000, each(SweepKind.all)) < 0.05
 }
 
 // Onsager's solution gives the share of agreeing links in an endless grid with two labels. At the
@@ -76,7 +77,7 @@ test "a grid at its critical strength agrees as often as theory says" {
     model.link(at, at + side * (side - 1), strength)
   }
 
-  var chain = Chain.new(model, 1), total = 0
+  var chain = Chain.new(model, 1, :random, each(SweepKind.all)), total = 0
   for _ in 0..100 { chain.sweep() }
   for _ in 0..3000 {
     chain.sweep()
@@ -91,7 +92,7 @@ test "a grid at its critical strength agrees as often as theory says" {
 test "nodes that nothing is known about take all labels alike, however many there are" {
   (label_count, bands) = each((11, 11), (300, 300), (100_000, 100), ((1 << 32) - 1, 255))
   even = List.filled(bands, 1.0 / F64(bands))
-  var chain = Chain.new(Model.new(30_000, label_count), 1)
+  var chain = Chain.new(Model.new(30_000, label_count), 1, :random, each(SweepKind.all))
   expect follows(chain.labels, label_count, even)
   chain.sweep()
   expect follows(chain.labels, label_count, even)
@@ -112,7 +113,7 @@ test "bans and evidence are honored among hundreds of labels" {
     expect follows(Chain.new(model, 1, :all(2)).labels, label_count, allowed)
   }
 
-  var chain = Chain.new(model, 1)
+  var chain = Chain.new(model, 1, :random, each(SweepKind.all))
   expect follows(chain.labels, label_count, allowed)
   chain.sweep()
   expect follows(chain.labels, label_count, shares_of(weights))
