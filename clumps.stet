@@ -9,7 +9,7 @@ must only panic explicitly
 
 import parallel
 import random
-import ./chain
+import ./chain { Sweeper }
 import ./comparison
 import ./model
 import ./patches
@@ -52,6 +52,9 @@ pub data Settings {
 
   // There's a chain for each start. If this is none, they're contrasting_starts(model).
   starts: List<Start>? = none,
+
+  // Fine sweeps take longer, but let a node leave neighbors that it's strongly linked to.
+  sweep_kind: SweepKind = :plain,
 }
 
 // Whether these settings make sense for this model.
@@ -174,6 +177,7 @@ pub fn sample(take model: Model, settings: Settings = Settings {}) -> Outcome
   claim if succeeds {
     every at, each_run in result.report().runs {
       each_run.chain.history.size == 1 + settings.burn_in + settings.draws
+        and each_run.chain.sweeper.kind() == settings.sweep_kind
         and each_run.labelings.size == settings.labelings_per_chain
         and settings.starts_for(old model)[at].leads_to(each_run.chain.history[0], old model)
     }
@@ -187,16 +191,18 @@ pub fn sample(take model: Model, settings: Settings = Settings {}) -> Outcome
   starts = settings.starts else contrasting_starts(model)
   if starts.size < 2 { fail SettingsError.too_few_starts(starts.size) }
 
+  sweeper = Sweeper.of(settings.sweep_kind, model)
   shared_model = Frozen.of(model)
   var chains = List<Chain>()
   for at, start in starts {
     invariant chains.size == at and every before, started in chains {
       identical(started.model.value, old model)
+        and started.sweeper.kind() == settings.sweep_kind
         and started.history.size == 1
         and starts[before].leads_to(started.history[0], old model)
     }
 
-    chains.push(Chain.sharing(shared_model, random.stream(settings.seed, at), start))
+    chains.push(Chain.sharing(shared_model, random.stream(settings.seed, at), start, sweeper))
   }
 
   runs = parallel.map(chains, chain => Run.of(chain, settings.burn_in, draws, kept))

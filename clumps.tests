@@ -8,7 +8,9 @@ fn pinned_grid() -> Model {
 
 // The labelings of the chain for the start at this position, after its burn-in.
 fn draws_by_hand(settings: Settings, at: Int, start: Start) -> List<List<Label>> {
-  var by_hand = Chain.sharing(Frozen.of(pinned_grid()), random.stream(settings.seed, at), start)
+  sweeper = Sweeper.of(settings.sweep_kind, pinned_grid())
+  var by_hand =
+    Chain.sharing(Frozen.of(pinned_grid()), random.stream(settings.seed, at), start, sweeper)
   for _ in 0..settings.burn_in { by_hand.sweep() }
 
   var drawn = List<List<Label>>()
@@ -23,7 +25,15 @@ fn draws_by_hand(settings: Settings, at: Int, start: Start) -> List<List<Label>>
 test "sample reports what a chain from each start draws after its burn-in" (seed: Int) {
   starts: List<Start> = [:all(1), :random, :given([2, 1, 0, 2, 1, 2, 2, 1, 0, 2, 1, 0])]
   (kept, kept_draws) = each((0, List<Int>()), (1, [4]), (2, [2, 4]), (5, [0, 1, 2, 3, 4]))
-  settings = Settings { seed, burn_in: each(0, 1, 7), draws: 5, labelings_per_chain: kept, starts }
+  settings = Settings {
+    seed,
+    burn_in: each(0, 1, 7),
+    draws: 5,
+    labelings_per_chain: kept,
+    starts,
+    sweep_kind: each(SweepKind.all),
+  }
+
   (:settled(found) | :unsettled(found)) = sample(pinned_grid(), settings)
   expect found.runs.size == 3 and found.labelings().size == 3 * kept
   for at, each_run in found.runs {
@@ -44,6 +54,7 @@ test "the defaults are those that the README lists" {
     labelings_per_chain: 1,
     threshold: 0.1,
     starts: none,
+    sweep_kind: :plain,
   }
 
   (:settled(found) | :unsettled(found)) = sample(pinned_grid())

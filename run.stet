@@ -42,6 +42,7 @@ internal fn Run.of(take chain: Chain, burn_in: Int, draws: Draws, kept: Count) -
   claim identical(result.model(), model) and result.draws == draws and result.labelings.size == kept
   claim result.chain.history.size == (old chain).history.size + max(burn_in, 0) + draws
   claim result.chain.history[0] == (old chain).history[0]
+  claim identical(result.chain.sweeper, (old chain).sweeper)
 
   for done in 0..burn_in {
     invariant chain.history.size == (old chain).history.size + done

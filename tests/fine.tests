@@ -1,6 +1,6 @@
 // What fine sweeps do that plain ones can't. sweeping.tests has what the two have in common.
 
-import clumps { Chain, Label, Model, Start }
+import clumps { Chain, Label, Model, Settings, Start, sample }
 import ./chances { follows, shares_of }
 
 // Node 0's labels in 4,000 fine sweeps. Each of its links, given as a label and a strength, leads
@@ -101,4 +101,44 @@ test "no accepted strength or evidence makes a fine sweep fail" (
     chain.sweep()
     for node, label in chain.labels { expect model.allows(node, label) }
   }
+}
+
+test "a node between two pins settles on its exact shares, however strong its links are" {
+  (left, right, times, share) =
+    each((60.0, 60.0, 1, 0.5), (100.0, 99.0, 1, 0.731), (1e308, 1e308, 2, 0.5))
+  var model = Model.new(3, 10)
+  model.pin(0, 3)
+  model.pin(2, 6)
+  for _ in 0..times {
+    model.link(0, 1, left)
+    model.link(2, 1, right)
+  }
+
+  expect sample(model, Settings { sweep_kind: :fine }) is :settled(report)
+    and report.frequencies(1)[3].is_near(share, 0.015)
+    and report.frequencies(1)[6].is_near(1.0 - share, 0.015)
+}
+
+test "fine sweeps find the exact frequencies, with a repeated link, a loop, a ban and a pin" {
+  var model = Model.new(4, 3)
+  links = [(0, 1, 1.0), (0, 1, 0.5), (1, 2, 2.0), (2, 0, 0.7), (2, 3, 1.2), (1, 1, 3.0)]
+  for (a, b, strength) in links { model.link(a, b, strength) }
+  model.add_evidence(0, [4.0, 1.0, 2.0])
+  model.forbid(1, 2)
+  model.pin(3, 2)
+  (:settled(report) | :unsettled(report)) =
+    sample(model, Settings { draws: 50_000, sweep_kind: :fine })
+  for node, exact in [[0.713, 0.178, 0.109], [0.698, 0.302, 0.0], [0.548, 0.240, 0.212]] {
+    for label, share in report.frequencies(node) { expect share.is_near(exact[label], 0.01) }
+  }
+}
+
+// Either of the middle nodes would lose e^40 by leaving the other.
+test "a strongly linked pair between two pins stays stuck, and is unsettled" {
+  var model = Model.new(4, 2)
+  model.pin(0, 0)
+  model.pin(3, 1)
+  for node, strength in [60.0, 100.0, 60.0] { model.link(node, node + 1, strength) }
+  expect sample(model, Settings { sweep_kind: :fine }) is :unsettled(report)
+    and report.comparison.unsettled_nodes() == [1, 2]
 }

@@ -1,4 +1,4 @@
-import clumps { Model, Outcome, Report, Settings, Start, contrasting_starts, sample }
+import clumps { Model, Outcome, Report, Settings, Start, SweepKind, contrasting_starts, sample }
 import ./plain { Plain, Sketch }
 
 fn report_of(take outcome: Outcome) -> Report {
@@ -113,6 +113,7 @@ test "a report matches what its labelings show" (sketch: Sketch, seed: Int, tent
     draws: 10,
     labelings_per_chain: 10,
     threshold: F64(tenths) / 10.0,
+    sweep_kind: each(SweepKind.all),
   }
 
   outcome = sample(plain.model(), settings)
@@ -270,7 +271,8 @@ test "the default starts join the nodes, if there are bans and some labels have 
 
 test "a graph with no nodes, or with one label, is settled at once" {
   model = each(Model.new(0, 3), Model.grid(2, 2, 1, 1.0))
-  expect sample(model, Settings { draws: 1, threshold: 0.0 }) is :settled(_)
+  expect sample(model, Settings { draws: 1, threshold: 0.0, sweep_kind: each(SweepKind.all) })
+    is :settled(_)
 }
 
 test "settings that make no sense are refused" {

@@ -1,7 +1,7 @@
 // Chains can be stuck, but the default starts have to show that up. So these tests accept an
 // unsettled answer or a right one.
 
-import clumps { Model, Settings, Start, contrasting_starts, sample }
+import clumps { Model, Settings, Start, SweepKind, contrasting_starts, sample }
 import ./chances { shares_of }
 import ./plain { Plain }
 
@@ -19,7 +19,8 @@ test "two towns with opposite leanings aren't reported as sharing one opinion" {
     model.add_evidence(30 + a, [0.2, 0.8])
   }
 
-  expect sample(model, Settings { seed: each(0..8) }) is not :settled(report)
+  expect sample(model, Settings { seed: each(0..8), sweep_kind: each(SweepKind.all) })
+      is not :settled(report)
     or (report.frequencies(0)[0] > 0.99 and report.frequencies(30)[1] > 0.99)
 }
 
@@ -30,7 +31,8 @@ test "a node that's tied to a pin isn't reported as leaving it, whichever of 20 
   model.link(0, 1, 100.0)
   model.pin(0, pinned)
   model.add_log_evidence(1, List.filled_by(20, label => if label == 0 { 60.0 } else { 0.0 }))
-  expect sample(model) is not :settled(report) or report.frequencies(1)[pinned] > 0.99
+  expect sample(model, Settings { sweep_kind: each(SweepKind.all) }) is not :settled(report)
+    or report.frequencies(1)[pinned] > 0.99
 }
 
 // With ten labels, one big patch and an even mix are both stable here, as in sampling.tests.
@@ -85,14 +87,26 @@ test "two linked nodes settle on the truth or not at all, whatever is known of t
   ends: [End; 2],
   seed: Int,
 ) {
-  label_count = each(2, 3, 7, 8, 30, 40)
-  strength = each(Strength.all)
+  expect_truth_or_doubt(ends, each(2, 3, 7, 8, 30, 40), each(Strength.all), seed, :plain)
+}
+
+test "they do with fine sweeps too" (ends: [End; 2], seed: Int) {
+  expect_truth_or_doubt(ends, each(2, 3, 8), each(Strength.all), seed, :fine)
+}
+
+fn expect_truth_or_doubt(
+  ends: [End],
+  label_count: Int,
+  strength: Strength,
+  seed: Int,
+  sweep_kind: SweepKind,
+) {
   plain = Plain {
     links: [(0, 1, strength.value)],
     weights: ends.map(end => end.weights(label_count)),
   }
 
-  settings = Settings { seed, burn_in: 200, draws: 1000, threshold: 0.25 }
+  settings = Settings { seed, burn_in: 200, draws: 1000, threshold: 0.25, sweep_kind }
   match sample(plain.model(), settings) {
     :unsettled(_) => expect strength != :weak
     :settled(report) => {
@@ -106,6 +120,20 @@ test "two linked nodes settle on the truth or not at all, whatever is known of t
       }
     }
   }
+}
+
+// Each pair does best to follow its own evidence. But a node with none begins at random, and a fine
+// sweep can then take its partner across, so the default starts don't always show this up.
+test "a start of my own shows up fine chains that all merge two pairs" {
+  var model = Model.new(4, 2)
+  for (a, b, strength) in [(0, 1, 100.0), (2, 3, 100.0), (0, 2, 30.0)] {
+    model.link(a, b, strength)
+  }
+
+  model.add_log_evidence(0, [50.0, 0.0])
+  model.add_log_evidence(2, [0.0, 50.0])
+  starts = contrasting_starts(model) + [Start.given([0, 0, 1, 1])]
+  expect sample(model, Settings { seed: each(0..20), starts, sweep_kind: :fine }) is :unsettled(_)
 }
 
 // Thirty people who are all linked. Node 2 is pinned to 6, and those after it lean that way too.
