@@ -75,6 +75,14 @@ pub type Chain {
   claim @history.last() == @labels
   claim every labels in @history { @model.value.permits(labels) }
 
+// Whether this chain has the other's model and kind of sweep, and all of its history.
+pub spec fn Chain.continues(self, earlier: Chain) -> Bool {
+  identical(@model, earlier.model)
+    and identical(@sweeper, earlier.sweeper)
+    and @history.size >= earlier.history.size
+    and every at, labels in earlier.history { @history[at] == labels }
+}
+
 // Starts a chain, which keeps the model as it is now. It fails if the start names a label that
 // doesn't exist, or gives a labeling that the model doesn't allow.
 pub fn Chain.new(

@@ -7,7 +7,6 @@ pub module
 
 must only panic explicitly
 
-import parallel
 import random
 import ./chain { Sweeper }
 import ./comparison
@@ -15,6 +14,7 @@ import ./model
 import ./patches
 import ./picks { pick_labels }
 import ./report
+import ./round { fits }
 import ./run
 
 pub type Model = model.Model
@@ -28,6 +28,8 @@ pub type SweepKind = chain.SweepKind
 pub type Patch = patches.Patch
 
 pub type Report = report.Report
+pub type Round = round.Round
+pub type Draws = run.Draws
 pub type Run = run.Run
 pub type Labeling = run.Labeling
 pub type Comparison = comparison.Comparison
@@ -55,6 +57,10 @@ pub data Settings {
 
   // Fine sweeps take longer, but let a node leave neighbors that it's strongly linked to.
   sweep_kind: SweepKind = :plain,
+
+  // The most sweeps that each chain may make, counting the burn-in. Within that, an unsettled round
+  // is followed by one with twice the draws. If this is none, there's one round.
+  sweep_limit: Int? = none,
 }
 
 // Whether these settings make sense for this model.
@@ -63,6 +69,7 @@ pub spec fn Settings.suit(self, model: Model) -> Bool {
     and 1 <= @draws < 1 << 32
     and 0 <= @labelings_per_chain <= @draws
     and 0.0 <= @threshold <= 1.0
+    and (@sweep_limit is not some(limit) or @burn_in + @draws <= limit)
     and if @starts is some(starts) {
       starts.size >= 2 and every start in starts { start.suits(model) }
     }
@@ -78,6 +85,7 @@ pub type SettingsError =
   | bad_labelings_per_chain(Int)
   | bad_threshold(F64)
   | too_few_starts(Int)
+  | bad_sweep_limit(Int)
 
 SettingsError is Shown {
   fn text(self) -> Text {
@@ -87,6 +95,7 @@ SettingsError is Shown {
       :bad_labelings_per_chain(count) => "labelings_per_chain must be from 0 to draws, not {count}"
       :bad_threshold(threshold) => "threshold must be from 0 to 1, not {threshold}"
       :too_few_starts(count) => "comparing chains takes at least 2 starts, not {count}"
+      :bad_sweep_limit(limit) => "sweep_limit must be at least burn_in plus draws, not {limit}"
     }
   }
 }
@@ -98,6 +107,20 @@ spec fn Outcome.report(self) -> Report {
   match self {
     :settled(found) | :unsettled(found) => found
   }
+}
+
+// Whether sampling stopped just when it should have, given that it first judged the round at this
+// position: at the first settled round, or else at the last that fits.
+pub spec fn Outcome.stops_in_time(self, first: Int, sweep_limit: Int) -> Bool {
+  rounds = @report().rounds
+  last = @report().last_round()
+  threshold = @report().comparison.threshold
+  0 <= first < rounds.size
+    and (every at in first..rounds.size - 1 { not rounds[at].is_within(threshold) })
+    and last.sweeps() <= sweep_limit
+    and (self is :settled(_)
+      or last.sweeps() + 2 * last.draws > sweep_limit
+      or 2 * last.draws >= 1 << 32)
 }
 
 // A random start, and then one for each label with that label everywhere. If there are more labels
@@ -148,8 +171,9 @@ pub fn contrasting_starts(model: Model, most_labels: Count? = none) -> List<Star
   starts
 }
 
-// Runs the chains side by side, and compares them. The result doesn't depend on how many cores
-// there are. A bad setting or start fails before any sweep is made.
+// Runs the chains side by side and compares them, in as many rounds as it takes and the limit
+// allows. The result doesn't depend on how many cores there are. A bad setting or start fails
+// before any sweep is made.
 pub fn sample(take model: Model, settings: Settings = Settings {}) -> Outcome
     fails SettingsError | ModelError uses nothing {
   claim succeeds == settings.suit(old model)
@@ -170,13 +194,26 @@ pub fn sample(take model: Model, settings: Settings = Settings {}) -> Outcome
   claim if succeeds {
     result.report().runs.size >= 2
       and result.report().runs.size == settings.starts_for(old model).size
-      and every each_run in result.report().runs { each_run.draws == settings.draws }
+      and every each_run in result.report().runs {
+        each_run.draws == result.report().last_round().draws
+      }
+  }
+
+  // The first round is the one that was asked for, and each later one follows from it.
+  claim if succeeds {
+    result.report().rounds[0].burn_in == settings.burn_in
+      and result.report().rounds[0].draws == settings.draws
+      and if settings.sweep_limit is some(limit) {
+        result.stops_in_time(0, limit)
+      } else {
+        result.report().rounds.size == 1
+      }
   }
 
   // Each chain begins at its own start, and discards and keeps as many draws as it was told to.
   claim if succeeds {
     every at, each_run in result.report().runs {
-      each_run.chain.history.size == 1 + settings.burn_in + settings.draws
+      each_run.chain.history.size == 1 + result.report().last_round().sweeps()
         and each_run.chain.sweeper.kind() == settings.sweep_kind
         and each_run.labelings.size == settings.labelings_per_chain
         and settings.starts_for(old model)[at].leads_to(each_run.chain.history[0], old model)
@@ -188,6 +225,10 @@ pub fn sample(take model: Model, settings: Settings = Settings {}) -> Outcome
   kept = settings.labelings_per_chain
   if not 0 <= kept <= draws { fail SettingsError.bad_labelings_per_chain(kept) }
   if not 0.0 <= settings.threshold <= 1.0 { fail SettingsError.bad_threshold(settings.threshold) }
+  if settings.sweep_limit is some(limit) and not fits(settings.burn_in, draws, limit) {
+    fail SettingsError.bad_sweep_limit(limit)
+  }
+
   starts = settings.starts else contrasting_starts(model)
   if starts.size < 2 { fail SettingsError.too_few_starts(starts.size) }
 
@@ -205,7 +246,34 @@ pub fn sample(take model: Model, settings: Settings = Settings {}) -> Outcome
     chains.push(Chain.sharing(shared_model, random.stream(settings.seed, at), start, sweeper))
   }
 
-  runs = parallel.map(chains, chain => Run.of(chain, settings.burn_in, draws, kept))
-  report = Report.of(runs, shared_model.value, settings.threshold)
-  if report.comparison.is_settled() { :settled(report) } else { :unsettled(report) }
+  first = Report.begin(chains, settings.burn_in, draws, kept, settings.threshold)
+  if settings.sweep_limit is some(limit) { add_rounds(first, limit) } else { Outcome.of(first) }
+}
+
+// Adds rounds until one is settled, or the next wouldn't fit.
+fn add_rounds(take latest: Report, sweep_limit: Int) -> Outcome {
+  proved require latest.last_round().sweeps() <= sweep_limit
+
+  claim terminates
+  claim result.report().continues(old latest)
+  claim identical(result.report().comparison.threshold, (old latest).comparison.threshold)
+  claim (result is :settled(_)) == result.report().comparison.is_settled()
+  claim result.stops_in_time((old latest).rounds.size - 1, sweep_limit)
+
+  while not latest.comparison.is_settled() and latest.last_round().leaves_room(sweep_limit) {
+    decreases (1 << 32) - latest.last_round().draws
+    invariant latest.continues(old latest) and latest.last_round().sweeps() <= sweep_limit
+    invariant identical(latest.comparison.threshold, (old latest).comparison.threshold)
+    invariant every at in (old latest).rounds.size - 1..latest.rounds.size - 1 {
+      not latest.rounds[at].is_within(latest.comparison.threshold)
+    }
+
+    latest = latest.next()
+  }
+
+  Outcome.of(latest)
+}
+
+fn Outcome.of(take found: Report) -> Outcome {
+  if found.comparison.is_settled() { :settled(found) } else { :unsettled(found) }
 }

@@ -55,6 +55,7 @@ test "the defaults are those that the README lists" {
     threshold: 0.1,
     starts: none,
     sweep_kind: :plain,
+    sweep_limit: none,
   }
 
   (:settled(found) | :unsettled(found)) = sample(pinned_grid())

@@ -2,21 +2,37 @@
 
 part proofs/report
 
+import parallel
+import ./chain { Chain }
 import ./comparison {
   Comparison, are_all_within, are_comparable, frequency_lead, is_node_agreement_gap, is_node_gap,
   node_agreement_lead,
 }
-import ./model { Label, Model }
-import ./run { Labeling, Run, times_drawn }
+import ./model { Count, Label, Model }
+import ./round { Round }
+import ./run { Draws, Labeling, Run, times_drawn }
 
-// runs has one item for each start, in the same order.
+// runs has one item for each start, in the same order. They and the comparison are of the last
+// round alone.
 pub type Report {
   pub readonly node_count: Size,
   pub readonly runs: List<Run>,
   pub readonly comparison: Comparison,
+  pub readonly rounds: List<Round>,
 }
   claim are_comparable(@runs, @node_count) and @comparison.measures(@runs, @node_count)
   claim every run in @runs { identical(run.model(), @runs[0].model()) }
+  claim if @comparison.threshold >= 0.0 {
+    @comparison.is_settled() == are_all_within(@comparison.threshold, @runs)
+  }
+
+  // Each round takes up where the one before it ended, and the last is the one that's reported.
+  claim @rounds.size >= 1 and every at in 1..@rounds.size { @rounds[at].follows(@rounds[at - 1]) }
+  claim @rounds[@rounds.size - 1].has_gaps_of(@comparison) and every run in @runs {
+    run.draws == @rounds[@rounds.size - 1].draws
+      and run.chain.history.size == 1 + @rounds[@rounds.size - 1].sweeps()
+      and run.labelings.size == @runs[0].labelings.size <= run.draws
+  }
 
 pub spec fn Report.model(self) -> Model { @runs[0].model() }
 
@@ -27,17 +43,77 @@ pub spec fn Report.times_drawn(self, node: Int, label: Int) -> Int {
   @runs.sum(run => times_drawn(run.drawn(), node, label))
 }
 
-internal fn Report.of(take runs: List<Run>, model: Model, threshold: F64) -> Report {
-  proved require are_comparable(runs, model.nodes.size)
-  proved require every run in runs { identical(run.model(), model) }
+internal fn Report.last_round(self) -> Round { @rounds[@rounds.size - 1] }
 
-  claim identical(result.runs, old runs) and identical(result.comparison.threshold, threshold)
-  claim if threshold >= 0.0 {
-    result.comparison.is_settled() == are_all_within(threshold, result.runs)
+// Whether these are the other report's chains, after any number of further rounds.
+pub spec fn Report.continues(self, earlier: Report) -> Bool {
+  @node_count == earlier.node_count
+    and @runs.size == earlier.runs.size
+    and (every at, run in @runs {
+      run.chain.continues(earlier.runs[at].chain)
+        and run.labelings.size == earlier.runs[at].labelings.size
+    })
+    and @rounds.size >= earlier.rounds.size
+    and every at, round in earlier.rounds { identical(@rounds[at], round) }
+}
+
+// Runs the first round, with the chains side by side.
+internal fn Report.begin(
+  chains: [Chain],
+  burn_in: Int,
+  draws: Draws,
+  kept: Count,
+  threshold: F64,
+) -> Report {
+  proved require burn_in >= 0 and kept <= draws and chains.size > 0
+  proved require every chain in chains {
+    identical(chain.model.value, chains[0].model.value) and chain.history.size == 1
   }
 
-  comparison = Comparison.of(runs, model.link_counts(), threshold)
-  Report { node_count: model.nodes.size, runs, comparison }
+  claim result.runs.size == chains.size and every at, run in result.runs {
+    run.chain.continues(chains[at]) and run.labelings.size == kept
+  }
+
+  claim result.rounds.size == 1
+    and result.rounds[0].burn_in == burn_in
+    and result.rounds[0].draws == draws
+  claim identical(result.comparison.threshold, threshold)
+
+  runs = parallel.map(chains, chain => Run.of(chain, burn_in, draws, kept))
+  Report.of(runs, [], burn_in, threshold)
+}
+
+// Runs the next round, in which every chain goes on from where it is.
+internal fn Report.next(take self) -> Report {
+  proved require 2 * @last_round().draws < 1 << 32 and @last_round().sweeps() <= Int.max_value()
+
+  claim result.continues(old self) and result.rounds.size == (old self).rounds.size + 1
+  claim identical(result.comparison.threshold, (old self).comparison.threshold)
+
+  last = @last_round()
+  kept = @runs[0].labelings.size
+  threshold = @comparison.threshold
+  (chains, rounds) = @without_counts()
+  runs = parallel.map(chains, chain => Run.of(chain, 0, 2 * last.draws, kept))
+  Report.of(runs, rounds, last.burn_in + last.draws, threshold)
+}
+
+// This frees a round's counts, so that the next round's don't have to fit in memory beside them.
+fn Report.without_counts(take self) -> (List<Chain>, List<Round>) {
+  (@runs.map(run => run.chain), @rounds)
+}
+
+// Compares the runs, and lists their round after the earlier ones.
+fn Report.of(
+  take runs: List<Run>,
+  take rounds: List<Round>,
+  burn_in: Int,
+  threshold: F64,
+) -> Report {
+  link_counts = runs[0].chain.model.link_counts()
+  comparison = Comparison.of(runs, link_counts, threshold)
+  rounds.push(Round.of(burn_in, runs[0].draws, comparison))
+  Report { node_count: link_counts.size, runs, comparison, rounds }
 }
 
 // The labelings that were kept, from the first chain to the last.

@@ -1,5 +1,5 @@
 // A run of ten draws on a graph with five links, whose counts a test chooses. Its chain is only
-// there for proofs, and is never made.
+// there to fill the field.
 pub fn made_up_run(
   take counts: List<List<u32>>,
   agreeing_total: Int,
@@ -12,6 +12,6 @@ pub fn made_up_run(
     link_count: 5,
     agreeing_total,
     node_totals,
-    chain: proof_only(Chain.new(Model.new(0, 1), 0)),
+    chain: Chain.new(Model.new(0, 1), 0),
   }
 }

@@ -21,8 +21,9 @@ pub type Run {
   internal readonly agreeing_total: Total,
   internal readonly node_totals: List<Total>,
 
-  // The chain as it ended. Only a sweep adds to its history, so no draw can be made up.
-  internal readonly chain: ProofOnly<Chain>,
+  // The chain as it ended, for the next round to go on from. Only a sweep adds to its history, so
+  // no draw can be made up.
+  internal readonly chain: Chain,
 }
   claim @draws < @chain.history.size and @link_count == @chain.model.links.size
   claim are_counts_of(@counts, @drawn(), @model())
@@ -41,8 +42,7 @@ internal fn Run.of(take chain: Chain, burn_in: Int, draws: Draws, kept: Count) -
   claim terminates
   claim identical(result.model(), model) and result.draws == draws and result.labelings.size == kept
   claim result.chain.history.size == (old chain).history.size + max(burn_in, 0) + draws
-  claim result.chain.history[0] == (old chain).history[0]
-  claim identical(result.chain.sweeper, (old chain).sweeper)
+  claim result.chain.continues(old chain)
 
   for done in 0..burn_in {
     invariant chain.history.size == (old chain).history.size + done
@@ -79,15 +79,7 @@ internal fn Run.of(take chain: Chain, burn_in: Int, draws: Draws, kept: Count) -
   }
 
   link_count = chain.model.links.size
-  Run {
-    labelings,
-    draws,
-    counts,
-    link_count,
-    agreeing_total,
-    node_totals,
-    chain: proof_only(chain),
-  }
+  Run { labelings, draws, counts, link_count, agreeing_total, node_totals, chain }
 }
 
 fn tally(edit counts: List<List<u32>>, labels: [Label]) {
