@@ -95,7 +95,7 @@ SettingsError is Shown {
       :bad_labelings_per_chain(count) => "labelings_per_chain must be from 0 to draws, not {count}"
       :bad_threshold(threshold) => "threshold must be from 0 to 1, not {threshold}"
       :too_few_starts(count) => "comparing chains takes at least 2 starts, not {count}"
-      :bad_sweep_limit(limit) => "sweep_limit must be at least burn_in plus draws, not {limit}"
+      :bad_sweep_limit(limit) => "sweep_limit must cover a round's burn_in and draws, not {limit}"
     }
   }
 }
@@ -224,7 +224,7 @@ pub fn sample(take model: Model, settings: Settings = Settings {}) -> Outcome
   draws = run.Draws.of(settings.draws) else fail SettingsError.bad_draws(settings.draws)
   kept = settings.labelings_per_chain
   if not 0 <= kept <= draws { fail SettingsError.bad_labelings_per_chain(kept) }
-  if not 0.0 <= settings.threshold <= 1.0 { fail SettingsError.bad_threshold(settings.threshold) }
+  check_threshold(settings.threshold)
   if settings.sweep_limit is some(limit) and not fits(settings.burn_in, draws, limit) {
     fail SettingsError.bad_sweep_limit(limit)
   }
@@ -248,6 +248,43 @@ pub fn sample(take model: Model, settings: Settings = Settings {}) -> Outcome
 
   first = Report.begin(chains, settings.burn_in, draws, kept, settings.threshold)
   if settings.sweep_limit is some(limit) { add_rounds(first, limit) } else { Outcome.of(first) }
+}
+
+// Takes up a report's chains where they stopped. Its last round is judged by the threshold, which
+// is the report's own if it's none, and then rounds follow as in `sample`. The limit counts the
+// sweeps that were already made.
+pub fn go_on(take earlier: Report, sweep_limit: Int, threshold: F64? = none) -> Outcome
+    fails SettingsError uses nothing {
+  spec applies = threshold else (old earlier).comparison.threshold
+
+  claim succeeds == ((old earlier).last_round().sweeps() <= sweep_limit and 0.0 <= applies <= 1.0)
+  claim if succeeds {
+    every each_run in result.report().runs { each_run.is_of((old earlier).model()) }
+  }
+
+  claim if succeeds {
+    (result is :settled(_)) == comparison.are_all_within(applies, result.report().runs)
+      and result.report().comparison.threshold == applies
+  }
+
+  // No chain is left out or begun again, and the earlier rounds stay in the list.
+  claim if succeeds {
+    result.report().continues(old earlier)
+      and result.stops_in_time((old earlier).rounds.size - 1, sweep_limit)
+  }
+
+  last = earlier.last_round()
+  if not fits(last.burn_in, last.draws, sweep_limit) {
+    fail SettingsError.bad_sweep_limit(sweep_limit)
+  }
+
+  new_threshold = threshold else earlier.comparison.threshold
+  check_threshold(new_threshold)
+  add_rounds(earlier.judged_by(new_threshold), sweep_limit)
+}
+
+fn check_threshold(threshold: F64) {
+  if not 0.0 <= threshold <= 1.0 { fail SettingsError.bad_threshold(threshold) }
 }
 
 // Adds rounds until one is settled, or the next wouldn't fit.

@@ -98,6 +98,15 @@ internal fn Report.next(take self) -> Report {
   Report.of(runs, rounds, last.burn_in + last.draws, threshold)
 }
 
+// The same draws and gaps, with another threshold.
+internal fn Report.judged_by(take self, threshold: F64) -> Report {
+  claim identical(result.runs, (old self).runs) and identical(result.rounds, (old self).rounds)
+  claim identical(result.comparison, Comparison { ..(old self).comparison, threshold })
+
+  @comparison.threshold = threshold
+  self
+}
+
 // This frees a round's counts, so that the next round's don't have to fit in memory beside them.
 fn Report.without_counts(take self) -> (List<Chain>, List<Round>) {
   (@runs.map(run => run.chain), @rounds)

@@ -1,4 +1,5 @@
-import clumps { Model, Outcome, Report, Round, Settings, SweepKind, sample }
+import clumps { Model, Outcome, Report, Round, Settings, SweepKind, go_on, sample }
+import parallel
 import ./plain { Sketch }
 
 fn report_of(outcome: Outcome) -> Report {
@@ -127,4 +128,86 @@ test "each round is what a single round with its burn-in and draws gives" (
   outcome = sample(model, plan.settings())
   expect report_of(outcome).rounds == rounds
   expect_same_answer(outcome, expected)
+}
+
+fn five_rounds() -> Report { report_of(sample_critical_grid(10, 20, 1269)) }
+
+test "going on gives what a higher limit would have, each time, and leaves the report as it was" {
+  earlier = five_rounds()
+  six_rounds = sample_critical_grid(10, 20, 100_000)
+  for _ in 0..2 {
+    outcome = go_on(copy earlier, 1270)
+    expect report_of(outcome).rounds == report_of(six_rounds).rounds
+    expect_same_answer(outcome, six_rounds)
+  }
+
+  expect earlier.rounds == five_rounds().rounds
+  expect_same_answer(:unsettled(earlier), :unsettled(five_rounds()))
+}
+
+test "several tasks can go on from one report at once" {
+  earlier = five_rounds()
+  for outcome in parallel.filled_by(4, _ => go_on(copy earlier, 1270)) {
+    expect_same_answer(outcome, sample_critical_grid(630, 640, none))
+  }
+}
+
+test "going on refuses a limit below the sweeps that were made, and a bad threshold" {
+  expect go_on(five_rounds(), each(629, -1, Int.min_value())) fails :bad_sweep_limit(_)
+  expect go_on(five_rounds(), 1270, each(-0.1, 1.05, F64.nan())) fails :bad_threshold(_)
+}
+
+test "with no room for another round, going on gives the same unsettled answer" {
+  outcome = go_on(five_rounds(), each(630, 1269))
+  expect report_of(outcome).rounds == five_rounds().rounds
+  expect_same_answer(outcome, :unsettled(five_rounds()))
+}
+
+test "a looser threshold settles the last round, with no new one" {
+  earlier = five_rounds()
+  outcome = go_on(copy earlier, each(630, 100_000), threshold: 0.2)
+  expect outcome is :settled(_)
+  report = report_of(outcome)
+  expect report.rounds == earlier.rounds and report.comparison.unsettled_nodes().is_empty()
+  for node in 0..144 { expect report.frequencies(node) == earlier.frequencies(node) }
+
+  // The new threshold is the one that applies from then on.
+  expect go_on(report, 100_000) is :settled(later) and later.rounds.size == 5
+}
+
+test "an earlier round that meets a new threshold doesn't settle the last" {
+  expect go_on(five_rounds(), 630, threshold: 0.132) is :unsettled(_)
+}
+
+test "a tighter threshold adds rounds, whether or not the report was settled" {
+  earlier = report_of(sample_critical_grid(10, 20, each(1269, 1270)))
+  outcome = go_on(earlier, 100_000, threshold: 0.05)
+  expect outcome is :settled(_) and lengths(outcome).size == 9
+  expect lengths(outcome)[8] == (5110, 5120) and frequency_gaps(outcome)[8] == 0.0263671875
+}
+
+test "however a run is taken up again, it ends as a single round would" (
+  sketch: Sketch,
+  plan: Plan,
+  steps: [(u8, Few?); 3],
+) {
+  model = sketch.plain().model()
+  var settings = plan.settings(), outcome = sample(copy model, plan.settings())
+  for (spare, tenths) in steps {
+    earlier = report_of(outcome)
+    last = earlier.rounds[earlier.rounds.size - 1]
+    threshold = tenths.map(count => F64(count) / 10.0)
+    sweep_limit = last.burn_in + last.draws + spare
+    settings = Settings {
+      ..settings,
+      burn_in: last.burn_in,
+      draws: last.draws,
+      threshold: threshold else settings.threshold,
+    }
+
+    (expected, rounds) = rounds_from_scratch(model, settings, sweep_limit)
+    outcome = go_on(copy earlier, sweep_limit, threshold)
+    expect report_of(outcome).rounds == earlier.rounds + rounds[1..]
+    expect_same_answer(outcome, expected)
+  }
 }
