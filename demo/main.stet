@@ -68,6 +68,13 @@ fn row(labels: [Label], y: Int) -> Text {
   labels[y * width..(y + 1) * width].map(label => Cover.all[label].symbol).join("")
 }
 
+fn print_rounds(report: Report) {
+  for round in report.rounds {
+    gap = round.frequency_gap.to_fixed(2)
+    Console.print("With {round.draws} draws, the chains' frequencies are up to {gap} apart.")
+  }
+}
+
 fn print_report(guesses: [Label], report: Report) {
   truth = List.filled_by(guesses.size, node => u32(Int(true_cover(node))))
   drawn = report.runs[0].labelings[0]
@@ -87,19 +94,18 @@ fn main() {
   guesses = List.filled_by(width * height, node => classify(node, edit rng))
   model = build_model(guesses)
 
-  // Keep asking for more draws until the chains agree.
-  for draws in [200, 2000, 20_000] {
-    match clumps.sample(copy model, Settings { seed: 1, draws, threshold: 0.1 }) {
-      :unsettled(report) => {
-        cells = report.comparison.unsettled_nodes().size
-        Console.print("After {draws} draws, the chains still disagree about {cells} cells.")
-      }
-      :settled(report) => {
-        gap = report.comparison.frequency_gap.to_fixed(2)
-        Console.print("After {draws} draws, they're within {gap} of each other everywhere.\n")
-        print_report(guesses, report)
-        return
-      }
+  // Each round has twice the draws of the one before, until the chains agree or reach the limit.
+  settings = Settings { seed: 1, draws: 200, sweep_kind: :fine, sweep_limit: 20_000 }
+  match clumps.sample(model, settings) {
+    :unsettled(report) => {
+      print_rounds(report)
+      cells = report.comparison.unsettled_nodes().size
+      Console.print("The chains still disagree about {cells} cells.")
+    }
+    :settled(report) => {
+      print_rounds(report)
+      Console.print("That's settled.\n")
+      print_report(guesses, report)
     }
   }
 }

@@ -6,7 +6,10 @@ test "the chains settle on a map that's much better than the classifier's" {
   code = with Console = edit stdout, Log = FakeLog.new() { main() }
   printed = stdout.out.utf8_lossy()
   expect code == 0
-  expect printed.contains("After 200 draws, the chains still disagree")
+  expect printed.starts_with("With 200 draws, the chains' frequencies are up to 0.30 apart.")
+  expect printed.contains(
+    "1600 draws, the chains' frequencies are up to 0.08 apart.\nThat's settled."
+  )
   expect printed.contains("The classifier (71% right)")
   expect printed.contains("The likeliest labels (90% right)")
 }
