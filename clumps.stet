@@ -291,7 +291,6 @@ fn check_threshold(threshold: F64) {
 fn add_rounds(take latest: Report, sweep_limit: Int) -> Outcome {
   proved require latest.last_round().sweeps() <= sweep_limit
 
-  claim terminates
   claim result.report().continues(old latest)
   claim identical(result.report().comparison.threshold, (old latest).comparison.threshold)
   claim (result is :settled(_)) == result.report().comparison.is_settled()

@@ -119,6 +119,22 @@ fn Report.of(
   burn_in: Int,
   threshold: F64,
 ) -> Report {
+  proved require runs.size > 0 and burn_in >= 0
+  proved require every run in runs {
+    identical(run.model(), runs[0].model())
+      and run.draws == runs[0].draws
+      and run.chain.history.size == 1 + burn_in + run.draws
+      and run.labelings.size == runs[0].labelings.size <= run.draws
+  }
+
+  proved require every at in 1..rounds.size { rounds[at].follows(rounds[at - 1]) }
+  proved require rounds.last() is not some(before)
+    or (burn_in == before.sweeps() and runs[0].draws == 2 * before.draws)
+
+  claim identical(result.runs, old runs) and identical(result.comparison.threshold, threshold)
+  claim identical(result.rounds, old rounds + [result.last_round()])
+  claim result.last_round().burn_in == burn_in
+
   link_counts = runs[0].chain.model.link_counts()
   comparison = Comparison.of(runs, link_counts, threshold)
   rounds.push(Round.of(burn_in, runs[0].draws, comparison))
