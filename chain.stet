@@ -75,12 +75,51 @@ pub type Chain {
   claim @history.last() == @labels
   claim every labels in @history { @model.value.permits(labels) }
 
-// Whether this chain has the other's model and kind of sweep, and all of its history.
+// What one sweep makes of this chain, random numbers and all. It's only for claims, to which it's
+// none if the sweep doesn't return.
+internal fn Chain.swept(self) -> Chain? {
+  var next = copy self
+  next.sweep()
+  next
+}
+
+// What this many sweeps in a row make of this chain.
+pub spec fn Chain.after(self, sweeps: Int) -> Chain? {
+  if sweeps <= 0 { return self }
+  before = try @after(sweeps - 1)
+  before.swept()
+}
+
+// Whether this chain is the other after some sweeps in a row, and so has its model, its kind of
+// sweep and all of its history.
 pub spec fn Chain.continues(self, earlier: Chain) -> Bool {
-  identical(@model, earlier.model)
+  identical(earlier.after(@history.size - earlier.history.size), some(self))
+    and identical(@model, earlier.model)
     and identical(@sweeper, earlier.sweeper)
     and @history.size >= earlier.history.size
     and every at, labels in earlier.history { @history[at] == labels }
+}
+
+// A break between two stretches of sweeps makes no difference.
+internal proof fn continuing_twice(first: Chain, middle: Chain, last: Chain) {
+  require middle.continues(first) and last.continues(middle)
+
+  claim last.continues(first)
+
+  sweeps_add_up(
+    first,
+    middle,
+    middle.history.size - first.history.size,
+    last.history.size - middle.history.size,
+  )
+}
+
+proof fn sweeps_add_up(first: Chain, middle: Chain, before: Int, further: Int) {
+  require before >= 0 and further >= 0 and identical(first.after(before), some(middle))
+
+  claim identical(first.after(before + further), middle.after(further))
+
+  if further > 0 { sweeps_add_up(first, middle, before, further - 1) }
 }
 
 // Starts a chain, which keeps the model as it is now. It fails if the start names a label that

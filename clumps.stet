@@ -5,15 +5,17 @@
 
 pub module
 
+part proofs/clumps
+
 must only panic explicitly
 
 import random
-import ./chain { Sweeper }
+import ./chain { Sweeper, continuing_twice }
 import ./comparison
 import ./model
 import ./patches
 import ./picks { pick_labels }
-import ./report
+import ./report { going_on_twice, same_chains_give_the_same_answer }
 import ./round { fits }
 import ./run
 
@@ -77,6 +79,24 @@ pub spec fn Settings.suit(self, model: Model) -> Bool {
 
 spec fn Settings.starts_for(self, model: Model) -> [Start] {
   @starts else contrasting_starts(model)
+}
+
+// The chain for the start at this position, before any sweep. It's only for claims.
+fn Settings.first_chain(self, model: Model, at: Int, start: Start) -> Chain? {
+  sweeper = Sweeper.of(@sweep_kind, model)
+  Chain.sharing(Frozen.of(model), random.stream(@seed, at), start, sweeper) catch _ { return none }
+}
+
+// Whether the report's chains are what the model, the seed, the starts and the kind of sweep give
+// when they're swept without a break.
+pub spec fn Settings.lead_to(self, found: Report, model: Model) -> Bool {
+  starts = @starts_for(model)
+  found.runs.size == starts.size and every at, each_run in found.runs {
+    @first_chain(model, at, starts[at]) is some(first)
+      and each_run.chain.continues(first)
+      and first.history.size == 1
+      and each_run.labelings.size == @labelings_per_chain
+  }
 }
 
 pub type SettingsError =
@@ -186,6 +206,10 @@ pub fn sample(take model: Model, settings: Settings = Settings {}) -> Outcome
   }
 
   claim if succeeds {
+    (result is :settled(_)) == result.report().comparison.is_settled()
+  }
+
+  claim if succeeds {
     result.report().node_count == (old model).node_count()
       and result.report().comparison.threshold == settings.threshold
   }
@@ -220,6 +244,8 @@ pub fn sample(take model: Model, settings: Settings = Settings {}) -> Outcome
     }
   }
 
+  claim if succeeds { settings.lead_to(result.report(), old model) }
+
   if settings.burn_in < 0 { fail SettingsError.bad_burn_in(settings.burn_in) }
   draws = run.Draws.of(settings.draws) else fail SettingsError.bad_draws(settings.draws)
   kept = settings.labelings_per_chain
@@ -240,6 +266,7 @@ pub fn sample(take model: Model, settings: Settings = Settings {}) -> Outcome
       identical(started.model.value, old model)
         and started.sweeper.kind() == settings.sweep_kind
         and started.history.size == 1
+        and identical(settings.first_chain(old model, before, starts[before]), some(started))
         and starts[before].leads_to(started.history[0], old model)
     }
 
@@ -247,7 +274,16 @@ pub fn sample(take model: Model, settings: Settings = Settings {}) -> Outcome
   }
 
   first = Report.begin(chains, settings.burn_in, draws, kept, settings.threshold)
-  if settings.sweep_limit is some(limit) { add_rounds(first, limit) } else { Outcome.of(first) }
+  spec begun = first
+  prove settings.lead_to(first, old model)
+  outcome = if settings.sweep_limit is some(limit) {
+    add_rounds(first, limit)
+  } else {
+    Outcome.of(first)
+  }
+
+  proof going_on_keeps_the_origin(old model, settings, begun, outcome.report())
+  outcome
 }
 
 // Takes up a report's chains where they stopped. Its last round is judged by the threshold, which
@@ -264,6 +300,7 @@ pub fn go_on(take earlier: Report, sweep_limit: Int, threshold: F64? = none) -> 
 
   claim if succeeds {
     (result is :settled(_)) == comparison.are_all_within(applies, result.report().runs)
+      and (result is :settled(_)) == result.report().comparison.is_settled()
       and result.report().comparison.threshold == applies
   }
 
@@ -304,7 +341,9 @@ fn add_rounds(take latest: Report, sweep_limit: Int) -> Outcome {
       not latest.rounds[at].is_within(latest.comparison.threshold)
     }
 
+    spec before = latest
     latest = latest.next()
+    proof going_on_twice(old latest, before, latest)
   }
 
   Outcome.of(latest)

@@ -3,10 +3,10 @@
 part proofs/report
 
 import parallel
-import ./chain { Chain }
+import ./chain { Chain, continuing_twice }
 import ./comparison {
-  Comparison, are_all_within, are_comparable, frequency_lead, is_node_agreement_gap, is_node_gap,
-  node_agreement_lead,
+  Comparison, agreement_lead, is_agreement_gap, are_all_within, are_comparable, frequency_lead,
+  is_node_agreement_gap, is_node_gap, node_agreement_lead,
 }
 import ./model { Count, Label, Model }
 import ./round { Round }
@@ -55,6 +55,20 @@ pub spec fn Report.continues(self, earlier: Report) -> Bool {
     })
     and @rounds.size >= earlier.rounds.size
     and every at, round in earlier.rounds { identical(@rounds[at], round) }
+}
+
+// Whether the two have the same draws, and so the same frequencies, and the same kept labels, gaps
+// and verdict.
+pub spec fn Report.has_answer_of(self, other: Report) -> Bool {
+  @runs.size == other.runs.size
+    and (every at, run in @runs {
+      run.drawn() == other.runs[at].drawn()
+        and run.labelings.size == other.runs[at].labelings.size
+        and every nth, labeling in run.labelings {
+          labeling.labels == other.runs[at].labelings[nth].labels
+        }
+    })
+    and @comparison == other.comparison
 }
 
 // Runs the first round, with the chains side by side.

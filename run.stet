@@ -46,6 +46,7 @@ internal fn Run.of(take chain: Chain, burn_in: Int, draws: Draws, kept: Count) -
 
   for done in 0..burn_in {
     invariant chain.history.size == (old chain).history.size + done
+    invariant identical((old chain).after(done), some(chain))
 
     chain.sweep()
   }
@@ -57,6 +58,7 @@ internal fn Run.of(take chain: Chain, burn_in: Int, draws: Draws, kept: Count) -
   var labelings = List<Labeling>(), agreeing_total = 0, progress = 0
   for done in 0..draws {
     invariant chain.history == discarded + drawn and drawn.size == done
+    invariant identical((old chain).after(max(burn_in, 0) + done), some(chain))
     invariant are_counts_of(counts, drawn, model) and agreeing_total == total_agreeing(drawn, model)
     invariant are_node_totals_of(node_totals, drawn, model)
     invariant every total in node_totals { total <= agreeing_total }

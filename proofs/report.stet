@@ -38,3 +38,123 @@ proof fn share_is_a_number(count: Int, draws: Int) {
 
   claim F64(count) / F64(draws) >= 0.0
 }
+
+internal proof fn going_on_twice(first: Report, middle: Report, last: Report) {
+  require middle.continues(first) and last.continues(middle)
+
+  claim last.continues(first)
+
+  prove every at, run in last.runs { run.chain.continues(first.runs[at].chain) } by {
+    continuing_twice(first.runs[at].chain, middle.runs[at].chain, run.chain)
+  }
+}
+
+internal proof fn same_chains_give_the_same_answer(a: Report, b: Report) {
+  require a.runs.size == b.runs.size and a.comparison.threshold == b.comparison.threshold
+  require every at, run in a.runs {
+    identical(run.chain, b.runs[at].chain)
+      and run.draws == b.runs[at].draws
+      and run.labelings.size == b.runs[at].labelings.size
+  }
+
+  claim a.has_answer_of(b)
+
+  prove a.node_count == b.node_count
+  prove every at, run in a.runs {
+    every nth, labeling in run.labelings { labeling.labels == b.runs[at].labelings[nth].labels }
+  } by {
+    same_draws_are_kept(run, b.runs[at], nth)
+  }
+
+  prove every node in 0..a.node_count {
+    a.comparison.node_gaps[node] == b.comparison.node_gaps[node]
+      and a.comparison.node_agreement_gaps[node] == b.comparison.node_agreement_gaps[node]
+  } by {
+    node_gap_is_no_wider(
+      a.runs,
+      b.runs,
+      node,
+      a.comparison.node_gaps[node],
+      b.comparison.node_gaps[node],
+    )
+    node_gap_is_no_wider(
+      b.runs,
+      a.runs,
+      node,
+      b.comparison.node_gaps[node],
+      a.comparison.node_gaps[node],
+    )
+    node_agreement_gap_is_no_wider(
+      a.runs,
+      b.runs,
+      node,
+      a.comparison.node_agreement_gaps[node],
+      b.comparison.node_agreement_gaps[node],
+    )
+    node_agreement_gap_is_no_wider(
+      b.runs,
+      a.runs,
+      node,
+      b.comparison.node_agreement_gaps[node],
+      a.comparison.node_agreement_gaps[node],
+    )
+  }
+
+  agreement_gap_is_no_wider(a.runs, b.runs, a.comparison.agreement_gap, b.comparison.agreement_gap)
+  agreement_gap_is_no_wider(b.runs, a.runs, b.comparison.agreement_gap, a.comparison.agreement_gap)
+  prove a.comparison.frequency_gap == b.comparison.frequency_gap
+  prove a.comparison.widest_node_agreement_gap == b.comparison.widest_node_agreement_gap
+}
+
+spec fn drew_alike(a: [Run], b: [Run]) -> Bool {
+  a.size == b.size and every at, run in a {
+    identical(run.chain, b[at].chain) and run.draws == b[at].draws
+  }
+}
+
+proof fn node_gap_is_no_wider(a: [Run], b: [Run], node: Int, gap: F64, other: F64) {
+  require drew_alike(a, b) and is_node_gap(gap, a, node) and is_node_gap(other, b, node)
+
+  claim gap <= other
+
+  prove every i in 0..a.size {
+    every j in 0..a.size {
+      every label in 0..a[i].model().label_count {
+        identical(frequency_lead(a[i], a[j], node, label), frequency_lead(b[i], b[j], node, label))
+      }
+    }
+  }
+}
+
+proof fn node_agreement_gap_is_no_wider(a: [Run], b: [Run], node: Int, gap: F64, other: F64) {
+  require drew_alike(a, b)
+    and is_node_agreement_gap(gap, a, node)
+    and is_node_agreement_gap(other, b, node)
+
+  claim gap <= other
+
+  prove every i in 0..a.size {
+    every j in 0..a.size {
+      identical(node_agreement_lead(a[i], a[j], node), node_agreement_lead(b[i], b[j], node))
+    }
+  }
+}
+
+proof fn agreement_gap_is_no_wider(a: [Run], b: [Run], gap: F64, other: F64) {
+  require drew_alike(a, b) and is_agreement_gap(gap, a) and is_agreement_gap(other, b)
+
+  claim gap <= other
+
+  prove every i in 0..a.size {
+    every j in 0..a.size {
+      identical(agreement_lead(a[i], a[j]), agreement_lead(b[i], b[j]))
+    }
+  }
+}
+
+proof fn same_draws_are_kept(a: Run, b: Run, nth: Int) {
+  require identical(a.chain, b.chain) and a.draws == b.draws
+  require 0 <= nth < a.labelings.size == b.labelings.size
+
+  claim a.labelings[nth].labels == b.labelings[nth].labels
+}
