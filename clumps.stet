@@ -336,7 +336,6 @@ fn add_rounds(take latest: Report, sweep_limit: Int) -> Outcome {
   while not latest.comparison.is_settled() and latest.last_round().leaves_room(sweep_limit) {
     decreases (1 << 32) - latest.last_round().draws
     invariant latest.continues(old latest) and latest.last_round().sweeps() <= sweep_limit
-    invariant identical(latest.comparison.threshold, (old latest).comparison.threshold)
     invariant every at in (old latest).rounds.size - 1..latest.rounds.size - 1 {
       not latest.rounds[at].is_within(latest.comparison.threshold)
     }

@@ -204,7 +204,6 @@ pub fn Model.grid(width: Int, height: Int, label_count: Int, strength: F64) -> M
   check_strength(strength)  // A grid of one cell has no link to refuse it.
   for node in 0..node_count {
     invariant are_grid_links(model.links, width, node, strength)
-    invariant every held in model.strengths { identical(held, strength) }
 
     if node % width > 0 { model.link(node - 1, node, strength) }
     if node >= width { model.link(node - width, node, strength) }

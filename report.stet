@@ -5,7 +5,7 @@ part proofs/report
 import parallel
 import ./chain { Chain, continuing_twice }
 import ./comparison {
-  Comparison, agreement_lead, is_agreement_gap, are_all_within, are_comparable, frequency_lead,
+  Comparison, are_all_within, are_comparable, frequency_lead, is_agreement_gap,
   is_node_agreement_gap, is_node_gap, node_agreement_lead,
 }
 import ./model { Count, Label, Model }

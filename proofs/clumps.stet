@@ -43,13 +43,5 @@ pub proof fn splitting_changes_nothing(
   claim split.has_answer_of(single.report())
   claim split.comparison.is_settled() == (single is :settled(_))
 
-  prove every at, each_run in split.runs {
-    identical(each_run.chain, single.report().runs[at].chain)
-  }
-
   same_chains_give_the_same_answer(split, single.report())
-  prove (single is :settled(_))
-    == comparison.are_all_within(split.comparison.threshold, single.report().runs)
-  prove single.report().comparison.threshold == split.comparison.threshold >= 0.0
-  prove (single is :settled(_)) == single.report().comparison.is_settled()
 }

@@ -132,24 +132,12 @@ proof fn node_agreement_gap_is_no_wider(a: [Run], b: [Run], node: Int, gap: F64,
     and is_node_agreement_gap(other, b, node)
 
   claim gap <= other
-
-  prove every i in 0..a.size {
-    every j in 0..a.size {
-      identical(node_agreement_lead(a[i], a[j], node), node_agreement_lead(b[i], b[j], node))
-    }
-  }
 }
 
 proof fn agreement_gap_is_no_wider(a: [Run], b: [Run], gap: F64, other: F64) {
   require drew_alike(a, b) and is_agreement_gap(gap, a) and is_agreement_gap(other, b)
 
   claim gap <= other
-
-  prove every i in 0..a.size {
-    every j in 0..a.size {
-      identical(agreement_lead(a[i], a[j]), agreement_lead(b[i], b[j]))
-    }
-  }
 }
 
 proof fn same_draws_are_kept(a: Run, b: Run, nth: Int) {
