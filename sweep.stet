@@ -189,7 +189,8 @@ internal fn Ballot.set(edit self, node: Node, log_weight: pure fn(Size) -> F64) 
 }
 
 // Draws one of the labels that all the nodes allow, in proportion to the product of their weights.
-internal fn Ballot.draw(edit self, edit rng: Rng) -> Label {
+// With two callers it isn't inlined unless it says so, which costs a plain sweep about 2%.
+internal inline fn Ballot.draw(edit self, edit rng: Rng) -> Label {
   claim result < @allowed.size and @allowed[result] and @allowed == old @allowed
 
   var largest = -F64.infinity()
