@@ -19,7 +19,7 @@ They hold for plain and fine sweeps alike.
 - A link from a node to itself, a repeated link and a link of strength 0 are all accepted. Each counts as a link, and joins a patch if its ends agree. Repeated links add their strengths.
 - A strength has to be finite. A log weight has to be minus infinity or within 1e100 of 0, so that a cluster's sum can't overflow.
 - Chances are floats. From a strength of about 37.4 up, a link whose ends agree always bonds, so in a plain sweep all such links act alike: evidence of any size can't part their ends, and they don't pull together ends that disagree. A fine sweep bonds them alike too, but weighs their full strengths when it redraws a node by itself. With either kind of sweep, a `:joined` start takes such links, like any others of equal strength, in a random order.
-- A fine sweep is a plain one, after which each node in order is redrawn by itself, given its neighbors' labels. A link from a node to itself has no pull on it.
+- A fine sweep is a plain one, after which each node is redrawn by itself, given its neighbors' labels. Those with no evidence or bans go first, and then the rest, each in order. A link from a node to itself has no pull on it.
 - A limit on sweeps counts all of a chain's sweeps since its start, also when I go on from a report. A round that ends just at the limit fits.
 - Every round keeps the same number of labelings, spaced over its own draws.
 - If I go on with no new threshold, the one in that report applies, even if an earlier going on set it. Only the last round is judged again, so an earlier one that would meet a new threshold doesn't settle the run.

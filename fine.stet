@@ -40,20 +40,25 @@ internal fn redraw_each(model: Model, neighbors: Neighbors, edit labels: [Label]
 
   claim model.permits(labels)
 
-  var nearby = NearbyLabels {}, all = AllLabels.new(0)
+  // Nodes that nothing is known about go first. Their labels at a `:favorites` start are random,
+  // and would otherwise pull their neighbors away from the evidence that this start is there to
+  // try.
+  var nearby = NearbyLabels {}
   for at, node in model.nodes {
     invariant model.permits(labels)
-    invariant all.pulls.is_empty() or all.pulls.size == model.label_count
 
-    label = if node.is_indifferent() {
-      nearby.draw(model.label_count, neighbors[at], labels, edit rng)
-    } else {
-      // It has room for every label, which a model with no evidence or bans needn't pay for.
-      if all.pulls.is_empty() { all = AllLabels.new(model.label_count) }
-      all.draw(node, neighbors[at], labels, edit rng)
+    if node.is_indifferent() {
+      labels[at] = nearby.draw(model.label_count, neighbors[at], labels, edit rng)
     }
+  }
 
-    labels[at] = label
+  // This has room for every label, which a model with no evidence or bans needn't pay for.
+  if model.nodes.all(node => node.is_indifferent()) { return }
+  var all = AllLabels.new(model.label_count)
+  for at, node in model.nodes {
+    invariant model.permits(labels) and all.pulls.size == model.label_count
+
+    if not node.is_indifferent() { labels[at] = all.draw(node, neighbors[at], labels, edit rng) }
   }
 }
 

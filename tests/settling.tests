@@ -122,9 +122,8 @@ fn expect_truth_or_doubt(
   }
 }
 
-// Each pair does best to follow its own evidence. But a node with none begins at random, and a fine
-// sweep can then take its partner across, so the default starts don't always show this up.
-test "a start of my own shows up fine chains that all merge two pairs" {
+// Each pair does best to follow the evidence at its first node, which makes [0, 0, 1, 1].
+fn two_pairs() -> Model {
   var model = Model.new(4, 2)
   for (a, b, strength) in [(0, 1, 100.0), (2, 3, 100.0), (0, 2, 30.0)] {
     model.link(a, b, strength)
@@ -132,6 +131,20 @@ test "a start of my own shows up fine chains that all merge two pairs" {
 
   model.add_log_evidence(0, [50.0, 0.0])
   model.add_log_evidence(2, [0.0, 50.0])
+  model
+}
+
+test "a partner with no evidence doesn't lead fine chains to settle on merging two pairs" {
+  expect sample(two_pairs(), Settings { seed: each(0..40), sweep_kind: :fine })
+      is not :settled(report)
+    or (report.frequencies(0)[0] > 0.99 and report.frequencies(2)[1] > 0.99)
+}
+
+// A partner that leans the other way can take its pair across, even from the `:favorites` start.
+test "a start of my own shows up fine chains that all merge two pairs" {
+  var model = two_pairs()
+  model.add_log_evidence(1, [0.0, 1.0])
+  model.add_log_evidence(3, [1.0, 0.0])
   starts = contrasting_starts(model) + [Start.given([0, 0, 1, 1])]
   expect sample(model, Settings { seed: each(0..20), starts, sweep_kind: :fine }) is :unsettled(_)
 }
