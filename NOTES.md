@@ -1,7 +1,7 @@
 # Notes
 
 ## Open questions about the spec
-None.
+- **Should a run of fine sweeps get more default starts?** Letting single nodes move can lead every chain into the same wrong place, where plain chains would have frozen apart and been unsettled. Of 6,000 random models of three to six nodes, with strengths up to 60 and log evidence up to 80, fine sweeps settled 4,958, and 12 of those wrongly. Plain ones settled 2,486, and none wrongly. The ticket names no new start, so both kinds have the same ones, and README.md gives the warning.
 
 ## Rules that must always hold
 They hold for plain and fine sweeps alike.

@@ -34,7 +34,7 @@ Node 2: [0.48, 0, 0.52]
 One draw: [2, 0, 0, 1, 1], in patches of [2, 2, 1]
 ```
 
-demo/main.stet is a longer program, which cleans up a noisy land cover map and prints it.
+demo/main.stet is a longer program, which cleans up a noisy land cover map with fine sweeps and a limit, and prints it.
 
 ## The model
 Nodes and labels are numbered from 0. A labeling's chance is proportional to e^strength for each link whose ends agree, times each node's weight for its label.
@@ -64,6 +64,8 @@ A call that makes no sense, or would leave a node with no label, fails with a `M
 | `labelings_per_chain` | 1 | How many of those are returned in full. They're evenly spaced, and end with the last. |
 | `threshold` | 0.1 | How far apart two chains may be, from 0 to 1. |
 | `starts` | `contrasting_starts(model)` | There's a chain for each. |
+| `sweep_kind` | `:plain` | `:fine` also lets each node change its label by itself. See [Fine sweeps](#fine-sweeps). |
+| `sweep_limit` | none | The most sweeps that each chain may make, counting the burn-in. See [Rounds](#rounds-and-going-on). |
 
 | Start | Where the chain begins | Used by default |
 |-|-|-|
@@ -84,6 +86,7 @@ If there are more labels than `:all` starts, those that nodes are pinned to are 
 | `likeliest_labels()` | Each node's most frequent label. |
 | `comparison` | The `threshold`, and the gaps between chains that are listed below. |
 | `runs` | Each chain's own `labelings`, `frequencies(node)` and `agreement()`, in the order of the starts. |
+| `rounds` | Each round in order, with its `burn_in`, `draws`, `frequency_gap`, `agreement_gap` and `widest_node_agreement_gap`. All of the above are of the last round alone. |
 
 Chains are **unsettled** if two of them differ by more than the threshold in any of three things. A gap that equals the threshold is settled.
 
@@ -95,39 +98,72 @@ Chains are **unsettled** if two of them differ by more than the threshold in any
 
 A node's *agreement* is the share of its own links that agreed, averaged over a chain's draws. Each repeated link counts, a link from the node to itself counts once, and a node with no links has 0. It shows up a region that's one patch in one chain and in pieces in another, however large the rest of the graph is.
 
-Chance alone makes gaps, and the more nodes there are the wider the widest is, so first try more draws: four times as many about halves them. A gap that won't shrink means that chains are stuck, as happens when very strong links meet conflicting pins or evidence. Settled chains are good evidence and not a guarantee, since they could all have missed the same labelings.
+Chance alone makes gaps, and the more nodes there are the wider the widest is, so first try more draws, or set a `sweep_limit`: four times as many about halves them. A gap that won't shrink means that chains are stuck, as happens when very strong links meet conflicting pins or evidence, and then try fine sweeps. Settled chains are good evidence and not a guarantee, since they could all have missed the same labelings.
 
-Links whose strengths add up to s all let go together once in e^s sweeps, so twenty links of strength 1 can hold two groups together for good, against any evidence. Only a chain that begins with them apart shows that up, so if you choose your own starts, add them to `contrasting_starts(model)`.
+Links whose strengths add up to s all let go together once in e^s sweeps, so with plain sweeps twenty links of strength 1 can hold two groups together for good, against any evidence. Only a chain that begins with them apart shows that up, so if you choose your own starts, add them to `contrasting_starts(model)`.
 
-To see every sweep, make a chain with `Chain.new(model, seed, start)`, call `sweep()`, and read its `labels`, `agreeing_links` and `patches()`.
+To see every sweep, make a chain with `Chain.new(model, seed, start, sweep_kind)`, call `sweep()`, and read its `labels`, `agreeing_links` and `patches()`.
 
-A sweep of a 1000 by 1000 grid with four labels takes about 40 ms on one core, or 75 ms with evidence at every cell. Each chain in `sample` keeps four bytes for each label at each node, so 32 labels and a pin make 33 chains, and about 4 kB a node.
+A plain sweep of a 1000 by 1000 grid with four labels takes about 40 ms on one core, or 75 ms with evidence at every cell. Each chain in `sample` keeps four bytes for each label at each node, so 32 labels and a pin make 33 chains, and about 4 kB a node.
 
 Comparing each node's agreement takes one more pass over the links for each draw, and none in the burn-in. That adds about 4 ms a draw on that grid, or an eighth, and about a third where every node is linked to every other. It keeps eight bytes a node for each chain, and eight for the gaps, with eight more while they're worked out.
 
+## Fine sweeps
+A plain sweep only moves a node by itself if all of its agreeing links happen to let go. A cell with four links of strength 2 waits about 3,000 sweeps for that. A *fine* sweep relabels the bonded clusters in the same way, and then redraws each node by its exact chances given its neighbors' labels, however strong its links are. It counts as one sweep, and in the long run both kinds draw the same labelings equally often.
+
+**Choose fine sweeps when links meet evidence or pins that disagree with them,** as on a noisy map, or when plain sweeps leave gaps that shrink slowly or not at all. A 42 by 42 map of strength 2 is unsettled after 30,500 plain sweeps, and settles in 6,500 fine ones. A 100 by 100 map with 30% of its cells guessed wrongly settled in 2,500 fine sweeps at strength 0.8, and in 14,500 at strength 2. At strength 3 it was still unsettled after 30,500. With weak links, or with no evidence or pins, plain sweeps usually settle sooner by the clock.
+
+**A fine sweep takes two to three times as long.** On the 1000 by 1000 grid that's about 100 ms, or 155 ms with evidence at every cell. The time grows in step with the nodes and links, also at a hub. Only a node that has evidence or bans takes time for each label, so billions of labels are cheap where there are none. Fine sweeps also keep a list of each node's neighbors, which all of a run's chains share. It takes 24 bytes a node and 32 to 64 a link, or about 100 MB for that grid.
+
+**A group of nodes can still stay stuck,** if they hold each other more strongly than anything pulls on one of them. No node leaves by itself, and the group only moves as a cluster when its links to the rest let go. In a row of four with its ends pinned to different labels and links of 60, 100 and 60, the middle pair never changes sides. A patch on a very strong grid is much the same, and so are the phases of a graph whose nodes are all linked. The rounds then show a gap that doesn't shrink.
+
+**With very strong links, fine sweeps are wrongly settled more often than plain ones,** since moving single nodes can lead all of the chains into the same stuck place. That happened to 12 of 6,000 small random models with strengths up to 60, and to none with plain sweeps, which settled half as many. If you suspect a better labeling, add it to the default starts as `:given(labels)`.
+
+**Strengths beyond about 1e15 round away small differences.** In a plain sweep, all links beyond 37.4 act alike. A fine sweep tells them apart, by adding up the strengths of a node's links toward each label as floats, which can't overflow here. A sum near 1e12 is rounded to about 0.0001, at 1e15 to 0.125, and at 1e17 to 16. That only matters where huge sums nearly cancel, against each other or against huge evidence. With links of 1e17 toward two labels, a further link of 1 is lost, and the same huge strengths in another order may not tie. Ordinary evidence still decides between two sums that are equal, however large they are.
+
+## Rounds, and going on
+With a `sweep_limit`, sampling goes on until it's settled or has no room left. The first round has your `burn_in` and `draws`. After an unsettled round, every chain goes on from where it is, all of its sweeps so far become burn-in, and the next round has twice the draws. So with the defaults, rounds end after 2,500, 6,500, 14,500 and 30,500 sweeps. Sampling stops unsettled if the next round would pass the limit, or have 2^32 draws or more. No round is cut short, and a limit below `burn_in` plus `draws` is refused.
+
+```stet
+var outcome = clumps.sample(model, Settings { sweep_kind: :fine, sweep_limit: 30_500 })
+if outcome is :unsettled(report) {
+  for round in report.rounds { Console.print("{round.draws} draws: {round.frequency_gap}") }
+  outcome = clumps.go_on(report, sweep_limit: 126_500)
+}
+```
+
+`go_on(report, sweep_limit, threshold)` takes up any report, settled or not, and makes no sweep again. It first judges the last round by the threshold, which is the report's own if you leave it out. If that's unsettled, rounds follow as above and are added to the list. The limit counts the sweeps that were already made, and one below them is refused. The earlier report stays as it was.
+
+However a run was split or taken up again, its answer is exactly that of a single round with the last round's `burn_in` and `draws`.
+
+A round's counts are freed before the next begins, so many rounds take about the memory of one. So that it can go on, a report holds its model and four more bytes a node for each chain. A report that you still use after `go_on` keeps its own counts as well.
+
 ## What's proved, and what's tested
-**Proved,** for calls that return, and taking Stet's libraries to work as documented:
-- **Sound input is accepted, and nothing else is.** That covers making a model or a grid, links, pins, bans, evidence, `Chain.new` and `sample`. A call that's refused changes nothing.
-- **The model holds the links and bans that it was given.** `link` adds one link between its two nodes, with a bond chance of 1 - e^-strength, and a grid links each pair of neighbors once, and nothing else. A pin leaves its node just that label. `forbid`, a weight of 0 and a log weight of minus infinity remove just that label, and no later call brings one back. What other weights do is only tested.
+**Proved,** for plain and fine sweeps and for calls that return, and taking Stet's libraries to work as documented:
+- **Sound input is accepted, and nothing else is.** That covers making a model or a grid, links, pins, bans, evidence, `Chain.new`, `sample` and `go_on`. A call that's refused changes nothing.
+- **The model holds the links and bans that it was given.** `link` adds one link between its two nodes, with its strength and a bond chance of 1 - e^-strength, and a grid links each pair of neighbors once, and nothing else. A pin leaves its node just that label. `forbid`, a weight of 0 and a log weight of minus infinity remove just that label, and no later call brings one back. What other weights do is only tested.
 - **Pinned nodes never change, and no node has a label that it forbids.** That covers a chain at its start and after every sweep, a report's labelings and its likeliest labels. A forbidden label's frequency is 0.
 - **The running count of agreeing links equals a fresh count,** in a chain and in each labeling.
-- **`sample` follows its settings.** There's a chain for each start, which begins there, discards `burn_in` sweeps and counts the next `draws`. It keeps `labelings_per_chain` of those, evenly spaced and ending with the last. A `:favorites` start gives each node an allowed label of the greatest weight that the model holds. That random starts and ties are random, and which nodes `:joined` joins, are only tested.
+- **`sample` follows its settings.** There's a chain for each start, which begins there, makes the kind of sweep that was asked for, discards the last round's `burn_in` sweeps and counts the next `draws`. It keeps `labelings_per_chain` of those, evenly spaced and ending with the last. A `:favorites` start gives each node an allowed label of the greatest weight that the model holds. That random starts and ties are random, and which nodes `:joined` joins, are only tested.
+- **Rounds follow their rules.** The first has the `burn_in` and `draws` of the settings, and with no limit it's the only one. Each later one has all earlier sweeps as its burn-in, and twice the draws. `sample` and `go_on` stop at the first settled round that they judge, or else when the next wouldn't fit, and never pass the limit. The last round's listed gaps are the comparison's, and neither a later round nor `go_on` changes a round that's listed.
+- **Splitting a run or taking it up again changes nothing.** Each chain's draws, the labels of the kept labelings, every gap and the verdict are those that `sample` gives in a single round with the last round's burn-in and draws. The frequencies and patches are those of the same draws.
 - **With any pin or ban and up to 32 labels, the default starts have an `:all` start for every label.** With more labels they have 32, and `:joined`. A `most_labels` that you give takes the place of that 32. No two starts are the same, and a pinned label is only left out if every `:all` start is for a pinned label.
 - **A report describes those draws.** Frequencies, likeliest labels, each run's agreement, every gap and both lists of unsettled nodes are what a recount of the draws gives, with shares divided as floats. `labelings()` has the ones that the chains kept, and no others.
-- **`sample` returns `:unsettled` exactly when some two chains' draws differ by more than the threshold,** in a label's frequency at a node, in a node's agreement or in their average agreement. That doesn't make a settled answer right.
+- **`sample` and `go_on` return `:unsettled` exactly when some two chains' draws differ by more than the threshold,** in a label's frequency at a node, in a node's agreement or in their average agreement. That doesn't make a settled answer right.
 - **Patches are the largest groups that agreeing links connect.** Each is listed once, largest first, with its label, size and first node, and their sizes add up to the number of nodes.
 - **No index is out of range and no integer overflows unnoticed,** and each chain's run comes to an end. The panics that remain are listed below.
 
 The claims speak of a chain's history of labelings, which only proofs can see, so it takes no memory. The compiler also checks that sampling reads no clock, file or outside randomness.
 
 **Only tested:**
-- **Labelings come up as often as they should.** No proof says which of its allowed labels a cluster draws, or when a link bonds. Chains are compared with exact chances on small graphs, with Onsager's solution on a critical grid, and with a million-node path and hub. Single sweeps are checked with up to 2^32 - 1 labels, with links from 0.002 to 50, and with strong evidence that nearly cancels.
-- The default starts show up stuck chains. Two linked nodes, with drawn evidence and bans and up to 40 labels, either settle on their exact chances or don't settle. So does a node that two sides compete for, with bans among up to 32 labels or pins among 70.
+- **Labelings come up as often as they should.** No proof says which of its allowed labels a cluster draws, when a link bonds, or which label a fine sweep gives a node. Chains of both kinds are compared with exact chances on small graphs, with Onsager's solution on a critical grid, and with a million-node path and hub. Single plain sweeps are checked with up to 2^32 - 1 labels, with links from 0.002 to 50, and with strong evidence that nearly cancels.
+- A fine sweep redraws a node by its exact chances, with strengths from 0 to the largest float and log evidence up to 1e100. None of those makes it fail, and huge strengths round as described above. Its time is only measured, at a hub of a million nodes with 2^32 - 1 labels, and so is the memory that rounds take.
+- The default starts show up stuck chains. With plain sweeps, two linked nodes with drawn evidence and bans and up to 40 labels either settle on their exact chances or don't settle. So does a node that two sides compete for, with bans among up to 32 labels or pins among 70. With fine sweeps, the two linked nodes are tested with up to 8 labels.
 - Evidence of ordinary size multiplies, in any order with pins and bans, and weights from 1e-320 to 1e300 keep their ratios. Huge evidence rounds as described above.
 - A model with no pin or ban has at most seven `:all` starts. The `:all` starts of any model are in order and evenly spaced, as NOTES.md says, and `labelings()` is in the order of the chains.
 - A seed repeats its answer, other seeds and other chains get other numbers, and chains that run side by side match those that are swept one at a time.
 
 **Checked at run time,** with a panic:
 - The node whose frequencies you ask for exists, and a `most_labels` that you give `contrasting_starts` is from 0 to 2^32 - 1.
-- Each cluster has a label to draw and a finite total weight, and each node has a likeliest label. Only a bug here could break those.
+- Each cluster, and each node that a fine sweep redraws, has a label to draw and a finite total weight, and each node has a likeliest label. Only a bug here could break those.
 - A total of draws or of agreeing links stays below 2^63.
