@@ -100,7 +100,7 @@ A node's *agreement* is the share of its own links that agreed, averaged over a 
 
 Chance alone makes gaps, and the more nodes there are the wider the widest is, so first try more draws, or set a `sweep_limit`: four times as many about halves them. A gap that won't shrink means that chains are stuck, as happens when very strong links meet conflicting pins or evidence, and then try fine sweeps. Settled chains are good evidence and not a guarantee, since they could all have missed the same labelings.
 
-Links whose strengths add up to s all let go together once in e^s sweeps, so with plain sweeps twenty links of strength 1 can hold two groups together for good, against any evidence. Only a chain that begins with them apart shows that up, so if you choose your own starts, add them to `contrasting_starts(model)`.
+Links whose strengths add up to s all let go together once in e^s sweeps, so twenty links of strength 1 can hold two groups together for good, against any evidence. Only a chain that begins with them apart shows that up, so if you choose your own starts, add them to `contrasting_starts(model)`.
 
 To see every sweep, make a chain with `Chain.new(model, seed, start, sweep_kind)`, call `sweep()`, and read its `labels`, `agreeing_links` and `patches()`.
 
@@ -111,7 +111,7 @@ Comparing each node's agreement takes one more pass over the links for each draw
 ## Fine sweeps
 A plain sweep only moves a node by itself if all of its agreeing links happen to let go. A cell with four links of strength 2 waits about 3,000 sweeps for that. A *fine* sweep relabels the bonded clusters in the same way, and then redraws each node by its exact chances given its neighbors' labels, however strong its links are. It counts as one sweep, and in the long run both kinds draw the same labelings equally often.
 
-**Choose fine sweeps when links meet evidence or pins that disagree with them,** as on a noisy map, or when plain sweeps leave gaps that shrink slowly or not at all. A 42 by 42 map of strength 2 is unsettled after 30,500 plain sweeps, and settles in 6,500 fine ones. A 100 by 100 map with 30% of its cells guessed wrongly settled in 2,500 fine sweeps at strength 0.8, and in 14,500 at strength 2. At strength 3 it was still unsettled after 30,500. With weak links, or with no evidence or pins, plain sweeps usually settle sooner by the clock.
+**Choose fine sweeps when links meet evidence or pins that disagree with them,** as on a noisy map, or when plain sweeps leave gaps that shrink slowly or not at all. A 42 by 42 map of strength 2 is unsettled after 30,500 plain sweeps, and settles in 6,500 fine ones. A 100 by 100 map with 30% of its cells guessed wrongly settled in 2,500 fine sweeps at strength 0.8, and in 14,500 at strength 2. At strength 3 it was still unsettled after 30,500. If plain sweeps settle in their first round, they're the cheaper choice.
 
 **A fine sweep takes two to three times as long.** On the 1000 by 1000 grid that's about 100 ms, or 155 ms with evidence at every cell. The time grows in step with the nodes and links, also at a hub. Only a node that has evidence or bans takes time for each label, so billions of labels are cheap where there are none. Fine sweeps also keep a list of each node's neighbors, which all of a run's chains share. It takes 24 bytes a node and 32 to 64 a link, or about 100 MB for that grid.
 

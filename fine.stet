@@ -41,8 +41,7 @@ internal fn redraw_each(model: Model, neighbors: Neighbors, edit labels: [Label]
   claim model.permits(labels)
 
   // Nodes that nothing is known about go first. Their labels at a `:favorites` start are random,
-  // and would otherwise pull their neighbors away from the evidence that this start is there to
-  // try.
+  // and would otherwise pull their neighbors away from the evidence before it had been tried.
   var nearby = NearbyLabels {}
   for at, node in model.nodes {
     invariant model.permits(labels)
