@@ -1,19 +1,22 @@
 # Notes
 
 ## Open questions about the spec
-- **Should a run of fine sweeps get more default starts?** Letting single nodes move can lead every chain into the same wrong place, where plain chains would have frozen apart and been unsettled. Of 6,000 random models of three to six nodes, with strengths up to 60 and log evidence up to 80, fine sweeps settled 4,958, and 12 of those wrongly. Plain ones settled 2,486, and none wrongly. The ticket names no new start, so both kinds have the same ones, and README.md gives the warning.
+- **What should a small patch do if a pin or a ban keeps it from the label that most of its links lead to?** The ticket on a smallest patch size doesn't mention pins or bans, so rules 1 and 2 hold there too. A patch can only take a label that all of its nodes allow, and of those it takes the one that most of its links lead to. So a published map can keep a speck around a pinned cell.
 
 ## Rules that must always hold
-They hold for plain and fine sweeps alike.
+They hold for plain and fine sweeps alike, and the first two also for the labels that I get with a smallest patch size.
 
 1. A pinned node never changes.
 2. No node receives a label that it forbids, not even at the start of a chain.
 3. The running count of agreeing links always equals a fresh count.
 4. A run is unsettled exactly when two chains differ by more than the threshold in a label's frequency at a node, in a node's agreement or in their average agreement.
 5. In the long run, each labeling comes up as often as the links and the evidence say it should.
-6. The frequencies and patch sizes that I'm given are those of the labelings that were drawn.
+6. The frequencies and patch sizes that I'm given are those of the labelings that were drawn, unless I ask for a smallest patch size.
 7. The same model, settings and seed give the same answer.
 8. However a run was split into rounds or taken up again, its verdict, labelings, frequencies and gaps are exactly those of a single round with the same model, seed, starts and other settings, and its last round's burn-in and draws.
+9. With a smallest patch size, a small patch is left only if it can't take any neighbor's label.
+10. A node whose patch in the likeliest labels isn't small keeps its label.
+11. The patches and agreeing links that I'm given with a smallest patch size are those of the labels that I'm given.
 
 ## Other rules that a user would notice
 - A link from a node to itself, a repeated link and a link of strength 0 are all accepted. Each counts as a link, and joins a patch if its ends agree. Repeated links add their strengths.
@@ -32,3 +35,5 @@ They hold for plain and fine sweeps alike.
 - `sample` needs at least two starts.
 - With no links, a chain's agreement is 0.
 - A tie for the likeliest label goes to the lowest. Patches of the same size are in the order of their lowest nodes.
+- A small patch that can't change is looked at again when a neighbor's label changes, and then has its turn by its size like any other. Until then it can still grow, as other small patches take its label.
+- Evidence has no say in which label a small patch takes, unless it's a weight of 0, which is a ban.
