@@ -30,6 +30,7 @@ pub type SweepKind = chain.SweepKind
 pub type Patch = patches.Patch
 
 pub type Report = report.Report
+pub type PatchSizeError = report.PatchSizeError
 pub type Round = round.Round
 pub type Draws = run.Draws
 pub type Run = run.Run

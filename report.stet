@@ -9,8 +9,10 @@ import ./comparison {
   is_node_agreement_gap, is_node_gap, node_agreement_lead,
 }
 import ./model { Count, Label, Model }
+import ./patches { find_patches }
 import ./round { Round }
 import ./run { Draws, Labeling, Run, times_drawn }
+import ./sieve { sieve }
 
 // runs has one item for each start, in the same order. They and the comparison are of the last
 // round alone.
@@ -197,6 +199,28 @@ pub fn Report.likeliest_labels(self) -> List<Label> {
   claim every node, label in result { @is_likeliest(node, label) }
 
   List.filled_by(@node_count, node => @likeliest_label(node))
+}
+
+pub type PatchSizeError = bad_smallest_patch(Int)
+
+PatchSizeError is Shown {
+  fn text(self) -> Text {
+    match self {
+      :bad_smallest_patch(size) => "smallest_patch must be at least 1, not {size}"
+    }
+  }
+}
+
+// The likeliest labels, after each patch with fewer than `smallest_patch` nodes has taken a
+// neighbor's label, as far as pins and bans let it. That's a map to publish, and not a draw.
+pub fn Report.sieved_labeling(self, smallest_patch: Int) -> Labeling fails PatchSizeError
+    uses nothing {
+  if smallest_patch < 1 { fail PatchSizeError.bad_smallest_patch(smallest_patch) }
+
+  model = @runs[0].chain.model.value
+  labels = sieve(model, @likeliest_labels(), smallest_patch)
+  agreeing_links = model.links.count(link => link.agrees(labels))
+  Labeling { patches: find_patches(model, labels), labels, agreeing_links }
 }
 
 fn Report.likeliest_label(self, node: Size) -> Label {

@@ -7,7 +7,7 @@ import ./patches { Patch, are_patches_of }
 pub type Draws = Int where 1 <= it < 1 << 32
 internal type Total = Int where it >= 0
 
-// One draw, with a label for each node. Its patches are in order of size, largest first.
+// A label for each node, as in one draw. Its patches are in order of size, largest first.
 pub data Labeling { labels: List<Label>, agreeing_links: Int, patches: List<Patch> }
 
 // What one chain drew after its burn-in. counts[label][node] is the number of draws in which the

@@ -1,0 +1,116 @@
+import clumps { Label, Labeling, Model, Patch, Report, Settings }
+
+fn report_of(model: Model, settings: Settings = Settings {}) -> Report {
+  (:settled(report) | :unsettled(report)) = clumps.sample(model, settings)
+  report
+}
+
+// A report whose likeliest labels are these.
+fn showing(take model: Model, labels: [Label]) -> Report {
+  for node, shown in labels {
+    weights = List.filled_by(model.label_count, label => if label == shown { 100.0 } else { 1.0 })
+    model.add_evidence(node, weights)
+  }
+
+  report = report_of(model)
+  expect report.likeliest_labels() == labels
+  report
+}
+
+fn row(width: Int) -> Model { Model.grid(width, 1, 4, 0.0) }
+
+fn patches_of(labeling: Labeling) -> List<(Int, Int, Int)> {
+  labeling.patches.map(patch => (Int(patch.label), patch.size, Int(patch.first_node)))
+}
+
+test "small patches take a neighbor's label, and the report stays as it was" {
+  report = showing(row(9), [0, 0, 0, 1, 2, 2, 0, 0, 0])
+  frequencies = List.filled_by(9, node => report.frequencies(node))
+
+  unchanged = report.sieved_labeling(smallest_patch: 1)
+  expect unchanged.labels == [0, 0, 0, 1, 2, 2, 0, 0, 0] and unchanged.agreeing_links == 5
+  expect patches_of(unchanged) == [(0, 3, 0), (0, 3, 6), (2, 2, 4), (1, 1, 3)]
+  expect report.sieved_labeling(2).labels == [0, 0, 0, 0, 2, 2, 0, 0, 0]
+  expect report.sieved_labeling(3) == Labeling {
+    labels: List.filled(9, u32(0)),
+    agreeing_links: 8,
+    patches: [Patch { label: 0, size: 9, first_node: 0 }],
+  }
+
+  expect report.sieved_labeling(0) fails :bad_smallest_patch(0)
+  expect report.sieved_labeling(-1) fails :bad_smallest_patch(-1)
+  expect report.likeliest_labels() == [0, 0, 0, 1, 2, 2, 0, 0, 0]
+  expect List.filled_by(9, node => report.frequencies(node)) == frequencies
+}
+
+test "a refusal names the size" {
+  error: clumps.PatchSizeError = :bad_smallest_patch(-1)
+  expect "{error}" == "smallest_patch must be at least 1, not -1"
+}
+
+test "of equal patches the lowest goes first, and a merged one may still be small" {
+  report = showing(row(8), [3, 3, 3, 2, 1, 0, 0, 0])
+  expect report.sieved_labeling(2).labels == [3, 3, 3, 1, 1, 0, 0, 0]
+  expect report.sieved_labeling(3).labels == [3, 3, 3, 0, 0, 0, 0, 0]
+  expect report.sieved_labeling(4).labels == [0, 0, 0, 0, 0, 0, 0, 0]
+}
+
+test "the smallest patch goes first, and can save the one beside it" {
+  sieved = showing(row(9), [0, 0, 0, 2, 2, 1, 2, 2, 2]).sieved_labeling(3)
+  expect sieved.labels == [0, 0, 0, 2, 2, 2, 2, 2, 2]
+  expect patches_of(sieved) == [(2, 6, 3), (0, 3, 0)]
+}
+
+test "a patch takes the label that most of its links lead to, and not the largest patch's" {
+  labels: List<Label> = [0, 0, 0, 0, 0, 0, 0, 2, 2, 2, 0, 0, 1, 2, 2, 0, 0, 2, 2, 2]
+  report = showing(Model.grid(5, 4, 4, 0.0), labels)
+  for size in [2, 9] {
+    sieved = report.sieved_labeling(size)
+    expect sieved.labels == labels.map(label => if label == 1 { u32(2) } else { label })
+    expect sieved.agreeing_links == 25 and patches_of(sieved) == [(0, 11, 0), (2, 9, 7)]
+  }
+
+  expect report.sieved_labeling(10).labels == List.filled(20, u32(0))
+}
+
+test "links count each time and whatever their strength, and an island stays" {
+  var model = Model.new(8, 4)
+  for (a, b) in [(0, 1), (1, 2), (3, 4), (5, 3), (5, 3), (5, 5), (6, 7)] { model.link(a, b, 0.0) }
+  model.link(5, 0, 0.5)
+  report = showing(model, [0, 0, 0, 1, 1, 2, 2, 1])
+
+  sieved = report.sieved_labeling(3)
+  expect sieved.labels == [0, 0, 0, 1, 1, 1, 1, 1] and sieved.agreeing_links == 7
+  expect patches_of(sieved) == [(0, 3, 0), (1, 3, 3), (1, 2, 6)]
+  for size in [100, Int.max_value()] {
+    expect report.sieved_labeling(size).labels == [1, 1, 1, 1, 1, 1, 1, 1]
+    expect patches_of(report.sieved_labeling(size)) == [(1, 6, 0), (1, 2, 6)]
+  }
+}
+
+test "a model with no nodes gives nothing" {
+  expect report_of(Model.new(0, 4)).sieved_labeling(each(1, 2, Int.max_value()))
+    == Labeling { labels: [], agreeing_links: 0, patches: [] }
+}
+
+test "a pin holds its whole patch, which others can still join" {
+  var model = row(8)
+  model.pin(4, 1)
+  report = showing(model, [0, 0, 0, 1, 1, 0, 0, 0])
+  expect report.sieved_labeling(3).labels == [0, 0, 0, 1, 1, 0, 0, 0]
+  expect report.sieved_labeling(4).labels == [1, 1, 1, 1, 1, 1, 1, 1]
+}
+
+test "a patch passes over a label that any of its nodes forbids" {
+  var model = row(8)
+  model.add_evidence(each(3, 4), [0.0, 1.0, 1.0, 1.0])
+  expect showing(model, [0, 0, 0, 1, 1, 2, 2, 2]).sieved_labeling(3).labels
+    == [0, 0, 0, 2, 2, 2, 2, 2]
+}
+
+test "a stuck patch has its turn once a neighbor takes a label that it allows" {
+  var model = row(6)
+  model.forbid(0, 2)
+  model.forbid(1, 1)
+  expect showing(model, [1, 2, 2, 3, 3, 3]).sieved_labeling(3).labels == [3, 3, 3, 3, 3, 3]
+}
