@@ -39,23 +39,58 @@ pub fn Plain.is_allowed(self, labels: [Label]) -> Bool {
   labels.size == @weights.size and every node, label in labels { @weights[node][label] > 0.0 }
 }
 
-// Spreads out from each node that isn't in a patch yet, until no agreeing link leads anywhere new.
+// Spreads out from the node, until no agreeing link leads anywhere new.
+pub fn Plain.patch_around(self, node: Int, labels: [Label]) -> Set<Int> {
+  var members = Set<Int>.of([node])
+  loop {
+    before = members.size
+    for (a, b, _) in @links {
+      if labels[a] == labels[b] and (members.has(a) or members.has(b)) { members.extend([a, b]) }
+    }
+
+    if members.size == before { return members }
+  }
+}
+
 pub fn Plain.patches(self, labels: [Label]) -> List<Patch> {
   var patches = List<Patch>(), placed = Set<Int>()
   for first_node, label in labels {
     if placed.has(first_node) { continue }
-    var members = Set<Int>.of([first_node])
-    for _ in labels {
-      for (a, b, _) in @links {
-        if labels[a] == labels[b] and (members.has(a) or members.has(b)) { members.extend([a, b]) }
-      }
-    }
-
+    members = @patch_around(first_node, labels)
     placed.add_all(members)
     patches.push(Patch { label, size: members.size, first_node })
   }
 
   patches.sorted_by(patch => (-patch.size, patch.first_node))
+}
+
+// Of the labels that the whole patch allows, the one that most of its links to others lead to.
+pub fn Plain.label_to_take(self, patch: Patch, labels: [Label]) -> Label? {
+  members = @patch_around(patch.first_node, labels)
+  var best: Label? = none, most = 0
+  for label in 0..@weights[0].size {
+    count = @links.count(((a, b, _)) => {
+      members.has(a) != members.has(b) and labels[if members.has(a) { b } else { a }] == label
+    })
+
+    if count > most and members.all(node => @weights[node][label] > 0.0) {
+      best = u32(label)
+      most = count
+    }
+  }
+
+  best
+}
+
+// Changes one small patch at a time, and finds all of the patches afresh after each.
+pub fn Plain.sieved(self, take labels: List<Label>, smallest_patch: Int) -> List<Label> {
+  loop {
+    changing = @patches(labels)
+      .filter(patch => patch.size < smallest_patch and @label_to_take(patch, labels) is not none)
+    patch = changing.min_by(small => (small.size, small.first_node)) else return labels
+    label = @label_to_take(patch, labels) else panic("it was just found")
+    for node in @patch_around(patch.first_node, labels) { labels[node] = label }
+  }
 }
 
 // The exact chance of every labeling, found by listing them all.

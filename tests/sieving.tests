@@ -1,4 +1,6 @@
-import clumps { Label, Labeling, Model, Patch, Report, Settings }
+import clumps { Label, Labeling, Model, Patch, Report, Settings, SweepKind }
+import random
+import ./plain { Plain, Sketch }
 
 fn report_of(model: Model, settings: Settings = Settings {}) -> Report {
   (:settled(report) | :unsettled(report)) = clumps.sample(model, settings)
@@ -113,4 +115,54 @@ test "a stuck patch has its turn once a neighbor takes a label that it allows" {
   model.forbid(0, 2)
   model.forbid(1, 1)
   expect showing(model, [1, 2, 2, 3, 3, 3]).sieved_labeling(3).labels == [3, 3, 3, 3, 3, 3]
+}
+
+// Compares a report with the slow model, and checks the ticket's rules without it too.
+fn expect_sieved_plainly(plain: Plain, report: Report, smallest_patch: Int) {
+  likeliest = report.likeliest_labels()
+  sieved = report.sieved_labeling(smallest_patch)
+  expect sieved.labels == plain.sieved(likeliest, smallest_patch)
+  expect plain.is_allowed(sieved.labels)
+  expect sieved.patches == plain.patches(sieved.labels)
+  expect sieved.agreeing_links == plain.agreeing_links(sieved.labels)
+  for patch in sieved.patches {
+    expect patch.size >= smallest_patch or plain.label_to_take(patch, sieved.labels) is none
+  }
+
+  for node, label in likeliest {
+    expect sieved.labels[node] == label or plain.patch_around(node, likeliest).size < smallest_patch
+  }
+}
+
+test "any small model is sieved as the slow model says" (
+  sketch: Sketch,
+  seed: Int,
+  kind: SweepKind,
+) {
+  plain = sketch.plain()
+  report = report_of(plain.model(), Settings { seed, burn_in: 0, draws: 3, sweep_kind: kind })
+  for smallest_patch in 1..=7 { expect_sieved_plainly(plain, report, smallest_patch) }
+}
+
+// It takes more nodes and labels than a Sketch has for patches to get stuck and be freed again.
+test "a larger graph with many bans is sieved as the slow model says" (seed: Int) {
+  var rng = random.new(seed)
+  (node_count, label_count) = (rng.between(8, 20), rng.between(2, 6))
+  ban_chance = 0.5 * rng.float()
+  weights = List.filled_by(node_count, _ => {
+    var allowed = List.filled_by(label_count, _ => if rng.chance(ban_chance) { 0.0 } else { 1.0 })
+    allowed[rng.below(label_count)] = 1.0
+    allowed
+  })
+
+  links = List.filled_by(rng.between(node_count, 2 * node_count), _ => {
+    (Int(rng.below(node_count)), Int(rng.below(node_count)), 0.0)
+  })
+
+  plain = Plain { links, weights }
+  report =
+    report_of(plain.model(), Settings { seed, burn_in: 0, draws: 1, starts: [:random, :random] })
+  for smallest_patch in [rng.between(2, 6), node_count] {
+    expect_sieved_plainly(plain, report, smallest_patch)
+  }
 }
