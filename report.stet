@@ -198,7 +198,52 @@ pub fn Report.likeliest_labels(self) -> List<Label> {
   claim @model().permits(result)
   claim every node, label in result { @is_likeliest(node, label) }
 
-  List.filled_by(@node_count, node => @likeliest_label(node))
+  // Going a label at a time reads the counts in order, which is far faster if there are many.
+  var labels = List.filled(@node_count, u32(0)), most = @counts_at_each_node(0)
+  for label in 1..@runs[0].counts.size {
+    invariant every node, best in labels { @leads(node, best, most[node], label) }
+
+    for node, count in @counts_at_each_node(label) {
+      invariant every other, best in labels {
+        @leads(other, best, most[other], label + Int(other < node))
+      }
+
+      if count > most[node] {
+        labels[node] = u32(label)
+        most[node] = count
+      }
+    }
+  }
+
+  prove every node, label in labels { @model().allows(node, label) } by {
+    only_allowed_labels_are_drawn(self, node)
+    some_label_is_drawn(self, node)
+  }
+
+  labels
+}
+
+pub spec fn Report.is_likeliest(self, node: Int, label: Int) -> Bool {
+  (every lower in 0..label { @times_drawn(node, lower) < @times_drawn(node, label) })
+    and every other in 0..@model().label_count {
+      @times_drawn(node, other) <= @times_drawn(node, label)
+    }
+}
+
+fn Report.counts_at_each_node(self, label: Size) -> List<Int> {
+  proved require label < @model().label_count
+
+  claim result.size == @node_count
+  claim every node, count in result { count == @times_drawn(node, label) }
+
+  var counts = List.filled(@node_count, 0)
+  for run in @runs {
+    for node, count in run.counts[label] {
+      counts[node] = counts[node].checked_add(count) else panic("no report is made from 2^63 draws")
+    }
+  }
+
+  counts
 }
 
 pub type PatchSizeError = bad_smallest_patch(Int)
@@ -221,21 +266,6 @@ pub fn Report.sieved_labeling(self, smallest_patch: Int) -> Labeling fails Patch
   labels = sieve(model, @likeliest_labels(), smallest_patch)
   agreeing_links = model.links.count(link => link.agrees(labels))
   Labeling { patches: find_patches(model, labels), labels, agreeing_links }
-}
-
-fn Report.likeliest_label(self, node: Size) -> Label {
-  proved require node < @node_count
-
-  claim @is_likeliest(node, result) and @model().allows(node, result)
-
-  u32(@counts(node).find_max_by(count => count) else panic("a model has at least one label"))
-}
-
-pub spec fn Report.is_likeliest(self, node: Int, label: Int) -> Bool {
-  (every lower in 0..label { @times_drawn(node, lower) < @times_drawn(node, label) })
-    and every other in 0..@model().label_count {
-      @times_drawn(node, other) <= @times_drawn(node, label)
-    }
 }
 
 fn Report.counts(self, node: Size) -> List<Int> {

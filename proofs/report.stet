@@ -2,6 +2,14 @@
 
 part of report
 
+// Whether this is the node's likeliest of the labels below `end`, and was drawn `count` times.
+spec fn Report.leads(self, node: Int, label: Int, count: Int, end: Int) -> Bool {
+  label < end
+    and count == @times_drawn(node, label)
+    and (every lower in 0..label { @times_drawn(node, lower) < count })
+    and every other in 0..end { @times_drawn(node, other) <= count }
+}
+
 proof fn only_allowed_labels_are_drawn(report: Report, node: Size) {
   claim every label in 0..report.model().label_count {
     if not report.model().allows(node, label) { report.times_drawn(node, label) == 0 }
