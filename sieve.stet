@@ -4,37 +4,38 @@
 // forbids is then left with the patch at its other end, which hands it back if its own label
 // changes. So a patch that's stuck costs nothing while it waits, however many links it has.
 
-import graph { UnionFind }
-import ./model { Label, Model, Node }
-
-// A link, as it's seen from one of its ends.
-data Exit { from: u32, to: u32 }
-
-// A patch that can grow. Its bans are those of all of its nodes.
-data Region {
-  label: Label,
-  size: Size,
-  bans: Node,
-
-  // Its links that may lead to a label that it can take.
-  exits: List<Exit> = [],
-
-  // Other regions' links to this one, whose label they forbid.
-  barred: List<Exit> = [],
-}
+import ./model { Label, Model }
+import ./regions { Exit, Regions }
 
 // A region's place in the queue. It's out of date once that region has merged with another.
 data Turn { size: Size, first_node: Size }
 
 fn comes_first(a: Turn, b: Turn) -> Bool { (a.size, a.first_node) < (b.size, b.first_node) }
 
-// Each region is kept at its first node, and the other nodes' have a size of 0.
-type Sieve { smallest_patch: Int, sets: UnionFind, regions: List<Region>, queue: Heap<Turn> }
+// Between turns, the regions are the patches. Each one's lists are at its first node.
+type Sieve {
+  smallest_patch: Int,
+  regions: Regions,
+  queue: Heap<Turn>,
+
+  // A small region's links that may lead to a label that it can take.
+  exits: List<List<Exit>>,
+
+  // The links to a region from small ones that forbid its label.
+  barred: List<List<Exit>>,
+}
 
 // Gives the smallest patch that has fewer than `smallest_patch` nodes, and allows a neighbor's
 // label, the one of those that most of its links lead to. That repeats until there's no such patch.
 internal fn sieve(model: Model, labels: [Label], smallest_patch: Int) -> List<Label> {
-  var state = Sieve.new(model, labels, smallest_patch)
+  var state = Sieve {
+    smallest_patch,
+    regions: Regions.new(model, labels),
+    queue: Heap(),
+    exits: List.filled(labels.size, List<Exit>()),
+    barred: List.filled(labels.size, List<Exit>()),
+  }
+
   for link in model.links {
     state.follow(Exit { from: link.a, to: link.b })
     state.follow(Exit { from: link.b, to: link.a })
@@ -42,85 +43,65 @@ internal fn sieve(model: Model, labels: [Label], smallest_patch: Int) -> List<La
 
   while not state.queue.is_empty() { state.take_turn() }
 
-  state.sets.labels(labels.size).map(first => state.regions[first].label)
-}
-
-// Each node begins as a region of its own.
-fn Sieve.new(model: Model, labels: [Label], smallest_patch: Int) -> Sieve {
-  regions = List.filled_by(labels.size, node => Region {
-    label: labels[node],
-    size: 1,
-    bans: Node { allowed: model.nodes[node].allowed },
-  })
-
-  Sieve { smallest_patch, sets: UnionFind.new(), regions, queue: Heap() }
+  state.regions.labels()
 }
 
 fn Sieve.take_turn(edit self) {
   turn = @queue.pop(comes_first) else return
   first = turn.first_node
-  if @regions[first].size != turn.size { return }
+  if @regions.at[first].size != turn.size { return }
 
   // Since its exits were filed, the region may have grown and its neighbors may have changed.
-  for exit in replace(edit @regions[first].exits, []) { @file(exit) }
-  exits = replace(edit @regions[first].exits, [])
-  label = commonest(exits.map(exit => @label_of(exit.to))) else return
+  for exit in replace(edit @exits[first], []) { @file(exit) }
+  exits = replace(edit @exits[first], [])
+  label = commonest(exits.map(exit => @regions.find_label(exit.to))) else return
 
-  @regions[first].label = label
-  for exit in exits + replace(edit @regions[first].barred, []) { @follow(exit) }
+  @regions.relabel(first, label)
+  for exit in exits + replace(edit @barred[first], []) { @follow(exit) }
 }
-
-fn Sieve.label_of(edit self, node: Size) -> Label { @regions[@sets.find(node)].label }
 
 // Merges the regions at a link's ends if they agree, and otherwise keeps the link for later.
 fn Sieve.follow(edit self, exit: Exit) {
-  if @label_of(exit.from) == @label_of(exit.to) { @merge(exit) } else { @file(exit) }
+  if @regions.find_label(exit.from) == @regions.find_label(exit.to) {
+    @merge(exit)
+  } else {
+    @file(exit)
+  }
 }
 
 // Leaves a link with the region that it leads from, or if it's barred, the one that it leads to.
 fn Sieve.file(edit self, exit: Exit) {
-  (own, other) = (@sets.find(exit.from), @sets.find(exit.to))
-  if own == other or @regions[own].size >= @smallest_patch { return }
-  if @regions[own].bans.allows(@regions[other].label) {
-    @regions[own].exits.push(exit)
-    if @regions[own].exits.size == 1 { @enqueue(own) }
+  (own, other) = (@regions.find(exit.from), @regions.find(exit.to))
+  size = @regions.at[own].size
+  if own == other or size >= @smallest_patch { return }
+  if @regions.at[own].bans.allows(@regions.at[other].label) {
+    if @exits[own].is_empty() { @queue.push(Turn { size, first_node: own }, comes_first) }
+    @exits[own].push(exit)
   } else {
-    @regions[other].barred.push(exit)
+    @barred[other].push(exit)
   }
 }
 
 fn Sieve.merge(edit self, exit: Exit) {
-  (a, b) = (@sets.find(exit.from), @sets.find(exit.to))
+  (a, b) = (@regions.find(exit.from), @regions.find(exit.to))
   if a == b { return }
   (first, other) = (min(a, b), max(a, b))
-  absorbed = replace(edit @regions[other], Region { label: 0, size: 0, bans: Node {} })
-  @regions[first].absorb(absorbed)
-  _ = @sets.union(first, other)
-  @enqueue(first)
-}
+  @regions.merge(exit)
+  pool(edit @exits, first, other)
+  pool(edit @barred, first, other)
 
-fn Sieve.enqueue(edit self, first_node: Size) {
-  size = @regions[first_node].size
-  if size < @smallest_patch and not @regions[first_node].exits.is_empty() {
-    @queue.push(Turn { size, first_node }, comes_first)
+  size = @regions.at[first].size
+  if size < @smallest_patch and not @exits[first].is_empty() {
+    @queue.push(Turn { size, first_node: first }, comes_first)
   }
 }
 
-fn Region.absorb(edit self, take other: Region) {
-  @size += other.size
-  if @bans.allowed.size < other.bans.allowed.size { swap(edit @bans, edit other.bans) }
-  for label, is_allowed in other.bans.allowed {
-    if not is_allowed { @bans.allowed[label] = false }
-  }
-
-  pool(edit @exits, take other.exits)
-  pool(edit @barred, take other.barred)
-}
-
-// It's the shorter list that's copied, or a region that keeps growing would take quadratic time.
-fn pool(edit exits: List<Exit>, take more: List<Exit>) {
-  if exits.size < more.size { swap(edit exits, edit more) }
-  exits.extend(more)
+// Moves the links that are at `other` to `first`.
+fn pool(edit lists: [List<Exit>], first: Size, other: Size) {
+  // It's the shorter list that's copied, or a region that keeps growing would take quadratic time.
+  if lists[first].size < lists[other].size { lists.swap(first, other) }
+  shorter = replace(edit lists[other], [])
+  lists[first].extend(shorter)
 }
 
 // The label that's in the list most often, or the lowest of them in a tie.
