@@ -94,6 +94,19 @@ pub spec fn Patch.comes_before(self, other: Patch) -> Bool {
   @size > other.size or (@size == other.size and @first_node < other.first_node)
 }
 
+// The size of this node's patch.
+pub spec fn patch_size(model: Model, labels: [Label], node: Int) -> Int {
+  count_in_patch(model.links, labels, patch_of(model.links, labels, node), labels.size)
+}
+
+// Whether every node of this node's patch allows the label.
+pub spec fn patch_allows(model: Model, labels: [Label], node: Int, label: Int) -> Bool {
+  every other in 0..labels.size {
+    patch_of(model.links, labels, other) != patch_of(model.links, labels, node)
+      or model.allows(other, label)
+  }
+}
+
 // How many of the nodes below `end` are in the patch that has this first node.
 internal spec fn count_in_patch(links: [Link], labels: [Label], first_node: Int, end: Int) -> Int {
   range_list(0, end).count(node => patch_of(links, labels, node) == first_node)

@@ -1,50 +1,188 @@
 // Groups of nodes that share a label, and can merge and change it but never part.
 
+part proofs/regions
+
 import graph { UnionFind }
-import ./model { Label, Model, Node }
+import ./model { Label, Link, Model, Node }
+import ./patches { agreeing_links_stay_inside, patch_allows, patch_of, patch_size }
 
 // A link, as it's seen from one of its ends.
 internal data Exit { from: u32, to: u32 }
+
+internal spec fn Exit.is_in(self, model: Model) -> Bool {
+  @from < model.nodes.size and @to < model.nodes.size and any link in model.links {
+    (link.a == @from and link.b == @to) or (link.b == @from and link.a == @to)
+  }
+}
 
 // Its bans are those of all of its nodes.
 internal data Region { label: Label, size: Size, bans: Node }
 
 // Each region is kept at its first node, and the other nodes' have a size of 0.
-internal type Regions { sets: UnionFind, internal readonly at: List<Region> }
+internal type Regions {
+  sets: UnionFind,
+  internal readonly at: List<Region>,
+  internal readonly model: ProofOnly<Model>,
+
+  // The links that regions were merged over.
+  internal readonly merged: ProofOnly<List<Exit>>,
+}
+  claim @at.size == @model.nodes.size and @at.size < 1 << 32
+  claim every exit in @merged { exit.is_in(@model) }
+  claim every node in 0..@at.size { @sets.smallest_in_set(node) == first_of(@merged, node) }
+  claim every first, region in @at { region.size == count_in_region(@merged, first, @at.size) }
+
+  // A region allows its own label, and a label just if all of its nodes do.
+  claim every region in @at {
+    region.label < @model.label_count and region.bans.allows(region.label)
+  }
+  claim every node in 0..@at.size {
+    every label in 0..@model.label_count {
+      if @at[first_of(@merged, node)].bans.allows(label) { @model.allows(node, label) }
+    }
+  }
+
+  claim every first, region in @at {
+    every label in 0..@model.label_count {
+      region.bans.allows(label) or any node in 0..@at.size {
+        first_of(@merged, node) == first and not @model.allows(node, label)
+      }
+    }
+  }
+
+// The first node of this node's region, after merging over each of these links.
+internal spec fn first_of(merged: [Exit], node: Int) -> Int {
+  claim if node >= 0 { 0 <= result <= node }
+
+  exit = merged.last() else return node
+  earlier = merged[..merged.size - 1]
+  own = first_of(earlier, node)
+  (a, b) = (first_of(earlier, exit.from), first_of(earlier, exit.to))
+  if own == a or own == b { min(a, b) } else { own }
+}
+
+internal spec fn count_in_region(merged: [Exit], first: Int, end: Int) -> Int {
+  range_list(0, end).count(node => first_of(merged, node) == first)
+}
+
+internal spec fn Regions.first(self, node: Int) -> Int { first_of(@merged, node) }
+
+// This node's region.
+internal spec fn Regions.of(self, node: Int) -> Region {
+  require 0 <= node < @at.size
+
+  @at[@first(node)]
+}
+
+internal spec fn Regions.is_same_as(self, other: Regions) -> Bool {
+  identical(@at, other.at) and identical(@model, other.model) and @merged == other.merged
+}
 
 // Each node begins as a region of its own.
 internal fn Regions.new(model: Model, labels: [Label]) -> Regions {
+  proved require model.permits(labels)
+
+  claim identical(result.model, model) and result.merged.size == 0
+  claim every node, label in labels { result.of(node).label == label }
+
   at = List.filled_by(labels.size, node => Region {
     label: labels[node],
     size: 1,
     bans: Node { allowed: model.nodes[node].allowed },
   })
 
-  Regions { sets: UnionFind.new(), at }
+  prove every first in 0..labels.size { count_in_region([], first, labels.size) == 1 } by {
+    each_begins_alone(first, labels.size)
+  }
+
+  Regions { sets: UnionFind.new(), at, model: proof_only(model), merged: proof_only([]) }
 }
 
 // The first node of this node's region.
-internal fn Regions.find(edit self, node: Size) -> Size { @sets.find(node) }
+internal fn Regions.find(edit self, node: Size) -> Size {
+  proved require node < @at.size
 
-internal fn Regions.find_label(edit self, node: Size) -> Label { @at[@find(node)].label }
+  claim @is_same_as(old self) and result == @first(node)
+
+  @sets.find(node)
+}
+
+internal fn Regions.find_label(edit self, node: Size) -> Label {
+  proved require node < @at.size
+
+  claim @is_same_as(old self) and result == @of(node).label
+
+  @at[@find(node)].label
+}
 
 internal fn Regions.labels(self) -> List<Label> {
+  claim @model.permits(result)
+  claim every node, label in result { label == @of(node).label }
+
   @sets.labels(@at.size).map(first => @at[first].label)
 }
 
-internal fn Regions.relabel(edit self, first: Size, label: Label) { @at[first].label = label }
+internal fn Regions.relabel(edit self, first: Size, label: Label) {
+  proved require first < @at.size and label < @model.label_count and @at[first].bans.allows(label)
 
-// Makes one region of the two at the ends of a link.
+  claim identical(@model, old @model) and @merged == old @merged
+  claim identical(@at, (old @at).with_item_at(first, Region { ..(old @at)[first], label }))
+
+  @at[first].label = label
+}
+
+// Makes one region of the two at the ends of a link. It has the label of the first of them.
 internal fn Regions.merge(edit self, exit: Exit) {
+  proved require exit.is_in(@model) and @first(exit.from) != @first(exit.to)
+
+  spec low = min((old self).first(exit.from), (old self).first(exit.to))
+  spec high = max((old self).first(exit.from), (old self).first(exit.to))
+
+  proved require @of(exit.from).label == @of(exit.to).label
+
+  claim identical(@model, old @model) and @merged == old @merged + [exit]
+  claim every node in 0..@at.size {
+    @first(node) == if (old self).first(node) == high { low } else { (old self).first(node) }
+  }
+
+  claim every first, region in @at {
+    first == low or first == high or identical(region, (old @at)[first])
+  }
+
+  claim @at[high].size == 0 and @at[low].size == (old @at)[low].size + (old @at)[high].size
+  claim @at[low].label == (old @at)[low].label
+  claim every label: Size {
+    @at[low].bans.allows(label)
+      == ((old @at)[low].bans.allows(label) and (old @at)[high].bans.allows(label))
+  }
+
   (a, b) = (@sets.find(exit.from), @sets.find(exit.to))
+  proof merging_moves_nodes(@merged, exit)
+  prove every first in 0..@at.size {
+    count_in_region(@merged + [exit], first, @at.size)
+      == if first == high {
+        0
+      } else {
+        count_in_region(@merged, first, @at.size)
+          + if first == low { count_in_region(@merged, high, @at.size) } else { 0 }
+      }
+  } by {
+    merging_adds_sizes(@merged, exit, first, @at.size)
+  }
+
   absorbed = replace(edit @at[max(a, b)], Region { label: 0, size: 0, bans: Node {} })
   edit region = @at[min(a, b)]
   region.size += absorbed.size
   add_bans(edit region.bans, absorbed.bans)
   _ = @sets.union(a, b)
+  @merged = proof_only(@merged + [exit])
 }
 
 fn add_bans(edit bans: Node, take more: Node) {
+  claim every label: Size {
+    bans.allows(label) == ((old bans).allows(label) and (old more).allows(label))
+  }
+
   if bans.allowed.size < more.allowed.size { swap(edit bans, edit more) }
   for label, is_allowed in more.allowed {
     if not is_allowed { bans.allowed[label] = false }

@@ -12,7 +12,7 @@ import ./model { Count, Label, Model }
 import ./patches { find_patches }
 import ./round { Round }
 import ./run { Draws, Labeling, Run, times_drawn }
-import ./sieve { sieve }
+import ./sieve { is_sieved, keeps_large_patches, sieve }
 
 // runs has one item for each start, in the same order. They and the comparison are of the last
 // round alone.
@@ -260,6 +260,18 @@ PatchSizeError is Shown {
 // neighbor's label, as far as pins and bans let it. That's a map to publish, and not a draw.
 pub fn Report.sieved_labeling(self, smallest_patch: Int) -> Labeling fails PatchSizeError
     uses nothing {
+  claim succeeds == (smallest_patch >= 1)
+
+  // Pins and bans hold, and the agreeing links and patches are those of the labels.
+  claim if succeeds { result.is_of(@model()) }
+
+  claim if succeeds { is_sieved(result.labels, @model(), smallest_patch) }
+  claim if succeeds {
+    keeps_large_patches(result.labels, @likeliest_labels(), @model(), smallest_patch)
+  }
+
+  claim if succeeds and smallest_patch == 1 { result.labels == @likeliest_labels() }
+
   if smallest_patch < 1 { fail PatchSizeError.bad_smallest_patch(smallest_patch) }
 
   model = @runs[0].chain.model.value
