@@ -32,6 +32,9 @@ internal type Regions {
   claim every node in 0..@at.size { @sets.smallest_in_set(node) == first_of(@merged, node) }
   claim every first, region in @at { region.size == count_in_region(@merged, first, @at.size) }
 
+  // Each merge leaves one region fewer, so they can't go on for ever.
+  claim @at.count(region => region.size > 0) + @merged.size == @at.size
+
   // A region allows its own label, and a label just if all of its nodes do.
   claim every region in @at {
     region.label < @model.label_count and region.bans.allows(region.label)
@@ -170,10 +173,14 @@ internal fn Regions.merge(edit self, exit: Exit) {
     merging_adds_sizes(@merged, exit, first, @at.size)
   }
 
+  prove @at[low].size > 0 and @at[high].size > 0
   absorbed = replace(edit @at[max(a, b)], Region { label: 0, size: 0, bans: Node {} })
+  prove @at.count(each => each.size > 0) == (old @at).count(each => each.size > 0) - 1
+  spec parted = @at
   edit region = @at[min(a, b)]
   region.size += absorbed.size
   add_bans(edit region.bans, absorbed.bans)
+  prove @at.count(each => each.size > 0) == parted.count(each => each.size > 0)
   _ = @sets.union(a, b)
   @merged = proof_only(@merged + [exit])
 }

@@ -55,6 +55,7 @@ type Sieve {
 internal fn sieve(model: Model, labels: [Label], smallest_patch: Int) -> List<Label> {
   proved require model.permits(labels)
 
+  claim terminates
   claim model.permits(result)
   claim is_sieved(result, model, smallest_patch)
   claim keeps_large_patches(result, labels, model, smallest_patch)
@@ -91,6 +92,9 @@ internal fn sieve(model: Model, labels: [Label], smallest_patch: Int) -> List<La
   }
 
   while not state.queue.is_empty() {
+    spec merges = state.regions.merged.size
+
+    decreases (labels.size - merges, state.queue.size)
     invariant state.comes_from(begun)
     invariant every link in model.links {
       state.is_filed(Exit { from: link.a, to: link.b })
@@ -148,6 +152,7 @@ pub spec fn keeps_large_patches(
 }
 
 fn Sieve.take_turn(edit self) {
+  claim @regions.merged.size > (old @regions).merged.size or @queue.size < max((old @queue).size, 1)
   claim @comes_from(old self)
   claim every exit: Exit {
     if (old self).is_filed(exit) { @is_filed(exit) }
@@ -168,8 +173,11 @@ fn Sieve.take_turn(edit self) {
 
 fn Sieve.file_again(edit self, exits: [Exit], first: Size) {
   proved require first < @exits.size and @exits[first].is_empty()
-  proved require every exit in exits { exit.is_in(@regions.model) }
+  proved require every exit in exits {
+    exit.is_in(@regions.model) and @regions.first(exit.from) == first
+  }
 
+  claim @queue.size == (old @queue).size or not @exits[first].is_empty()
   claim @regions.is_same_as((old self).regions) and @smallest_patch == old @smallest_patch
   claim every exit: Exit {
     if (old self).is_filed(exit) or exits.has(exit) { @is_filed(exit) }
@@ -184,6 +192,7 @@ fn Sieve.file_again(edit self, exits: [Exit], first: Size) {
     }
 
     invariant every other in @exits[first] { @is_open(other) }
+    invariant @queue.size == (old @queue).size or not @exits[first].is_empty()
 
     @file(exit)
   }
@@ -203,16 +212,12 @@ fn Sieve.labels_beyond(edit self, exits: [Exit]) -> List<Label> {
 fn Sieve.follow_each(edit self, exits: [Exit]) {
   proved require every exit in exits { exit.is_in(@regions.model) }
 
-  claim @comes_from(old self)
-  claim every exit: Exit {
-    if (old self).is_filed(exit) or exits.has(exit) { @is_filed(exit) }
-  }
+  claim @extends(old self)
+  claim every exit in exits { @has_followed(exit) }
 
   for at, exit in exits {
-    invariant @comes_from(old self)
-    invariant every other: Exit {
-      if (old self).is_filed(other) or exits[..at].has(other) { @is_filed(other) }
-    }
+    invariant @extends(old self)
+    invariant every done in exits[..at] { @has_followed(done) }
 
     @follow(exit)
   }
@@ -222,8 +227,7 @@ fn Sieve.follow_each(edit self, exits: [Exit]) {
 fn Sieve.follow(edit self, exit: Exit) {
   proved require exit.is_in(@regions.model)
 
-  claim @extends(old self) and @is_filed(exit)
-  claim @is_inside(exit) or @regions.of(exit.from).label != @regions.of(exit.to).label
+  claim @extends(old self) and @has_followed(exit)
 
   if @regions.find_label(exit.from) == @regions.find_label(exit.to) {
     @merge(exit)
@@ -241,6 +245,8 @@ fn Sieve.file(edit self, exit: Exit) {
     if (old self).is_filed(other) { @is_filed(other) }
   }
 
+  claim identical(@exits, old @exits) or not @exits[@regions.first(exit.from)].is_empty()
+  claim @queue.size == (old @queue).size or not @exits[@regions.first(exit.from)].is_empty()
   claim every first, held in @exits {
     every other in held { (old @exits)[first].has(other) or @is_open(other) }
   }

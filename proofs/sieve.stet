@@ -26,10 +26,17 @@ spec fn Sieve.is_filed(self, exit: Exit) -> Bool {
       or (@barred[@regions.first(exit.to)].has(exit) and not @is_open(exit)))
 }
 
+spec fn Sieve.has_followed(self, exit: Exit) -> Bool {
+  @is_filed(exit)
+    and (@is_inside(exit) or @regions.of(exit.from).label != @regions.of(exit.to).label)
+}
+
 // Whether regions have only grown since then, and only small ones have changed their labels.
 spec fn Sieve.comes_from(self, earlier: Sieve) -> Bool {
   identical(@regions.model, earlier.regions.model)
     and @smallest_patch == earlier.smallest_patch
+    and (@regions.merged == earlier.regions.merged
+      or @regions.merged.size > earlier.regions.merged.size)
     and every node in 0..@exits.size {
       @regions.of(node).size >= earlier.regions.of(node).size
         and (@regions.of(node).label == earlier.regions.of(node).label
