@@ -94,10 +94,6 @@ internal fn Regions.new(model: Model, labels: [Label]) -> Regions {
     bans: Node { allowed: model.nodes[node].allowed },
   })
 
-  prove every first in 0..labels.size { count_in_region([], first, labels.size) == 1 } by {
-    each_begins_alone(first, labels.size)
-  }
-
   Regions { sets: UnionFind.new(), at, model: proof_only(model), merged: proof_only([]) }
 }
 

@@ -201,8 +201,6 @@ pub fn Report.likeliest_labels(self) -> List<Label> {
   // Going a label at a time reads the counts in order, which is far faster if there are many.
   var labels = List.filled(@node_count, u32(0)), most = @counts_at_each_node(0)
   for label in 1..@runs[0].counts.size {
-    invariant every node, best in labels { @leads(node, best, most[node], label) }
-
     for node, count in @counts_at_each_node(label) {
       invariant every other, best in labels {
         @leads(other, best, most[other], label + Int(other < node))

@@ -69,7 +69,6 @@ internal fn sieve(model: Model, labels: [Label], smallest_patch: Int) -> List<La
   }
 
   for at, link in model.links {
-    invariant identical(state.regions.model, model) and state.smallest_patch == smallest_patch
     invariant every node, label in labels { state.regions.of(node).label == label }
     invariant every done in model.links[..at] {
       state.is_filed(Exit { from: done.a, to: done.b })
@@ -185,17 +184,7 @@ fn Sieve.file_again(edit self, exits: [Exit], first: Size) {
 
   claim every exit in @exits[first] { @is_open(exit) }
 
-  for at, exit in exits {
-    invariant @regions.is_same_as((old self).regions) and @smallest_patch == old @smallest_patch
-    invariant every other: Exit {
-      if (old self).is_filed(other) or exits[..at].has(other) { @is_filed(other) }
-    }
-
-    invariant every other in @exits[first] { @is_open(other) }
-    invariant @queue.size == (old @queue).size or not @exits[first].is_empty()
-
-    @file(exit)
-  }
+  for exit in exits { @file(exit) }
 }
 
 fn Sieve.labels_beyond(edit self, exits: [Exit]) -> List<Label> {
@@ -215,12 +204,7 @@ fn Sieve.follow_each(edit self, exits: [Exit]) {
   claim @extends(old self)
   claim every exit in exits { @has_followed(exit) }
 
-  for at, exit in exits {
-    invariant @extends(old self)
-    invariant every done in exits[..at] { @has_followed(done) }
-
-    @follow(exit)
-  }
+  for exit in exits { @follow(exit) }
 }
 
 // Merges the regions at a link's ends if they agree, and otherwise keeps the link for later.

@@ -2,12 +2,6 @@
 
 part of regions
 
-proof fn each_begins_alone(first: Int, end: Int) {
-  require 0 <= first and 0 <= end
-
-  claim count_in_region([], first, end) == Int(first < end)
-}
-
 internal proof fn first_is_its_own_first(merged: [Exit], node: Int) {
   claim first_of(merged, first_of(merged, node)) == first_of(merged, node)
 }
@@ -23,7 +17,6 @@ proof fn merging_moves_nodes(merged: [Exit], exit: Exit) {
   }
 
   first_is_its_own_first(merged, exit.from)
-  first_is_its_own_first(merged, exit.to)
 }
 
 proof fn merging_adds_sizes(merged: [Exit], exit: Exit, first: Int, end: Int) {
@@ -55,22 +48,12 @@ internal proof fn region_is_within_patch(regions: Regions, labels: [Label], node
 
   merged_links_are_inside(regions.merged)
   agreeing_links_stay_inside(links, labels)
-  prove every exit in regions.merged { labels[exit.from] == labels[exit.to] }
-  prove every exit in regions.merged {
-    patch_of(links, labels, exit.from) == patch_of(links, labels, exit.to)
-  }
 
   prove every other in 0..labels.size {
     patch_of(links, labels, regions.first(other)) == patch_of(links, labels, other)
   } by {
     first_is_in_same_patch(regions.merged, links, labels, other)
   }
-
-  fewer_pass(
-    labels.size,
-    other => first_of(regions.merged, other) == regions.first(node),
-    other => patch_of(links, labels, other) == patch_of(links, labels, node),
-  )
 }
 
 // If no agreeing link leads out of a region, each patch is all in one region.
@@ -89,12 +72,6 @@ internal proof fn patch_is_within_region(regions: Regions, labels: [Label], node
   } by {
     first_is_in_same_region(regions.merged, links, labels, other)
   }
-
-  fewer_pass(
-    labels.size,
-    other => patch_of(links, labels, other) == patch_of(links, labels, node),
-    other => first_of(regions.merged, other) == regions.first(node),
-  )
 }
 
 proof fn merged_links_are_inside(merged: [Exit]) {
@@ -117,12 +94,4 @@ proof fn first_is_in_same_region(merged: [Exit], links: [Link], labels: [Label],
   }
 
   claim first_of(merged, patch_of(links, labels, node)) == first_of(merged, node)
-}
-
-proof fn fewer_pass(end: Int, strict: fn(Int) -> Bool, loose: fn(Int) -> Bool) {
-  require every node in 0..end {
-    if strict(node) { loose(node) }
-  }
-
-  claim range_list(0, end).count(strict) <= range_list(0, end).count(loose)
 }
