@@ -84,6 +84,7 @@ If there are more labels than `:all` starts, those that nodes are pinned to are 
 | `labelings()` | The kept draws, each with its `labels`, `agreeing_links` and `patches`. A patch has a `label`, a `size` and a `first_node`, and the largest comes first. |
 | `frequencies(node)` | The share of all draws in which the node had each label. |
 | `likeliest_labels()` | Each node's most frequent label. |
+| `sieved_labeling(smallest_patch)` | The likeliest labels with their small patches merged away. See [A smallest patch size](#a-smallest-patch-size). |
 | `comparison` | The `threshold`, and the gaps between chains that are listed below. |
 | `runs` | Each chain's own `labelings`, `frequencies(node)` and `agreement()`, in the order of the starts. |
 | `rounds` | Each round in order, with its `burn_in`, `draws`, `frequency_gap`, `agreement_gap` and `widest_node_agreement_gap`. All of the above are of the last round alone. |
@@ -138,11 +139,31 @@ However a run was split or taken up again, its answer is exactly that of a singl
 
 A round's counts are freed before the next begins, so many rounds take about the memory of one. So that it can go on, a report holds its model and four more bytes a node for each chain. A report that you still use after `go_on` keeps its own counts as well.
 
+## A smallest patch size
+The likeliest labels of a noisy map are full of specks. `sieved_labeling` clears them from any report, settled or not, and gives the `labels` with their `agreeing_links` and `patches`, in the form of a kept labeling.
+
+```stet
+(:settled(report) | :unsettled(report)) = clumps.sample(model, Settings { sweep_kind: :fine })
+published = report.sieved_labeling(smallest_patch: 10)
+Console.print("{published.patches.size} patches: {published.labels}")
+```
+
+**The result isn't a draw.** No chain need ever have had those labels, so its patches and agreeing links say nothing of how likely such patches are, and a patch that's real but small goes with the specks. For those questions, use `labelings()` and `frequencies(node)`. No sweep is made, and the report stays as it was.
+
+It begins with the likeliest labels, where a patch is *small* if it has fewer nodes than the size:
+1. The smallest of the small patches that can take a neighbor's label does so, as a whole. Of equal ones, the one with the lowest node goes first.
+2. Of the labels that it can take, it takes the one that the most of its links to other patches lead to. Each link counts once, whatever its strength, and a repeated link counts each time. A tie goes to the lowest label.
+3. It's then one patch with all the neighboring patches of that label, which may still be small. That repeats until no small patch can change.
+
+**Pins and bans still hold, so small patches can remain.** A patch can only take a label that all of its nodes allow. So one with a pinned node never changes, though other small patches can join it. An island with no links to the rest stays small too. Any that remain are at the end of `patches`.
+
+A size of 1 changes no label, and a size below 1 fails with a `PatchSizeError`. A 1000 by 1000 grid of pure noise takes about a second at any size. With two chains and four labels, that raised a program's peak memory from 240 MB to 350 MB.
+
 ## What's proved, and what's tested
 **Proved,** for plain and fine sweeps and for calls that return, and taking Stet's libraries to work as documented:
-- **Sound input is accepted, and nothing else is.** That covers making a model or a grid, links, pins, bans, evidence, `Chain.new`, `sample` and `go_on`. A call that's refused changes nothing.
+- **Sound input is accepted, and nothing else is.** That covers making a model or a grid, links, pins, bans, evidence, `Chain.new`, `sample`, `go_on` and `sieved_labeling`. A call that's refused changes nothing.
 - **The model holds the links and bans that it was given.** `link` adds one link between its two nodes, with its strength and a bond chance of 1 - e^-strength, and a grid links each pair of neighbors once, and nothing else. A pin leaves its node just that label. `forbid`, a weight of 0 and a log weight of minus infinity remove just that label, and no later call brings one back. What other weights do is only tested.
-- **Pinned nodes never change, and no node has a label that it forbids.** That covers a chain at its start and after every sweep, a report's labelings and its likeliest labels. A forbidden label's frequency is 0.
+- **Pinned nodes never change, and no node has a label that it forbids.** That covers a chain at its start and after every sweep, and a report's labelings and its likeliest labels, with or without a smallest patch size. A forbidden label's frequency is 0.
 - **The running count of agreeing links equals a fresh count,** in a chain and in each labeling.
 - **`sample` follows its settings.** There's a chain for each start, which begins there, makes the kind of sweep that was asked for, discards the last round's `burn_in` sweeps and counts the next `draws`. It keeps `labelings_per_chain` of those, evenly spaced and ending with the last. A `:favorites` start gives each node an allowed label of the greatest weight that the model holds. That random starts and ties are random, and which nodes `:joined` joins, are only tested.
 - **Rounds follow their rules.** The first has the `burn_in` and `draws` of the settings, and with no limit it's the only one. Each later one has all earlier sweeps as its burn-in, and twice the draws. `sample` and `go_on` stop at the first settled round that they judge, or else when the next wouldn't fit, and never pass the limit. The last round's listed gaps are the comparison's, and neither a later round nor `go_on` changes a round that's listed.
@@ -151,7 +172,8 @@ A round's counts are freed before the next begins, so many rounds take about the
 - **A report describes those draws.** Frequencies, likeliest labels, each run's agreement, every gap and both lists of unsettled nodes are what a recount of the draws gives, with shares divided as floats. `labelings()` has the ones that the chains kept, and no others.
 - **`sample` and `go_on` return `:unsettled` exactly when some two chains' draws differ by more than the threshold,** in a label's frequency at a node, in a node's agreement or in their average agreement. That doesn't make a settled answer right.
 - **Patches are the largest groups that agreeing links connect.** Each is listed once, largest first, with its label, size and first node, and their sizes add up to the number of nodes.
-- **No index is out of range and no integer overflows unnoticed,** and each chain's run comes to an end. The panics that remain are listed below.
+- **With a smallest patch size, a small patch is left only if it can't take any neighbor's label,** because one of its nodes forbids each of them, or it has no neighbor. A node whose patch in the likeliest labels isn't small keeps its label, and a size of 1 changes none. The patches and agreeing links are those of the labels that you get. Which small patch goes first, and which label it takes, are only tested.
+- **No index is out of range and no integer overflows unnoticed,** and each chain's run comes to an end, as does the merging of small patches. The panics that remain are listed below.
 
 The claims speak of a chain's history of labelings, which only proofs can see, so it takes no memory. The compiler also checks that sampling reads no clock, file or outside randomness.
 
@@ -161,9 +183,10 @@ The claims speak of a chain's history of labelings, which only proofs can see, s
 - The default starts show up stuck chains. With plain sweeps, two linked nodes with drawn evidence and bans and up to 40 labels either settle on their exact chances or don't settle. So does a node that two sides compete for, with bans among up to 32 labels or pins among 70. With fine sweeps, the two linked nodes are tested with up to 8 labels.
 - Evidence of ordinary size multiplies, in any order with pins and bans, and weights from 1e-320 to 1e300 keep their ratios. Huge evidence rounds as described above.
 - A model with no pin or ban has at most seven `:all` starts. The `:all` starts of any model are in order and evenly spaced, as NOTES.md says, and `labelings()` is in the order of the chains.
+- Small patches change in the order and to the labels that are described above. That's compared with a slow model on graphs of up to 20 nodes with pins and bans. The time is only measured, on a million nodes in grids, a path and hubs.
 - A seed repeats its answer, other seeds and other chains get other numbers, and chains that run side by side match those that are swept one at a time.
 
 **Checked at run time,** with a panic:
 - The node whose frequencies you ask for exists, and a `most_labels` that you give `contrasting_starts` is from 0 to 2^32 - 1.
-- Each cluster, and each node that a fine sweep redraws, has a label to draw and a finite total weight, and each node has a likeliest label. Only a bug here could break those.
+- Each cluster, and each node that a fine sweep redraws, has a label to draw and a finite total weight. Only a bug here could break those.
 - A total of draws or of agreeing links stays below 2^63.

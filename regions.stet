@@ -130,14 +130,13 @@ internal fn Regions.relabel(edit self, first: Size, label: Label) {
   @at[first].label = label
 }
 
-// Makes one region of the two at the ends of a link. It has the label of the first of them.
+// Makes one region of the two at the ends of a link, which have the same label.
 internal fn Regions.merge(edit self, exit: Exit) {
   proved require exit.is_in(@model) and @first(exit.from) != @first(exit.to)
+  proved require @of(exit.from).label == @of(exit.to).label
 
   spec low = min((old self).first(exit.from), (old self).first(exit.to))
   spec high = max((old self).first(exit.from), (old self).first(exit.to))
-
-  proved require @of(exit.from).label == @of(exit.to).label
 
   claim identical(@model, old @model) and @merged == old @merged + [exit]
   claim every node in 0..@at.size {
