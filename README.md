@@ -116,9 +116,9 @@ A plain sweep only moves a node by itself if all of its agreeing links happen to
 
 **A fine sweep takes two to three times as long.** On the 1000 by 1000 grid that's about 100 ms, or 155 ms with evidence at every cell. The time grows in step with the nodes and links, also at a hub. Only a node that has evidence or bans takes time for each label, so billions of labels are cheap where there are none. Fine sweeps also keep a list of each node's neighbors, which all of a run's chains share. It takes 24 bytes a node and 32 to 64 a link, or about 100 MB for that grid.
 
-**A group of nodes can still stay stuck,** if they hold each other more strongly than anything pulls on one of them. No node leaves by itself, and the group only moves as a cluster when its links to the rest let go. In a row of four with its ends pinned to different labels and links of 60, 100 and 60, the middle pair never changes sides. A patch on a very strong grid is much the same, and so are the phases of a graph whose nodes are all linked. The rounds then show a gap that doesn't shrink.
+**A group of nodes can still stay stuck,** if they hold each other more strongly than anything pulls on one of them. No node leaves by itself, and the group only moves as a cluster when its links to the rest let go. In a row of four with its ends pinned to different labels and links of 60, 100 and 60, the middle pair never changes sides. A patch on a very strong grid is much the same, and so are the phases of a graph whose nodes are all linked. If the chains are stuck in different places, the rounds show a gap that doesn't shrink.
 
-**With very strong links, fine sweeps are wrongly settled more often than plain ones,** since moving single nodes can lead all of the chains into the same stuck place. That happened to 12 of 6,000 small random models with strengths up to 60, and to none with plain sweeps, which settled half as many. If you suspect a better labeling, add it to the default starts as `:given(labels)`.
+**With very strong links, or many links at each node, fine sweeps are wrongly settled more often than plain ones,** since moving single nodes can lead all of the chains into the same stuck place. That happened to 12 of 6,000 small random models with strengths up to 60, and to none with plain sweeps, which settled half as many. It also happened on 73 of 100 seeds to two towns of 30, each all linked at a strength of just 1 (see REVIEWS.md). If you suspect a better labeling, add it to the default starts as `:given(labels)`.
 
 **Strengths beyond about 1e15 round away small differences.** In a plain sweep, all links beyond 37.4 act alike. A fine sweep tells them apart, by adding up the strengths of a node's links toward each label as floats, which can't overflow here. A sum near 1e12 is rounded to about 0.0001, at 1e15 to 0.125, and at 1e17 to 16. That only matters where huge sums nearly cancel, against each other or against huge evidence. With links of 1e17 toward two labels, a further link of 1 is lost, and the same huge strengths in another order may not tie. Ordinary evidence still decides between two sums that are equal, however large they are.
 
@@ -165,25 +165,25 @@ A size of 1 changes no label, and a size below 1 fails with a `PatchSizeError`. 
 - **The model holds the links and bans that it was given.** `link` adds one link between its two nodes, with its strength and a bond chance of 1 - e^-strength, and a grid links each pair of neighbors once, and nothing else. A pin leaves its node just that label. `forbid`, a weight of 0 and a log weight of minus infinity remove just that label, and no later call brings one back. What other weights do is only tested.
 - **Pinned nodes never change, and no node has a label that it forbids.** That covers a chain at its start and after every sweep, and a report's labelings and its likeliest labels, with or without a smallest patch size. A forbidden label's frequency is 0.
 - **The running count of agreeing links equals a fresh count,** in a chain and in each labeling.
-- **`sample` follows its settings.** There's a chain for each start, which begins there, makes the kind of sweep that was asked for, discards the last round's `burn_in` sweeps and counts the next `draws`. It keeps `labelings_per_chain` of those, evenly spaced and ending with the last. A `:favorites` start gives each node an allowed label of the greatest weight that the model holds. That random starts and ties are random, and which nodes `:joined` joins, are only tested.
+- **`sample` follows its settings.** Each start has a chain, which begins there and is set to the kind of sweep that you asked for. It discards the last round's `burn_in` sweeps and counts the next `draws`. It keeps `labelings_per_chain` of those, evenly spaced and ending with the last. A `:favorites` start gives each node an allowed label of the greatest weight. That random starts and ties are random, and which nodes `:joined` joins, are only tested.
 - **Rounds follow their rules.** The first has the `burn_in` and `draws` of the settings, and with no limit it's the only one. Each later one has all earlier sweeps as its burn-in, and twice the draws. `sample` and `go_on` stop at the first settled round that they judge, or else when the next wouldn't fit, and never pass the limit. The last round's listed gaps are the comparison's, and neither a later round nor `go_on` changes a round that's listed.
 - **Splitting a run or taking it up again changes nothing.** Each chain's draws, the labels of the kept labelings, every gap and the verdict are those that `sample` gives in a single round with the last round's burn-in and draws. The frequencies and patches are those of the same draws.
-- **With any pin or ban and up to 32 labels, the default starts have an `:all` start for every label.** With more labels they have 32, and `:joined`. A `most_labels` that you give takes the place of that 32. No two starts are the same, and a pinned label is only left out if every `:all` start is for a pinned label.
+- **With any pin or ban and up to 32 labels, the default starts have an `:all` start for every label.** With more labels they have 32 of those, and `:joined`. If you give `most_labels`, it replaces the 32. Pinned labels are chosen first, and no two starts are the same.
 - **A report describes those draws.** Frequencies, likeliest labels, each run's agreement, every gap and both lists of unsettled nodes are what a recount of the draws gives, with shares divided as floats. `labelings()` has the ones that the chains kept, and no others.
 - **`sample` and `go_on` return `:unsettled` exactly when some two chains' draws differ by more than the threshold,** in a label's frequency at a node, in a node's agreement or in their average agreement. That doesn't make a settled answer right.
 - **Patches are the largest groups that agreeing links connect.** Each is listed once, largest first, with its label, size and first node, and their sizes add up to the number of nodes.
-- **With a smallest patch size, a small patch is left only if it can't take any neighbor's label,** because one of its nodes forbids each of them, or it has no neighbor. A node whose patch in the likeliest labels isn't small keeps its label, and a size of 1 changes none. The patches and agreeing links are those of the labels that you get. Which small patch goes first, and which label it takes, are only tested.
-- **No index is out of range and no integer overflows unnoticed,** and each chain's run comes to an end, as does the merging of small patches. The panics that remain are listed below.
+- **With a smallest patch size, a small patch is left only if it can't take any neighbor's label.** Either it has no neighbor, or pins and bans rule out every neighbor's label. A node whose patch in the likeliest labels isn't small keeps its label, and a size of 1 changes none. The patches and agreeing links are those of the labels that you get. Which allowed labels the small patches end up with is only tested.
+- **No index is out of range and no integer overflows unnoticed,** and each chain's run comes to an end, as does the merging of small patches. The panics that remain are listed below. Nothing checks that a model or a run fits in memory.
 
-The claims speak of a chain's history of labelings, which only proofs can see, so it takes no memory. The compiler also checks that sampling reads no clock, file or outside randomness.
+The proofs add no memory to a run. The compiler also checks that sampling reads no clock, file or outside randomness.
 
 **Only tested:**
-- **Labelings come up as often as they should.** No proof says which of its allowed labels a cluster draws, when a link bonds, or which label a fine sweep gives a node. Chains of both kinds are compared with exact chances on small graphs, with Onsager's solution on a critical grid, and with a million-node path and hub. Single plain sweeps are checked with up to 2^32 - 1 labels, with links from 0.002 to 50, and with strong evidence that nearly cancels.
+- **Labelings come up as often as they should.** The proofs only say that a sweep gives allowed labels. When a link bonds, which label a cluster draws, and that a fine sweep then redraws each node are all only tested. Chains of both kinds are compared with exact chances on small graphs, with Onsager's solution on a critical grid, and with a million-node path and hub. Single plain sweeps are checked with up to 2^32 - 1 labels, with links from 0.002 to 50, and with strong evidence that nearly cancels.
 - A fine sweep redraws a node by its exact chances, with strengths from 0 to the largest float and log evidence up to 1e100. None of those makes it fail, and huge strengths round as described above. Its time is only measured, at a hub of a million nodes with 2^32 - 1 labels, and so is the memory that rounds take.
-- The default starts show up stuck chains. With plain sweeps, two linked nodes with drawn evidence and bans and up to 40 labels either settle on their exact chances or don't settle. So does a node that two sides compete for, with bans among up to 32 labels or pins among 70. With fine sweeps, the two linked nodes are tested with up to 8 labels.
+- The default starts show up stuck chains in the cases that follow, but not in every model, and less often with [fine sweeps](#fine-sweeps). With plain sweeps, two linked nodes with drawn evidence and bans and up to 40 labels either settle on their exact chances or don't settle. So does a node that two sides compete for, with bans among up to 32 labels or pins among 70. With fine sweeps, the two linked nodes are tested with up to 8 labels.
 - Evidence of ordinary size multiplies, in any order with pins and bans, and weights from 1e-320 to 1e300 keep their ratios. Huge evidence rounds as described above.
 - A model with no pin or ban has at most seven `:all` starts. The `:all` starts of any model are in order and evenly spaced, as NOTES.md says, and `labelings()` is in the order of the chains.
-- Small patches change in the order and to the labels that are described above. That's compared with a slow model on graphs of up to 20 nodes with pins and bans. The time is only measured, on a million nodes in grids, a path and hubs.
+- A small patch changes as a whole, in its turn, to the neighbor's label that's described above, and one that can't change, such as an island, stays as it is. That's compared with a slow model on graphs of up to 20 nodes with pins and bans. The time is only measured, on a million nodes in grids, a path and hubs.
 - A seed repeats its answer, other seeds and other chains get other numbers, and chains that run side by side match those that are swept one at a time.
 
 **Checked at run time,** with a panic:
