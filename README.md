@@ -54,7 +54,24 @@ A call that makes no sense, or would leave a node with no label, fails with a `M
 **Evidence beyond about e^1e15 rounds away small differences** between the labels that it's against. Log weights are floats, which are kept relative to the node's largest and added up over a cluster. So one that's 1e12 below the largest is rounded to about 0.0001, at 1e15 to 0.125, and at 1e17 to 16. That only matters if the favored label is then overruled, as by a ban or by other evidence. Log weights of `[1e17, 0, ln 3]` and then a ban on label 0 leave even chances, where the ban first leaves 1 to 3. Using -1e30 for "impossible" doesn't round the labels that are possible.
 
 ## Sampling
-`sample(model, settings)` runs several chains side by side, and returns `:settled(report)` or `:unsettled(report)`.
+`sample(model, settings)` runs several chains side by side, and returns `:settled(report)` or `:unsettled(report)`. **Settled only means that the chains agree with each other,** within a threshold, on how often each node had each label and how often links agreed. It doesn't mean that they're right.
+
+**The default starts can all miss the right labeling,** with either kind of sweep and any number of labels. Here's an example with two labels, in which every link has a strength of 1:
+- There are two towns of 30 people. Each town is all linked, and 20 links run between the two.
+- The evidence is `[0.9, 0.1]` in the first town, and `[0.6, 0.4]` in the second.
+- Each person in the second town is also linked to two followers, whose evidence is `[0.1, 0.9]`.
+
+The followers give the second town label 1, with a chance of 0.9999994. But the default starts lead both towns to label 0, where they hold each other. So with the default settings, the run is settled with a frequency of 0 for label 1 there, on 89 of 100 seeds with plain sweeps and 96 with fine ones. More draws don't help.
+
+No choice of starts finds every labeling, so **if you suspect one, add it to the default starts.** Here that's 0 in the first town and 1 everywhere else. Its chain stays apart from the others, and the run is unsettled with either kind of sweep.
+
+```stet
+suspected = List.filled_by(120, node => if node < 30 { u32(0) } else { u32(1) })
+starts = clumps.contrasting_starts(model) + [clumps.Start.given(suspected)]
+outcome = clumps.sample(model, Settings { starts })
+```
+
+**Patches aren't compared, so with thousands of labels, settled chains can still differ in their patch sizes,** even with a start of your own. Each label is then so rare that no frequency differs by much. With 10,000 labels and just the two towns, with no evidence, one chain can keep a patch of 60 and another two of 30, and the run is settled. If patch sizes matter to you, compare those in each of the report's `runs`.
 
 | Setting | Default | Meaning |
 |-|-|-|
@@ -77,7 +94,7 @@ A call that makes no sense, or would leave a node with no label, fails with a `M
 
 If there are more labels than `:all` starts, those that nodes are pinned to are chosen first. `contrasting_starts(model, most_labels)` gives the same starts with a limit of your own, and has `:joined` if that leaves out any label of a model with pins or bans.
 
-**Beyond 32 labels, a run can still be wrongly settled** on a model with pins or bans. The label that should win may have no start, if bans alone single it out or more than 32 labels are pinned, and `:joined` tries just one side where they compete. So set `starts` to `contrasting_starts(model, most_labels: model.label_count)`. If that's too many chains, add `:all(label)` to the default starts for each label that your pins and bans favor.
+**Beyond 32 labels, there's one more way to be wrongly settled** on a model with pins or bans. The label that should win may have no start, if bans alone single it out or more than 32 labels are pinned, and `:joined` tries just one side where they compete. So set `starts` to `contrasting_starts(model, most_labels: model.label_count)`. If that's too many chains, add `:all(label)` to the default starts for each label that your pins and bans favor.
 
 | In a report | What it is |
 |-|-|
@@ -99,9 +116,9 @@ Chains are **unsettled** if two of them differ by more than the threshold in any
 
 A node's *agreement* is the share of its own links that agreed, averaged over a chain's draws. Each repeated link counts, a link from the node to itself counts once, and a node with no links has 0. It shows up a region that's one patch in one chain and in pieces in another, however large the rest of the graph is.
 
-Chance alone makes gaps, and the more nodes there are the wider the widest is, so first try more draws, or set a `sweep_limit`: four times as many about halves them. A gap that won't shrink means that chains are stuck, as happens when very strong links meet conflicting pins or evidence, and then try fine sweeps. Settled chains are good evidence and not a guarantee, since they could all have missed the same labelings.
+Chance alone makes gaps, and the more nodes there are the wider the widest is, so first try more draws, or set a `sweep_limit`: four times as many about halves them. A gap that won't shrink means that chains are stuck, as happens when very strong links meet conflicting pins or evidence, and then try fine sweeps.
 
-Links whose strengths add up to s all let go together once in e^s sweeps, so twenty links of strength 1 can hold two groups together for good, against any evidence. Only a chain that begins with them apart shows that up, so if you choose your own starts, add them to `contrasting_starts(model)`.
+Links whose strengths add up to s all let go together once in e^s sweeps, so twenty links of strength 1 can hold two groups together for good, against any evidence. Only a chain that begins with them apart shows that up, and the default starts may have none, as with the two towns above.
 
 To see every sweep, make a chain with `Chain.new(model, seed, start, sweep_kind)`, call `sweep()`, and read its `labels`, `agreeing_links` and `patches()`.
 
@@ -118,7 +135,7 @@ A plain sweep only moves a node by itself if all of its agreeing links happen to
 
 **A group of nodes can still stay stuck,** if they hold each other more strongly than anything pulls on one of them. No node leaves by itself, and the group only moves as a cluster when its links to the rest let go. In a row of four with its ends pinned to different labels and links of 60, 100 and 60, the middle pair never changes sides. A patch on a very strong grid is much the same, and so are the phases of a graph whose nodes are all linked. If the chains are stuck in different places, the rounds show a gap that doesn't shrink.
 
-**With very strong links, or many links at each node, fine sweeps are wrongly settled more often than plain ones,** since moving single nodes can lead all of the chains into the same stuck place. That happened to 12 of 6,000 small random models with strengths up to 60, and to none with plain sweeps, which settled half as many. It also happened on 73 of 100 seeds to two towns of 30, each all linked at a strength of just 1 (see REVIEWS.md). If you suspect a better labeling, add it to the default starts as `:given(labels)`.
+**With very strong links, or many links at each node, fine sweeps are wrongly settled more often than plain ones,** since moving single nodes can lead all of the chains into the same stuck place. That happened to 12 of 6,000 small random models with strengths up to 60, and to none with plain sweeps, which settled half as many. With either kind, add any labeling that you suspect to the default starts, as [Sampling](#sampling) shows.
 
 **Strengths beyond about 1e15 round away small differences.** In a plain sweep, all links beyond 37.4 act alike. A fine sweep tells them apart, by adding up the strengths of a node's links toward each label as floats, which can't overflow here. A sum near 1e12 is rounded to about 0.0001, at 1e15 to 0.125, and at 1e17 to 16. That only matters where huge sums nearly cancel, against each other or against huge evidence. With links of 1e17 toward two labels, a further link of 1 is lost, and the same huge strengths in another order may not tie. Ordinary evidence still decides between two sums that are equal, however large they are.
 
@@ -180,7 +197,7 @@ The proofs add no memory to a run. The compiler also checks that sampling reads 
 **Only tested:**
 - **Labelings come up as often as they should.** The proofs only say that a sweep gives allowed labels. When a link bonds, which label a cluster draws, and that a fine sweep then redraws each node are all only tested. Chains of both kinds are compared with exact chances on small graphs, with Onsager's solution on a critical grid, and with a million-node path and hub. Single plain sweeps are checked with up to 2^32 - 1 labels, with links from 0.002 to 50, and with strong evidence that nearly cancels.
 - A fine sweep redraws a node by its exact chances, with strengths from 0 to the largest float and log evidence up to 1e100. None of those makes it fail, and huge strengths round as described above. Its time is only measured, at a hub of a million nodes with 2^32 - 1 labels, and so is the memory that rounds take.
-- The default starts show up stuck chains in the cases that follow, but not in every model, and less often with [fine sweeps](#fine-sweeps). With plain sweeps, two linked nodes with drawn evidence and bans and up to 40 labels either settle on their exact chances or don't settle. So does a node that two sides compete for, with bans among up to 32 labels or pins among 70. With fine sweeps, the two linked nodes are tested with up to 8 labels.
+- The default starts show up stuck chains in the cases that follow, but [not in every model](#sampling), and less often with [fine sweeps](#fine-sweeps). With plain sweeps, two linked nodes with drawn evidence and bans and up to 40 labels either settle on their exact chances or don't settle. So does a node that two sides compete for, with bans among up to 32 labels or pins among 70. With fine sweeps, the two linked nodes are tested with up to 8 labels.
 - Evidence of ordinary size multiplies, in any order with pins and bans, and weights from 1e-320 to 1e300 keep their ratios. Huge evidence rounds as described above.
 - A model with no pin or ban has at most seven `:all` starts. The `:all` starts of any model are in order and evenly spaced, as NOTES.md says, and `labelings()` is in the order of the chains.
 - A small patch changes as a whole, in its turn, to the neighbor's label that's described above, and one that can't change, such as an island, stays as it is. That's compared with a slow model on graphs of up to 20 nodes with pins and bans. The time is only measured, on a million nodes in grids, a path and hubs.

@@ -1,5 +1,5 @@
-// Chains can be stuck, but the default starts have to show that up. So these tests accept an
-// unsettled answer or a right one.
+// Chains can be stuck, but in most of these models the default starts have to show that up. So
+// those tests accept an unsettled answer or a right one. The last two show README.md's limits.
 
 import clumps { Model, Settings, Start, SweepKind, contrasting_starts, sample }
 import ./chances { shares_of }
@@ -276,4 +276,43 @@ test "a region whose chains disagree isn't outvoted by a larger one beside it" {
   expect report.comparison.unsettled_nodes().is_empty()
   expect outcome is :unsettled(_)
   expect report.comparison.unsettled_agreement_nodes() == List.filled_by(400, node => node)
+}
+
+// Two towns of 30, with 20 links between them and room for more nodes after them.
+fn two_towns(node_count: Int, label_count: Int) -> Model {
+  var model = Model.new(node_count, label_count)
+  link_all(edit model, 0, 30, 1.0)
+  link_all(edit model, 30, 60, 1.0)
+  for a in 0..20 { model.link(a, 30 + a, 1.0) }
+  model
+}
+
+// Both towns lean to 0, but the second has 60 followers, who make it all but sure to have 1.
+fn towns_with_followers() -> Model {
+  var model = two_towns(120, 2)
+  for at in 0..60 { model.link(60 + at, 30 + at % 30, 1.0) }
+  for node in 0..30 { model.add_evidence(node, [0.9, 0.1]) }
+  for node in 30..60 { model.add_evidence(node, [0.6, 0.4]) }
+  for node in 60..120 { model.add_evidence(node, [0.1, 0.9]) }
+  model
+}
+
+fn towns_apart(node_count: Int) -> Start {
+  :given(List.filled_by(node_count, node => u32(Int(node >= 30))))
+}
+
+test "the default starts can all miss the right labeling, and one that I suspect shows it up" {
+  model = towns_with_followers()
+  sweep_kind = each(SweepKind.all)
+  expect sample(model, Settings { sweep_kind }) is :settled(report)
+    and report.frequencies(59) == [1.0, 0.0]
+
+  starts = contrasting_starts(model) + [towns_apart(120)]
+  expect sample(model, Settings { starts, sweep_kind }) is :unsettled(_)
+}
+
+test "with thousands of labels, settled chains can differ in their patch sizes" {
+  expect sample(two_towns(60, 10_000), Settings { starts: [:all(0), towns_apart(60)] })
+      is :settled(report)
+    and report.labelings().map(drawn => drawn.patches.map(patch => patch.size)) == [[60], [30, 30]]
 }
