@@ -117,6 +117,81 @@ test "a stuck patch has its turn once a neighbor takes a label that it allows" {
   expect showing(model, [1, 2, 2, 3, 3, 3]).sieved_labeling(3).labels == [3, 3, 3, 3, 3, 3]
 }
 
+// A row of five, whose cells all lean to label 0 but for the middle one.
+fn row_around_a_speck(label_count: Int) -> Model {
+  var model = Model.grid(5, 1, label_count, 0.5)
+  weights = List.filled_by(label_count, label => if label == 0 { 0.99 } else { 0.01 })
+  for node in [0, 1, 3, 4] { model.add_evidence(node, weights) }
+  model
+}
+
+test "a speck doesn't take a label whose log evidence adds up to a million below its best" {
+  (against, times) = each((-1e30, 1), (-1_000_000.0, 1), (-600_000.0, 2))
+  var model = row_around_a_speck(2)
+  for _ in 0..times { model.add_log_evidence(2, [against, 0.0]) }
+  report = report_of(model)
+  expect report.likeliest_labels() == [0, 0, 1, 0, 0]
+
+  sieved = report.sieved_labeling(2)
+  expect sieved.labels == [0, 0, 1, 0, 0] and sieved.agreeing_links == 2
+  expect patches_of(sieved) == [(0, 2, 0), (0, 2, 3), (1, 1, 2)]
+  expect report.sieved_labeling(3).labels == [1, 1, 1, 1, 1]
+}
+
+test "evidence that's just short of a million rules nothing out" {
+  var model = row_around_a_speck(2)
+  model.add_log_evidence(2, [-999_999.0, 0.0])
+  report = report_of(model)
+  expect report.likeliest_labels() == [0, 0, 1, 0, 0]
+  expect report.sieved_labeling(each(2, 3)).labels == [0, 0, 0, 0, 0]
+}
+
+test "evidence for a forbidden label doesn't rule out the others" {
+  var model = row_around_a_speck(3)
+  model.add_log_evidence(2, [0.0, 10.0, 2_000_000.0])
+  model.forbid(2, 2)
+  report = report_of(model)
+  expect report.likeliest_labels() == [0, 0, 1, 0, 0]
+  expect report.sieved_labeling(2).labels == [0, 0, 0, 0, 0]
+}
+
+test "a patch passes over a label that's ruled out, though most of its links lead there" {
+  var model = Model.new(5, 3)
+  for (a, b) in [(0, 1), (1, 2), (1, 2), (2, 3), (3, 4)] { model.link(a, b, 0.0) }
+  for (node, label) in [(0, 0), (1, 0), (3, 1), (4, 1)] { model.pin(node, label) }
+  model.add_log_evidence(2, [-1e9, 0.0, 50.0])
+  report = report_of(model)
+  expect report.likeliest_labels() == [0, 0, 2, 1, 1]
+
+  sieved = report.sieved_labeling(2)
+  expect sieved.labels == [0, 0, 1, 1, 1] and sieved.agreeing_links == 3
+  expect patches_of(sieved) == [(1, 3, 2), (0, 2, 0)]
+}
+
+test "a node may keep a label that's ruled out for it, and other patches may join it" {
+  var model = Model.new(3, 2)
+  model.pin(0, 0)
+  model.link(0, 1, 1e7)
+  model.link(1, 2, 0.0)
+  model.add_log_evidence(1, [-2_000_000.0, 0.0])
+  model.add_evidence(2, [0.01, 0.99])
+  expect model.allows(1, 0)
+
+  report = report_of(model, Settings { sweep_kind: :fine })
+  expect report.likeliest_labels() == [0, 0, 1]
+  expect report.sieved_labeling(each(2, 3)).labels == [0, 0, 0]
+}
+
+test "a speck can remain around a pinned cell, and small neighbors can take its label" {
+  var model = Model.grid(8, 1, 2, 0.5)
+  model.pin(4, 1)
+  for node in [0, 1, 2, 3, 5, 6, 7] { model.add_evidence(node, [0.99, 0.01]) }
+  report = report_of(model)
+  expect report.sieved_labeling(2).labels == [0, 0, 0, 0, 1, 0, 0, 0]
+  expect report.sieved_labeling(4).labels == [0, 0, 0, 0, 1, 1, 1, 1]
+  expect report.sieved_labeling(5).labels == [1, 1, 1, 1, 1, 1, 1, 1]
+}
+
 // Compares a report with the slow model, and checks the ticket's rules without it too.
 fn expect_sieved_plainly(plain: Plain, report: Report, smallest_patch: Int) {
   likeliest = report.likeliest_labels()
