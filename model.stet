@@ -450,6 +450,12 @@ pub spec fn Model.permits(self, labels: [Label]) -> Bool {
   labels.size == @nodes.size and every node, label in labels { @allows(node, label) }
 }
 
+// Whether the node forbids the label, or its log evidence for it is a million or more below that of
+// the best label that it allows. Log weights are kept relative to that one's.
+pub spec fn Model.rules_out(self, node: Int, label: Int) -> Bool {
+  not @allows(node, label) or @nodes[node].log_weight(label) <= -1_000_000.0
+}
+
 // Whether some node allows this label and no other, be it by `pin` or by bans.
 pub spec fn Model.has_pin_at(self, label: Int) -> Bool {
   any node in @nodes { node.is_pinned_to(label, @label_count) }

@@ -12,7 +12,7 @@ import ./model { Count, Label, Model }
 import ./patches { find_patches }
 import ./round { Round }
 import ./run { Draws, Labeling, Run, times_drawn }
-import ./sieve { is_sieved, keeps_large_patches, sieve }
+import ./sieve { gives_nothing_ruled_out, is_sieved, keeps_large_patches, sieve }
 
 // runs has one item for each start, in the same order. They and the comparison are of the last
 // round alone.
@@ -263,6 +263,7 @@ pub fn Report.sieved_labeling(self, smallest_patch: Int) -> Labeling fails Patch
   // Pins and bans hold, and the agreeing links and patches are those of the labels.
   claim if succeeds { result.is_of(@model()) }
 
+  claim if succeeds { gives_nothing_ruled_out(result.labels, @likeliest_labels(), @model()) }
   claim if succeeds { is_sieved(result.labels, @model(), smallest_patch) }
   claim if succeeds {
     keeps_large_patches(result.labels, @likeliest_labels(), @model(), smallest_patch)

@@ -59,6 +59,7 @@ internal fn sieve(model: Model, labels: [Label], smallest_patch: Int) -> List<La
   claim model.permits(result)
   claim is_sieved(result, model, smallest_patch)
   claim keeps_large_patches(result, labels, model, smallest_patch)
+  claim gives_nothing_ruled_out(result, labels, model)
 
   var state = Sieve {
     smallest_patch,
@@ -147,6 +148,13 @@ pub spec fn keeps_large_patches(
 ) -> Bool {
   labels.size == before.size and every node, label in before {
     labels[node] == label or patch_size(model, before, node) < smallest_patch
+  }
+}
+
+// Whether each node has the label that it had, or else one that isn't ruled out for it.
+pub spec fn gives_nothing_ruled_out(labels: [Label], before: [Label], model: Model) -> Bool {
+  labels.size == before.size and every node, label in labels {
+    label == before[node] or not model.rules_out(node, label)
   }
 }
 

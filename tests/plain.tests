@@ -4,11 +4,20 @@
 import clumps { Label, Model, Patch }
 
 // weights has a row for each node, and in it a weight for each label, which is 0 if it's forbidden.
-pub data Plain { links: List<(Int, Int, F64)>, weights: List<List<F64>> }
+// Each item of log_evidence is a node and some more evidence there, as a logarithm for each label.
+pub data Plain {
+  links: List<(Int, Int, F64)>,
+  weights: List<List<F64>>,
+  log_evidence: List<(Int, List<F64>)> = [],
+}
 
 pub fn Plain.model(self) -> Model {
   var model = Model.new(@weights.size, @weights[0].size)
   for (a, b, strength) in @links { model.link(a, b, strength) }
+
+  // Half of the log evidence goes in before the bans, and half after them.
+  half = @log_evidence.size / 2
+  for (node, row) in @log_evidence[half..] { model.add_log_evidence(node, row) }
 
   // Each row goes in by the call that a user would choose for it.
   for node, row in @weights {
@@ -23,7 +32,25 @@ pub fn Plain.model(self) -> Model {
     }
   }
 
+  for (node, row) in @log_evidence[..half] { model.add_log_evidence(node, row) }
   model
+}
+
+// All of the node's log evidence for the label, added up. It's minus infinity if that's forbidden.
+fn Plain.log_weight(self, node: Int, label: Int) -> F64 {
+  var total = @weights[node][label].ln()
+  for (at, row) in @log_evidence {
+    if at == node { total += row[label] }
+  }
+
+  total
+}
+
+// Whether the node forbids the label, or has another whose log evidence is a million or more ahead.
+pub fn Plain.is_ruled_out(self, node: Int, label: Int) -> Bool {
+  own = @log_weight(node, label)
+  @weights[node][label] == 0.0
+    or any other in 0..@weights[node].size { @log_weight(node, other) - own >= 1_000_000.0 }
 }
 
 pub fn Plain.agreeing_links(self, labels: [Label]) -> Int {
@@ -64,7 +91,8 @@ pub fn Plain.patches(self, labels: [Label]) -> List<Patch> {
   patches.sorted_by(patch => (-patch.size, patch.first_node))
 }
 
-// Of the labels that the whole patch allows, the one that most of its links to others lead to.
+// Of the labels that aren't ruled out anywhere in the patch, the one that most of its links to
+// others lead to.
 pub fn Plain.label_to_take(self, patch: Patch, labels: [Label]) -> Label? {
   members = @patch_around(patch.first_node, labels)
   var best: Label? = none, most = 0
@@ -73,7 +101,7 @@ pub fn Plain.label_to_take(self, patch: Patch, labels: [Label]) -> Label? {
       members.has(a) != members.has(b) and labels[if members.has(a) { b } else { a }] == label
     })
 
-    if count > most and members.all(node => @weights[node][label] > 0.0) {
+    if count > most and not members.any(node => @is_ruled_out(node, label)) {
       best = u32(label)
       most = count
     }
@@ -107,7 +135,7 @@ pub fn Plain.chances(self) -> Map<List<Label>, F64> {
 
 fn Plain.weight(self, labels: [Label]) -> F64 {
   var weight = 1.0
-  for node, label in labels { weight *= @weights[node][label] }
+  for node, label in labels { weight *= @log_weight(node, label).exp() }
   for (a, b, strength) in @links {
     if labels[a] == labels[b] { weight *= strength.exp() }
   }

@@ -206,6 +206,7 @@ fn expect_sieved_plainly(plain: Plain, report: Report, smallest_patch: Int) {
 
   for node, label in likeliest {
     expect sieved.labels[node] == label or plain.patch_around(node, likeliest).size < smallest_patch
+    expect sieved.labels[node] == label or not plain.is_ruled_out(node, sieved.labels[node])
   }
 }
 
@@ -220,8 +221,7 @@ test "any small model is sieved as the slow model says" (
 }
 
 // It takes more nodes and labels than a Sketch has for patches to get stuck and be freed again.
-test "a larger graph with many bans is sieved as the slow model says" (seed: Int) {
-  var rng = random.new(seed)
+fn graph_with_bans(edit rng: random.Rng) -> Plain {
   (node_count, label_count) = (rng.between(8, 20), rng.between(2, 6))
   ban_chance = 0.5 * rng.float()
   weights = List.filled_by(node_count, _ => {
@@ -234,10 +234,33 @@ test "a larger graph with many bans is sieved as the slow model says" (seed: Int
     (Int(rng.below(node_count)), Int(rng.below(node_count)), 0.0)
   })
 
-  plain = Plain { links, weights }
+  Plain { links, weights }
+}
+
+// One draw from each of two chains leaves a great many small patches.
+fn expect_noise_sieved_plainly(plain: Plain, seed: Int, edit rng: random.Rng) {
   report =
     report_of(plain.model(), Settings { seed, burn_in: 0, draws: 1, starts: [:random, :random] })
-  for smallest_patch in [rng.between(2, 6), node_count] {
+  for smallest_patch in [rng.between(2, 6), plain.weights.size] {
     expect_sieved_plainly(plain, report, smallest_patch)
   }
+}
+
+test "a larger graph with many bans is sieved as the slow model says" (seed: Int) {
+  var rng = random.new(seed)
+  expect_noise_sieved_plainly(graph_with_bans(edit rng), seed, edit rng)
+}
+
+// The evidence adds up to gaps on both sides of a million, and the strong links give some nodes a
+// likeliest label that's ruled out for them.
+test "a graph with overwhelming evidence is sieved as the slow model says" (seed: Int) {
+  var rng = random.new(seed), plain = graph_with_bans(edit rng)
+  log_weights = [0.0, 0.0, 1.0, -1.0, -500_000.0, -999_999.0, -1_000_000.0, 2_000_000.0, -1e12]
+  for _ in 0..rng.between(1, 2 * plain.weights.size) {
+    evidence = plain.weights[0].map(_ => log_weights[rng.below(log_weights.size)])
+    plain.log_evidence.push((rng.below(plain.weights.size), evidence))
+  }
+
+  plain.links = plain.links.map(((a, b, _)) => (a, b, if rng.chance(0.3) { 1e7 } else { 0.0 }))
+  expect_noise_sieved_plainly(plain, seed, edit rng)
 }
