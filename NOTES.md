@@ -1,7 +1,7 @@
 # Notes
 
 ## Open questions about the spec
-- **What should a small patch do if a pin or a ban keeps it from the label that most of its links lead to?** The ticket on a smallest patch size doesn't mention pins or bans, so rules 1 and 2 hold there too. A patch can only take a label that all of its nodes allow, and of those it takes the one that most of its links lead to. So a published map can keep a speck around a pinned cell.
+None.
 
 ## Rules that must always hold
 They hold for plain and fine sweeps alike, and the first two also for the labels that I get with a smallest patch size.
@@ -14,7 +14,7 @@ They hold for plain and fine sweeps alike, and the first two also for the labels
 6. The frequencies and patch sizes that I'm given are those of the labelings that were drawn, unless I ask for a smallest patch size.
 7. The same model, settings and seed give the same answer.
 8. However a run was split into rounds or taken up again, its verdict, labelings, frequencies and gaps are exactly those of a single round with the same model, seed, starts and other settings, and its last round's burn-in and draws.
-9. With a smallest patch size, a small patch is left only if it can't take any neighbor's label.
+9. Clearing small patches never gives a node a new label that's ruled out for it, and leaves a small patch only if it can't take any neighbor's label.
 10. A node whose patch in the likeliest labels isn't small keeps its label.
 11. The patches and agreeing links that I'm given with a smallest patch size are those of the labels that I'm given.
 
@@ -36,4 +36,4 @@ They hold for plain and fine sweeps alike, and the first two also for the labels
 - With no links, a chain's agreement is 0.
 - A tie for the likeliest label goes to the lowest. Patches of the same size are in the order of their lowest nodes.
 - A small patch that can't change is looked at again when a neighbor's label changes, and then has its turn by its size like any other. Until then it can still grow, as other small patches take its label.
-- Evidence has no say in which label a small patch takes, unless it's a weight of 0, which is a ban.
+- Evidence has no say in which label a small patch takes, unless it rules a label out. A patch that leaves a label that's ruled out at one of its nodes can't take it back.

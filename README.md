@@ -51,7 +51,7 @@ Nodes and labels are numbered from 0. A labeling's chance is proportional to e^s
 
 A call that makes no sense, or would leave a node with no label, fails with a `ModelError` and changes nothing.
 
-**Evidence beyond about e^1e15 rounds away small differences** between the labels that it's against. Log weights are floats, which are kept relative to the node's largest and added up over a cluster. So one that's 1e12 below the largest is rounded to about 0.0001, at 1e15 to 0.125, and at 1e17 to 16. That only matters if the favored label is then overruled, as by a ban or by other evidence. Log weights of `[1e17, 0, ln 3]` and then a ban on label 0 leave even chances, where the ban first leaves 1 to 3. Using -1e30 for "impossible" doesn't round the labels that are possible.
+**Evidence beyond about e^1e15 rounds away small differences** between the labels that it's against. Log weights are floats, which are kept relative to the node's largest and added up over a cluster. So one that's 1e12 below the largest is rounded to about 0.0001, at 1e15 to 0.125, and at 1e17 to 16. That only matters if the favored label is then overruled, as by a ban or by other evidence. Log weights of `[1e17, 0, ln 3]` and then a ban on label 0 leave even chances, where the ban first leaves 1 to 3. Using -1e30 for "impossible" doesn't round the labels that are possible. It isn't a ban, so a strong enough link can overrule it in a draw, but [clearing small patches](#a-smallest-patch-size) respects it.
 
 ## Sampling
 `sample(model, settings)` runs several chains side by side, and returns `:settled(report)` or `:unsettled(report)`. **Settled only means that the chains agree with each other,** within a threshold, on how often each node had each label and how often links agreed. It doesn't mean that they're right.
@@ -172,7 +172,9 @@ It begins with the likeliest labels, where a patch is *small* if it has fewer no
 2. Of the labels that it can take, it takes the one that the most of its links to other patches lead to. Each link counts once, whatever its strength, and a repeated link counts each time. A tie goes to the lowest label.
 3. It's then one patch with all the neighboring patches of that label, which may still be small. That repeats until no small patch can change.
 
-**Pins and bans still hold, so small patches can remain.** A patch can only take a label that all of its nodes allow. So one with a pinned node never changes, though other small patches can join it. An island with no links to the rest stays small too. Any that remain are at the end of `patches`.
+**A patch can't take a label that's ruled out at any of its nodes.** A label is *ruled out* at a node if the node forbids it, or if its log evidence there, all added up, is a million or more below that of the best label that the node allows. So -1e30 for "impossible" holds here. The evidence is [rounded](#the-model) as it is for sampling. Very strong links can make such a label a node's likeliest, and then the node may keep it, and other patches may join it. Everywhere else, such evidence is still evidence, and not a ban.
+
+**So small patches can remain.** One with a pinned node never changes, so a speck can remain around a pinned cell, and small neighbors can take its label. With the 1 pinned in 0 0 0 0 1 0 0 0, a size of 2 keeps the speck, 4 gives 0 0 0 0 1 1 1 1, and 5 gives all 1. An island with no links to the rest stays small too. Any that remain are at the end of `patches`.
 
 A size of 1 changes no label, and a size below 1 fails with a `PatchSizeError`. A 1000 by 1000 grid of pure noise takes about a second at any size. With two chains and four labels, that raised a program's peak memory from 240 MB to 350 MB.
 
@@ -189,7 +191,7 @@ A size of 1 changes no label, and a size below 1 fails with a `PatchSizeError`. 
 - **A report describes those draws.** Frequencies, likeliest labels, each run's agreement, every gap and both lists of unsettled nodes are what a recount of the draws gives, with shares divided as floats. `labelings()` has the ones that the chains kept, and no others.
 - **`sample` and `go_on` return `:unsettled` exactly when some two chains' draws differ by more than the threshold,** in a label's frequency at a node, in a node's agreement or in their average agreement. That doesn't make a settled answer right.
 - **Patches are the largest groups that agreeing links connect.** Each is listed once, largest first, with its label, size and first node, and their sizes add up to the number of nodes.
-- **With a smallest patch size, a small patch is left only if it can't take any neighbor's label.** Either it has no neighbor, or pins and bans rule out every neighbor's label. A node whose patch in the likeliest labels isn't small keeps its label, and a size of 1 changes none. The patches and agreeing links are those of the labels that you get. Which allowed labels the small patches end up with is only tested.
+- **Clearing small patches gives no node a new label that's ruled out for it, and leaves a small patch only if it can't take any neighbor's label.** Either it has no neighbor, or each neighbor's label is ruled out at one of its nodes. That goes by the log weights that the model holds, and it's only tested that those are your evidence, added up and measured from the best allowed label. A node whose patch in the likeliest labels isn't small keeps its label, and a size of 1 changes none. The patches and agreeing links are those of the labels that you get. Which of the other labels the small patches end up with is only tested.
 - **No index is out of range and no integer overflows unnoticed,** and each chain's run comes to an end, as does the merging of small patches. The panics that remain are listed below. Nothing checks that a model or a run fits in memory.
 
 The proofs add no memory to a run. The compiler also checks that sampling reads no clock, file or outside randomness.
@@ -200,7 +202,7 @@ The proofs add no memory to a run. The compiler also checks that sampling reads 
 - The default starts show up stuck chains in the cases that follow, but [not in every model](#sampling), and less often with [fine sweeps](#fine-sweeps). With plain sweeps, two linked nodes with drawn evidence and bans and up to 40 labels either settle on their exact chances or don't settle. So does a node that two sides compete for, with bans among up to 32 labels or pins among 70. With fine sweeps, the two linked nodes are tested with up to 8 labels.
 - Evidence of ordinary size multiplies, in any order with pins and bans, and weights from 1e-320 to 1e300 keep their ratios. Huge evidence rounds as described above.
 - A model with no pin or ban has at most seven `:all` starts. The `:all` starts of any model are in order and evenly spaced, as NOTES.md says, and `labelings()` is in the order of the chains.
-- A small patch changes as a whole, in its turn, to the neighbor's label that's described above, and one that can't change, such as an island, stays as it is. That's compared with a slow model on graphs of up to 20 nodes with pins and bans. The time is only measured, on a million nodes in grids, a path and hubs.
+- A small patch changes as a whole, in its turn, to the neighbor's label that's described above, and one that can't change, such as an island, stays as it is. That's compared with a slow model on graphs of up to 20 nodes with pins, bans and evidence that rules labels out. The time is only measured, on a million nodes in grids, a path and hubs.
 - A seed repeats its answer, other seeds and other chains get other numbers, and chains that run side by side match those that are swept one at a time.
 
 **Checked at run time,** with a panic:

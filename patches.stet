@@ -99,11 +99,11 @@ pub spec fn patch_size(model: Model, labels: [Label], node: Int) -> Int {
   count_in_patch(model.links, labels, patch_of(model.links, labels, node), labels.size)
 }
 
-// Whether every node of this node's patch allows the label.
-pub spec fn patch_allows(model: Model, labels: [Label], node: Int, label: Int) -> Bool {
+// Whether no node of this node's patch rules the label out.
+pub spec fn patch_can_take(model: Model, labels: [Label], node: Int, label: Int) -> Bool {
   every other in 0..labels.size {
     patch_of(model.links, labels, other) != patch_of(model.links, labels, node)
-      or model.allows(other, label)
+      or not model.rules_out(other, label)
   }
 }
 

@@ -4,7 +4,7 @@ part proofs/regions
 
 import graph { UnionFind }
 import ./model { Label, Link, Model, Node }
-import ./patches { agreeing_links_stay_inside, patch_allows, patch_of, patch_size }
+import ./patches { agreeing_links_stay_inside, patch_can_take, patch_of, patch_size }
 
 // A link, as it's seen from one of its ends.
 internal data Exit { from: u32, to: u32 }
@@ -15,7 +15,7 @@ internal spec fn Exit.is_in(self, model: Model) -> Bool {
   }
 }
 
-// Its bans are those of all of its nodes.
+// Its bans are the labels that are ruled out at any of its nodes, which may include its own.
 internal data Region { label: Label, size: Size, bans: Node }
 
 // Each region is kept at its first node, and the other nodes' have a size of 0.
@@ -35,20 +35,20 @@ internal type Regions {
   // Each merge leaves one region fewer, so they can't go on for ever.
   claim @at.count(region => region.size > 0) + @merged.size == @at.size
 
-  // A region allows its own label, and a label just if all of its nodes do.
-  claim every region in @at {
-    region.label < @model.label_count and region.bans.allows(region.label)
-  }
+  claim every region in @at { region.label < @model.label_count }
+  claim every node in 0..@at.size { @model.allows(node, @at[first_of(@merged, node)].label) }
+
+  // A region bans a label just if one of its nodes rules it out.
   claim every node in 0..@at.size {
     every label in 0..@model.label_count {
-      if @at[first_of(@merged, node)].bans.allows(label) { @model.allows(node, label) }
+      if @at[first_of(@merged, node)].bans.allows(label) { not @model.rules_out(node, label) }
     }
   }
 
   claim every first, region in @at {
     every label in 0..@model.label_count {
       region.bans.allows(label) or any node in 0..@at.size {
-        first_of(@merged, node) == first and not @model.allows(node, label)
+        first_of(@merged, node) == first and @model.rules_out(node, label)
       }
     }
   }
@@ -91,7 +91,9 @@ internal fn Regions.new(model: Model, labels: [Label]) -> Regions {
   at = List.filled_by(labels.size, node => Region {
     label: labels[node],
     size: 1,
-    bans: Node { allowed: model.nodes[node].allowed },
+    bans: Node {
+      allowed: List.filled_by(model.label_count, label => not model.nodes[node].rules_out(label)),
+    },
   })
 
   Regions { sets: UnionFind.new(), at, model: proof_only(model), merged: proof_only([]) }

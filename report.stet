@@ -255,7 +255,10 @@ PatchSizeError is Shown {
 }
 
 // The likeliest labels, after each patch with fewer than `smallest_patch` nodes has taken a
-// neighbor's label, as far as pins and bans let it. That's a map to publish, and not a draw.
+// neighbor's label, unless those are all ruled out. That's a map to publish, and not a draw.
+//
+// A label is ruled out at a node that forbids it, or whose log evidence for it is a million or more
+// below that of the best label that it allows.
 pub fn Report.sieved_labeling(self, smallest_patch: Int) -> Labeling fails PatchSizeError
     uses nothing {
   claim succeeds == (smallest_patch >= 1)
@@ -263,7 +266,10 @@ pub fn Report.sieved_labeling(self, smallest_patch: Int) -> Labeling fails Patch
   // Pins and bans hold, and the agreeing links and patches are those of the labels.
   claim if succeeds { result.is_of(@model()) }
 
-  claim if succeeds { gives_nothing_ruled_out(result.labels, @likeliest_labels(), @model()) }
+  claim if succeeds {
+    gives_nothing_ruled_out(result.labels, @likeliest_labels(), @model())
+  }
+
   claim if succeeds { is_sieved(result.labels, @model(), smallest_patch) }
   claim if succeeds {
     keeps_large_patches(result.labels, @likeliest_labels(), @model(), smallest_patch)

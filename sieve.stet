@@ -7,7 +7,7 @@
 part proofs/sieve
 
 import ./model { Label, Model }
-import ./patches { patch_allows, patch_size }
+import ./patches { patch_can_take, patch_size }
 import ./regions {
   Exit, Regions, first_is_its_own_first, region_is_within_patch, patch_is_within_region,
 }
@@ -50,7 +50,7 @@ type Sieve {
       or @queue.items().has(Turn { size: region.size, first_node })
   }
 
-// Gives the smallest patch that has fewer than `smallest_patch` nodes, and allows a neighbor's
+// Gives the smallest patch that has fewer than `smallest_patch` nodes, and can take a neighbor's
 // label, the one of those that most of its links lead to. That repeats until there's no such patch.
 internal fn sieve(model: Model, labels: [Label], smallest_patch: Int) -> List<Label> {
   proved require model.permits(labels)
@@ -124,7 +124,7 @@ pub spec fn is_sieved(labels: [Label], model: Model, smallest_patch: Int) -> Boo
   }
 }
 
-// Whether the node's patch has its neighbor's label already, isn't small, or forbids that label.
+// Whether the node's patch has its neighbor's label already, isn't small, or can't take that label.
 spec fn cannot_spread(
   labels: [Label],
   model: Model,
@@ -136,7 +136,7 @@ spec fn cannot_spread(
 
   labels[node] == labels[neighbor]
     or patch_size(model, labels, node) >= smallest_patch
-    or not patch_allows(model, labels, node, labels[neighbor])
+    or not patch_can_take(model, labels, node, labels[neighbor])
 }
 
 // Whether each node whose patch wasn't small has the label that it had.
@@ -153,9 +153,8 @@ pub spec fn keeps_large_patches(
 
 // Whether each node has the label that it had, or else one that isn't ruled out for it.
 pub spec fn gives_nothing_ruled_out(labels: [Label], before: [Label], model: Model) -> Bool {
-  labels.size == before.size and every node, label in labels {
-    label == before[node] or not model.rules_out(node, label)
-  }
+  labels.size == before.size
+    and every node, label in labels { label == before[node] or not model.rules_out(node, label) }
 }
 
 fn Sieve.take_turn(edit self) {
