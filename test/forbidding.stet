@@ -1,6 +1,7 @@
 // Leaves nodes a few candidates out of thousands of labels, by forbidding the rest one at a time.
 
 import clumps { Model }
+import random
 import ./usage { cpu_time }
 
 fn leaves_five_of_4000(name: Str, label_at: fn(Int) -> Int) -> Bool {
@@ -22,9 +23,43 @@ fn leaves_five_of_4000(name: Str, label_at: fn(Int) -> Int) -> Bool {
   false
 }
 
+const label_count = 100_000
+
+// A node forbids every label in this order, twice over, and is refused the last as often as there
+// are labels. That takes a few milliseconds if no call's time grows with the number of labels.
+fn forbids_in_linear_time(name: Str, order: [Int]) -> Bool {
+  start = cpu_time()
+  last = order[label_count - 1]
+  var model = Model.new(1, label_count), refusals = 0
+  for label in order + order + List.filled(label_count, last) {
+    model.forbid(0, label) catch :no_label_left(0) { refusals += 1 }
+  }
+
+  time = cpu_time() - start
+  Console.print("a node forbids 100,000 labels in {name} order in {time}")
+  time < 500ms
+    and refusals == label_count + 2
+    and every label in 0..label_count { model.allows(0, label) == (label == last) }
+}
+
+// A search for a label that's left would be slow in one of these, wherever it began.
+fn forbids_in_any_order() -> Bool {
+  rising = List.filled_by(label_count, label => label)
+  outward = rising.sorted_by(label => (label - label_count / 2).abs())
+  var shuffled = copy rising, rng = random.new(1)
+  rng.shuffle(edit shuffled)
+
+  forbids_in_linear_time("rising", rising)
+    and forbids_in_linear_time("falling", rising.reversed())
+    and forbids_in_linear_time("outward", outward)
+    and forbids_in_linear_time("inward", outward.reversed())
+    and forbids_in_linear_time("shuffled", shuffled)
+}
+
 fn main() -> u8 {
-  all_pass =
-    leaves_five_of_4000("rising", at => at) and leaves_five_of_4000("falling", at => 3999 - at)
+  all_pass = forbids_in_any_order()
+    and leaves_five_of_4000("rising", at => at)
+    and leaves_five_of_4000("falling", at => 3999 - at)
 
   if all_pass { 0 } else { 1 }
 }
