@@ -51,6 +51,8 @@ Nodes and labels are numbered from 0. A labeling's chance is proportional to e^s
 
 A call that makes no sense, or would leave a node with no label, fails with a `ModelError` and changes nothing.
 
+**To leave a node a few of many labels, forbid the rest before you add its evidence.** At a node with no evidence, the time grows in step with the labels, in any order, and 1,000 nodes with 4,000 labels take well under a second. Once a node has evidence, each `forbid` there takes time for every label. If the evidence has to come first, make all of the node's bans in one call of `add_evidence`, with weights of 0 for them and 1 for the rest.
+
 **Evidence beyond about e^1e15 rounds away small differences** between the labels that it's against. Log weights are floats, which are kept relative to the node's largest and added up over a cluster. So one that's 1e12 below the largest is rounded to about 0.0001, at 1e15 to 0.125, and at 1e17 to 16. That only matters if the favored label is then overruled, as by a ban or by other evidence. Log weights of `[1e17, 0, ln 3]` and then a ban on label 0 leave even chances, where the ban first leaves 1 to 3. Using -1e30 for "impossible" doesn't round the labels that are possible. It isn't a ban, so a strong enough link can overrule it in a draw, but [clearing small patches](#a-smallest-patch-size) respects it.
 
 ## Sampling

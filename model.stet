@@ -155,11 +155,17 @@ pub type Model {
 
   // There's one for each link. A plain sweep doesn't read them, and is slower if a Link holds one.
   internal readonly strengths: List<F64>,
+
+  // How many labels each node forbids, so that `forbid` needn't search for one that's left.
+  ban_counts: List<u32>,
 }
   claim @label_count >= 1 and @nodes.size < 1 << 32
   claim @strengths.size == @links.size
   claim every link in @links { link.a < @nodes.size and link.b < @nodes.size }
   claim every node in @nodes { node.fits(@label_count) }
+  claim @ban_counts.size == @nodes.size and every at, node in @nodes {
+    @ban_counts[at] == node.allowed.count(is_allowed => not is_allowed)
+  }
 
   // Every node has a label that it allows, so there's always a labeling to draw.
   claim every node in @nodes {
@@ -184,7 +190,13 @@ pub fn Model.new(node_count: Int, label_count: Int) -> Model fails ModelError {
 
   if not 0 <= node_count < 1 << 32 { fail ModelError.bad_node_count(node_count) }
   if not 1 <= label_count < 1 << 32 { fail ModelError.bad_label_count(label_count) }
-  Model { label_count, nodes: List.filled(node_count, Node {}), links: [], strengths: [] }
+  Model {
+    label_count,
+    nodes: List.filled(node_count, Node {}),
+    links: [],
+    strengths: [],
+    ban_counts: List.filled(node_count, u32(0)),
+  }
 }
 
 // Returns a model of a map or an image, in which each cell is linked to those beside, above and
@@ -312,7 +324,8 @@ pub fn Model.pin(edit self, node: Int, label: Int) fails ModelError {
   @restrict(node, List.filled_by(@label_count, other => other == label))
 }
 
-// Keeps a label from a node. It fails if that's the only label that the node allows.
+// Keeps a label from a node. It fails if that's the only label that the node allows. At a node
+// that has evidence, each call takes time for every label.
 pub fn Model.forbid(edit self, node: Int, label: Int) fails ModelError {
   claim succeeds
     == (0 <= label < @label_count
@@ -328,7 +341,13 @@ pub fn Model.forbid(edit self, node: Int, label: Int) fails ModelError {
 
   @check_node(node)
   @check_label(label)
-  @restrict(node, List.filled_by(@label_count, other => other != label))
+  if not @nodes[node].allows(label) { return }
+  if @ban_counts[node] == @label_count - 1 { fail ModelError.no_label_left(node) }
+
+  @ban_counts[node] += 1
+  @nodes[node].allowed.grow_to(@label_count, true)
+  @nodes[node].allowed[label] = false
+  @nodes[node].remove_offset()
 }
 
 // Adds evidence at a node, as a weight for each label, such as a classifier's probabilities. Only
@@ -423,6 +442,7 @@ fn Model.restrict(edit self, node: Size, kept: [Bool]) {
 
   allowed = List.filled_by(kept.size, label => kept[label] and @nodes[node].allows(label))
   if not allowed.has(true) { fail ModelError.no_label_left(node) }
+  @ban_counts[node] = u32(allowed.count(is_allowed => not is_allowed))
   @nodes[node].allowed = allowed
   @nodes[node].remove_offset()
 }
