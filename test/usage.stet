@@ -7,3 +7,9 @@ pub fn cpu_time() -> Duration {
   :ok(user, kernel, _) = Process.resource_usage() else panic("the system didn't say")
   Duration.from_ms((user + kernel) / 1000)
 }
+
+// The most memory that it has held at once, in megabytes.
+pub fn peak_megabytes() -> Int {
+  :ok(_, _, bytes) = Process.resource_usage() else panic("the system didn't say")
+  bytes / 1_000_000
+}
