@@ -124,7 +124,9 @@ Links whose strengths add up to s all let go together once in e^s sweeps, so twe
 
 To see every sweep, make a chain with `Chain.new(model, seed, start, sweep_kind)`, call `sweep()`, and read its `labels`, `agreeing_links` and `patches()`.
 
-A plain sweep of a 1000 by 1000 grid with four labels takes about 40 ms on one core, or 75 ms with evidence at every cell. Each chain in `sample` keeps four bytes for each label at each node, so 32 labels and a pin make 33 chains, and about 4 kB a node.
+A plain sweep of a 1000 by 1000 grid with four labels takes about 40 ms on one core, or 75 ms with evidence at every cell. Each chain in `sample` keeps four bytes for each label at each node, however few nodes there are. So 32 labels and a pin make 33 chains, and about 4 kB a node, and two nodes with ten million labels take 0.64 GB for their eight chains. **Billions of labels are cheap only in a `Chain` that you sweep yourself,** on a model with no evidence or bans.
+
+A node with evidence adds eight bytes a label to the model, and one with a pin or bans adds one. If there's any such node, each core that's sweeping also needs about 20 bytes a label, or 30 for fine sweeps, which only matters with few nodes.
 
 Comparing each node's agreement takes one more pass over the links for each draw, and none in the burn-in. That adds about 4 ms a draw on that grid, or an eighth, and about a third where every node is linked to every other. It keeps eight bytes a node for each chain, and eight for the gaps, with eight more while they're worked out.
 
@@ -133,7 +135,7 @@ A plain sweep only moves a node by itself if all of its agreeing links happen to
 
 **Choose fine sweeps when links meet evidence or pins that disagree with them,** as on a noisy map, or when plain sweeps leave gaps that shrink slowly or not at all. A 42 by 42 map of strength 2 is unsettled after 30,500 plain sweeps, and settles in 6,500 fine ones. A 100 by 100 map with 30% of its cells guessed wrongly settled in 2,500 fine sweeps at strength 0.8, and in 14,500 at strength 2. At strength 3 it was still unsettled after 30,500. If plain sweeps settle in their first round, they're the cheaper choice.
 
-**A fine sweep takes two to three times as long.** On the 1000 by 1000 grid that's about 100 ms, or 155 ms with evidence at every cell. The time grows in step with the nodes and links, also at a hub. Only a node that has evidence or bans takes time for each label, so billions of labels are cheap where there are none. Fine sweeps also keep a list of each node's neighbors, which all of a run's chains share. It takes 24 bytes a node and 32 to 64 a link, or about 100 MB for that grid.
+**A fine sweep takes two to three times as long.** On the 1000 by 1000 grid that's about 100 ms, or 155 ms with evidence at every cell. The time grows in step with the nodes and links, also at a hub. Only a node that has evidence or bans takes time for each label, so billions of labels are cheap where there are none, though only in a chain that you sweep yourself. Fine sweeps also keep a list of each node's neighbors, which all of a run's chains share. It takes 24 bytes a node and 32 to 64 a link, or about 100 MB for that grid.
 
 **A group of nodes can still stay stuck,** if they hold each other more strongly than anything pulls on one of them. No node leaves by itself, and the group only moves as a cluster when its links to the rest let go. In a row of four with its ends pinned to different labels and links of 60, 100 and 60, the middle pair never changes sides. A patch on a very strong grid is much the same, and so are the phases of a graph whose nodes are all linked. If the chains are stuck in different places, the rounds show a gap that doesn't shrink.
 
@@ -200,7 +202,8 @@ The proofs add no memory to a run. The compiler also checks that sampling reads 
 
 **Only tested:**
 - **Labelings come up as often as they should.** The proofs only say that a sweep gives allowed labels. When a link bonds, which label a cluster draws, and that a fine sweep then redraws each node are all only tested. Chains of both kinds are compared with exact chances on small graphs, with Onsager's solution on a critical grid, and with a million-node path and hub. Single plain sweeps are checked with up to 2^32 - 1 labels, with links from 0.002 to 50, and with strong evidence that nearly cancels.
-- A fine sweep redraws a node by its exact chances, with strengths from 0 to the largest float and log evidence up to 1e100. None of those makes it fail, and huge strengths round as described above. Its time is only measured, at a hub of a million nodes with 2^32 - 1 labels, and so is the memory that rounds take.
+- A fine sweep redraws a node by its exact chances, with strengths from 0 to the largest float and log evidence up to 1e100. None of those makes it fail, and huge strengths round as described above. Its time is only measured, at a hub of a million nodes with 2^32 - 1 labels, and so is the time that `forbid` takes.
+- The memory that sampling takes is only measured, over two rounds, from one node with 20 million labels to 100,000 nodes with 200.
 - The default starts show up stuck chains in the cases that follow, but [not in every model](#sampling), and less often with [fine sweeps](#fine-sweeps). With plain sweeps, two linked nodes with drawn evidence and bans and up to 40 labels either settle on their exact chances or don't settle. So does a node that two sides compete for, with bans among up to 32 labels or pins among 70. With fine sweeps, the two linked nodes are tested with up to 8 labels.
 - Evidence of ordinary size multiplies, in any order with pins and bans, and weights from 1e-320 to 1e300 keep their ratios. Huge evidence rounds as described above.
 - A model with no pin or ban has at most seven `:all` starts. The `:all` starts of any model are in order and evenly spaced, as NOTES.md says, and `labelings()` is in the order of the chains.
@@ -210,4 +213,4 @@ The proofs add no memory to a run. The compiler also checks that sampling reads 
 **Checked at run time,** with a panic:
 - The node whose frequencies you ask for exists, and a `most_labels` that you give `contrasting_starts` is from 0 to 2^32 - 1.
 - Each cluster, and each node that a fine sweep redraws, has a label to draw and a finite total weight. Only a bug here could break those.
-- A total of draws or of agreeing links stays below 2^63.
+- A total of draws or of agreeing links stays below 2^63, and in `sample` the nodes times the labels are at most 2^56, which is far more than fits in memory.

@@ -63,14 +63,14 @@ internal fn Comparison.of(runs: [Run], link_counts: [Size], threshold: F64) -> C
 fn count_gap(runs: [Run], node: Size) -> Int {
   proved require runs.size > 0
   proved require every run in runs {
-    run.counts.size == runs[0].counts.size and every row in run.counts { node < row.size }
+    run.counts.label_count == runs[0].counts.label_count and node < run.counts.node_count
   }
 
-  claim is_widest_gap(result, runs, node, runs[0].counts.size)
+  claim is_widest_gap(result, runs, node, runs[0].counts.label_count)
 
   var widest = 0
-  for label in 0..runs[0].counts.size {
-    widest = max(widest, spread(runs, run => run.counts[label][node]))
+  for label in 0..runs[0].counts.label_count {
+    widest = max(widest, spread(runs, run => run.counts.of(label, node)))
   }
 
   widest
@@ -234,9 +234,9 @@ internal spec fn are_comparable(runs: [Run], node_count: Size) -> Bool {
   runs.size > 0 and every run in runs {
     run.draws == runs[0].draws
       and run.link_count == runs[0].link_count
-      and run.counts.size == runs[0].counts.size
+      and run.counts.label_count == runs[0].counts.label_count
       and run.node_totals.size == node_count
-      and every row in run.counts { row.size == node_count }
+      and run.counts.node_count == node_count
   }
 }
 
@@ -244,12 +244,12 @@ internal spec fn are_comparable(runs: [Run], node_count: Size) -> Bool {
 spec fn is_widest_gap(gap: Int, runs: [Run], node: Int, end: Int) -> Bool {
   (every label in 0..end {
     every a in runs {
-      every b in runs { a.counts[label][node] - b.counts[label][node] <= gap }
+      every b in runs { a.counts.of(label, node) - b.counts.of(label, node) <= gap }
     }
   })
     and (gap == 0 or any label in 0..end {
       any a in runs {
-        any b in runs { a.counts[label][node] - b.counts[label][node] == gap }
+        any b in runs { a.counts.of(label, node) - b.counts.of(label, node) == gap }
       }
     })
 }

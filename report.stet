@@ -200,7 +200,7 @@ pub fn Report.likeliest_labels(self) -> List<Label> {
 
   // Going a label at a time reads the counts in order, which is far faster if there are many.
   var labels = List.filled(@node_count, u32(0)), most = @counts_at_each_node(0)
-  for label in 1..@runs[0].counts.size {
+  for label in 1..@runs[0].counts.label_count {
     for node, count in @counts_at_each_node(label) {
       invariant every other, best in labels {
         @leads(other, best, most[other], label + Int(other < node))
@@ -236,7 +236,8 @@ fn Report.counts_at_each_node(self, label: Size) -> List<Int> {
 
   var counts = List.filled(@node_count, 0)
   for run in @runs {
-    for node, count in run.counts[label] {
+    for node in 0..@node_count {
+      count = run.counts.of(label, node)
       counts[node] = counts[node].checked_add(count) else panic("no report is made from 2^63 draws")
     }
   }
@@ -297,7 +298,7 @@ fn Report.counts(self, node: Size) -> List<Int> {
 
   proof only_allowed_labels_are_drawn(self, node)
   proof some_label_is_drawn(self, node)
-  List.filled_by(@runs[0].counts.size, label => @total(run => run.counts[label][node]))
+  List.filled_by(@runs[0].counts.label_count, label => @total(run => run.counts.of(label, node)))
 }
 
 fn Report.total(self, count: pure fn(Run) -> Int) -> Int {

@@ -1,6 +1,7 @@
 // Runs one chain, and keeps what it saw.
 
 import ./chain { Chain }
+import ./counts { Counts }
 import ./model { Count, Label, Model }
 import ./patches { Patch, are_patches_of }
 
@@ -10,13 +11,12 @@ internal type Total = Int where it >= 0
 // A label for each node, as in one draw. Its patches are in order of size, largest first.
 pub data Labeling { labels: List<Label>, agreeing_links: Int, patches: List<Patch> }
 
-// What one chain drew after its burn-in. counts[label][node] is the number of draws in which the
-// node had that label, and agreeing_total adds up the agreeing links of every draw. node_totals
-// does that for each node's own links.
+// What one chain drew after its burn-in. agreeing_total adds up the agreeing links of every draw,
+// and node_totals does that for each node's own links.
 pub type Run {
   pub readonly labelings: List<Labeling>,
   internal readonly draws: Draws,
-  internal readonly counts: List<List<u32>>,
+  internal readonly counts: Counts,
   internal readonly link_count: Size,
   internal readonly agreeing_total: Total,
   internal readonly node_totals: List<Total>,
@@ -53,7 +53,7 @@ internal fn Run.of(take chain: Chain, burn_in: Int, draws: Draws, kept: Count) -
 
   spec discarded = chain.history
   spec var drawn = List<List<Label>>()
-  var counts = List.filled(chain.model.label_count, List.filled(chain.labels.size, u32(0)))
+  var counts = Counts.new(chain.model.label_count, chain.model.nodes.size)
   var node_totals = List<Total>.filled(chain.labels.size, 0)
   var labelings = List<Labeling>(), agreeing_total = 0, progress = 0
   for done in 0..draws {
@@ -67,7 +67,12 @@ internal fn Run.of(take chain: Chain, burn_in: Int, draws: Draws, kept: Count) -
     invariant 0 <= progress < draws and labelings.size * draws + progress == done * kept
 
     chain.sweep()
-    tally(edit counts, chain.labels)
+    prove every node, label in chain.labels {
+      label < counts.label_count
+        and counts.of(label, node) == times_drawn(drawn, node, label) <= done
+    }
+
+    counts.add(chain.labels)
     spec drawn = drawn + [chain.labels]
     agreeing_total = agreeing_total.checked_add(chain.agreeing_links)
       else panic("no run lasts long enough to visit 2^63 links")
@@ -82,30 +87,6 @@ internal fn Run.of(take chain: Chain, burn_in: Int, draws: Draws, kept: Count) -
 
   link_count = chain.model.links.size
   Run { labelings, draws, counts, link_count, agreeing_total, node_totals, chain }
-}
-
-fn tally(edit counts: List<List<u32>>, labels: [Label]) {
-  proved require every label in labels { label < counts.size }
-  proved require every row in counts {
-    row.size == labels.size and every count in row { count < u32.max_value() }
-  }
-
-  claim counts.size == (old counts).size
-  claim every label, row in counts {
-    row.size == labels.size and every node, count in row {
-      count == (old counts)[label][node] + Int(labels[node] == label)
-    }
-  }
-
-  for node, label in labels {
-    invariant counts.size == (old counts).size and every other, row in counts {
-      row.size == labels.size and every at, count in row {
-        count == (old counts)[other][at] + Int(at < node and labels[at] == other)
-      }
-    }
-
-    counts[label][node] += 1
-  }
 }
 
 // Adds the number of each node's links that agree to its total.
@@ -131,14 +112,14 @@ fn Labeling.of(chain: Chain) -> Labeling {
 
 // The share of this chain's draws in which the node had each label.
 pub fn Run.frequencies(self, node: Size) -> List<F64> {
-  require every row in @counts { node < row.size }
+  require node < @counts.node_count
 
   claim result.size == @model().label_count
   claim every label, share in result {
     share == F64(times_drawn(@drawn(), node, label)) / F64(@drawn().size)
   }
 
-  @counts.map(row => @share_of_draws(row[node]))
+  List.filled_by(@counts.label_count, label => @share_of_draws(@counts.of(label, node)))
 }
 
 // The share of links that agreed, on average. It's 0 if there are no links.
@@ -206,11 +187,14 @@ pub spec fn total_agreeing_at(drawn: [List<Label>], model: Model, node: Int) -> 
   drawn.sum(labels => model.agreeing_at(node, labels))
 }
 
-spec fn are_counts_of(counts: [List<u32>], drawn: [List<Label>], model: Model) -> Bool {
-  counts.size == model.label_count and every label, row in counts {
-    row.size == model.nodes.size
-      and every node, count in row { count == times_drawn(drawn, node, label) }
-  }
+spec fn are_counts_of(counts: Counts, drawn: [List<Label>], model: Model) -> Bool {
+  counts.label_count == model.label_count
+    and counts.node_count == model.nodes.size
+    and every label in 0..counts.label_count {
+      every node in 0..counts.node_count {
+        counts.of(label, node) == times_drawn(drawn, node, label)
+      }
+    }
 }
 
 spec fn are_node_totals_of(totals: [Total], drawn: [List<Label>], model: Model) -> Bool {
