@@ -4,6 +4,7 @@
 // The maps are 400 cells wide. Pass 1000 for a million cells, which takes about 10 GB.
 
 import clumps { Labeling, Model, Settings }
+import random
 import ./usage { cpu_time }
 
 const label_count = 512
@@ -48,7 +49,50 @@ fn climbs_through_specks(side: Int) -> Bool {
     and sieved.patches.size == 1
 }
 
+// The same, but evidence rules the lower labels out, and the specks' labels are drawn, mostly low.
+// So the patch skips some labels, and the specks that have those are freed to join it.
+fn climbs_by_evidence(side: Int) -> Bool {
+  var model = Model.grid(side, side, label_count, 0.0), rng = random.new(1), highest = 0
+  for node in 0..side * side {
+    is_speck = node % side % 2 == 1 and node / side % 2 == 1
+    own = if is_speck { 1 + rng.below(1 + rng.below(label_count - 1)) } else { 0 }
+    highest = max(highest, own)
+    model.add_log_evidence(node, List.filled_by(label_count, label => {
+      if label < own { -1e30 } else { 50.0 * F64(Int(label == own)) }
+    }))
+  }
+
+  sieved_in_time("evidence", model).labels.all(label => label == highest)
+}
+
+// The patch is a comb with a tooth in every third row, so it has as many neighbors as a patch can.
+// Two thirds of the cells are pinned to the last two labels, which it forbids. It's led through all
+// of the others by a speck for each, and never gets rid of the pinned cells.
+fn climbs_past_pins(side: Int) -> Bool {
+  highest = label_count - 3
+  var model = Model.grid(side, side, label_count, 0.0), specks = 0
+  for node in 0..side * side {
+    (x, y) = (node % side, node / side)
+    if x == 0 or y % 3 == 1 {
+      for label in highest + 1..label_count { model.forbid(node, label) }
+      layer(edit model, node, 0)
+    } else if specks < highest and x > 1 and (x + y) % 2 == 1 {
+      specks += 1
+      for label in highest + 1..label_count { model.forbid(node, label) }
+      layer(edit model, node, specks)
+    } else {
+      model.pin(node, highest + 1 + (x + y) % 2)
+    }
+  }
+
+  sieved_in_time("pins", model).labels.all(label => label >= highest)
+}
+
 fn main() -> u8 {
   side = if Env.args() is [given] { given.to_int() else panic("pass a map's width") } else { 400 }
-  if climbs_through_specks(side) { 0 } else { 1 }
+  if climbs_through_specks(side) and climbs_by_evidence(side) and climbs_past_pins(side) {
+    0
+  } else {
+    1
+  }
 }
