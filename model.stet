@@ -9,9 +9,6 @@ pub type Label = u32
 // Log weights of this size can be added up over any cluster without overflowing.
 const max_log_weight = 1e100
 
-// A small patch can't take a label whose log evidence is this far below the best, or further.
-const ruling_out_gap = 1e6
-
 pub type ModelError =
   | bad_node_count(Int)
   | bad_label_count(Int)
@@ -69,11 +66,6 @@ internal fn Node.allows(self, label: Size) -> Bool { label >= @allowed.size or @
 
 internal fn Node.log_weight(self, label: Size) -> F64 {
   if label < @log_weights.size { @log_weights[label] } else { 0.0 }
-}
-
-// This is only for clearing small patches. Everywhere else, such evidence isn't a ban.
-internal fn Node.rules_out(self, label: Size) -> Bool {
-  not @allows(label) or @log_weight(label) <= -ruling_out_gap
 }
 
 internal fn Node.is_indifferent(self) -> Bool { @allowed.is_empty() and @log_weights.is_empty() }

@@ -3,7 +3,8 @@
 part proofs/regions
 
 import graph { UnionFind }
-import ./model { Label, Link, Model, Node }
+import ./bans { Bans }
+import ./model { Label, Link, Model }
 import ./patches { agreeing_links_stay_inside, patch_can_take, patch_of, patch_size }
 
 // A link, as it's seen from one of its ends.
@@ -15,19 +16,22 @@ internal spec fn Exit.is_in(self, model: Model) -> Bool {
   }
 }
 
-// Its bans are the labels that are ruled out at any of its nodes, which may include its own.
-internal data Region { label: Label, size: Size, bans: Node }
+internal data Region { label: Label, size: Size }
 
 // Each region is kept at its first node, and the other nodes' have a size of 0.
 internal type Regions {
   sets: UnionFind,
   internal readonly at: List<Region>,
+
+  // The labels that are ruled out at any of a region's nodes, which may include its own.
+  internal readonly bans: Bans,
   internal readonly model: ProofOnly<Model>,
 
   // The links that regions were merged over.
   internal readonly merged: ProofOnly<List<Exit>>,
 }
   claim @at.size == @model.nodes.size and @at.size < 1 << 32
+  claim @bans.node_count == @at.size and @bans.label_count == @model.label_count
   claim every exit in @merged { exit.is_in(@model) }
   claim every node in 0..@at.size { @sets.smallest_in_set(node) == first_of(@merged, node) }
   claim every first, region in @at { region.size == count_in_region(@merged, first, @at.size) }
@@ -41,13 +45,13 @@ internal type Regions {
   // A region bans a label just if one of its nodes rules it out.
   claim every node in 0..@at.size {
     every label in 0..@model.label_count {
-      if @at[first_of(@merged, node)].bans.allows(label) { not @model.rules_out(node, label) }
+      @bans.has(first_of(@merged, node), label) or not @model.rules_out(node, label)
     }
   }
 
-  claim every first, region in @at {
+  claim every first in 0..@at.size {
     every label in 0..@model.label_count {
-      region.bans.allows(label) or any node in 0..@at.size {
+      @at[first].size == 0 or not @bans.has(first, label) or any node in 0..@at.size {
         first_of(@merged, node) == first and @model.rules_out(node, label)
       }
     }
@@ -78,7 +82,10 @@ internal spec fn Regions.of(self, node: Int) -> Region {
 }
 
 internal spec fn Regions.is_same_as(self, other: Regions) -> Bool {
-  identical(@at, other.at) and identical(@model, other.model) and @merged == other.merged
+  identical(@at, other.at)
+    and identical(@bans, other.bans)
+    and identical(@model, other.model)
+    and @merged == other.merged
 }
 
 // Each node begins as a region of its own.
@@ -88,15 +95,13 @@ internal fn Regions.new(model: Model, labels: [Label]) -> Regions {
   claim identical(result.model, model) and result.merged.size == 0
   claim every node, label in labels { result.of(node).label == label }
 
-  at = List.filled_by(labels.size, node => Region {
-    label: labels[node],
-    size: 1,
-    bans: Node {
-      allowed: List.filled_by(model.label_count, label => not model.nodes[node].rules_out(label)),
-    },
-  })
-
-  Regions { sets: UnionFind.new(), at, model: proof_only(model), merged: proof_only([]) }
+  Regions {
+    sets: UnionFind.new(),
+    at: labels.map(label => Region { label, size: 1 }),
+    bans: Bans.of(model),
+    model: proof_only(model),
+    merged: proof_only([]),
+  }
 }
 
 // The first node of this node's region.
@@ -124,9 +129,9 @@ internal fn Regions.labels(self) -> List<Label> {
 }
 
 internal fn Regions.relabel(edit self, first: Size, label: Label) {
-  proved require first < @at.size and label < @model.label_count and @at[first].bans.allows(label)
+  proved require first < @at.size and label < @model.label_count and not @bans.has(first, label)
 
-  claim identical(@model, old @model) and @merged == old @merged
+  claim identical(@model, old @model) and identical(@bans, old @bans) and @merged == old @merged
   claim identical(@at, (old @at).with_item_at(first, Region { ..(old @at)[first], label }))
 
   @at[first].label = label
@@ -151,9 +156,10 @@ internal fn Regions.merge(edit self, exit: Exit) {
 
   claim @at[high].size == 0 and @at[low].size == (old @at)[low].size + (old @at)[high].size
   claim @at[low].label == (old @at)[low].label
-  claim every label: Size {
-    @at[low].bans.allows(label)
-      == ((old @at)[low].bans.allows(label) and (old @at)[high].bans.allows(label))
+  claim every first in 0..@at.size {
+    every label in 0..@model.label_count {
+      first == low or @bans.has(first, label) == (old @bans).has(first, label)
+    }
   }
 
   (a, b) = (@sets.find(exit.from), @sets.find(exit.to))
@@ -171,24 +177,13 @@ internal fn Regions.merge(edit self, exit: Exit) {
   }
 
   prove @at[low].size > 0 and @at[high].size > 0
-  absorbed = replace(edit @at[max(a, b)], Region { label: 0, size: 0, bans: Node {} })
+  absorbed = replace(edit @at[max(a, b)], Region { label: 0, size: 0 })
   prove @at.count(each => each.size > 0) == (old @at).count(each => each.size > 0) - 1
   spec parted = @at
   edit region = @at[min(a, b)]
   region.size += absorbed.size
-  add_bans(edit region.bans, absorbed.bans)
+  @bans.add_all(min(a, b), max(a, b))
   prove @at.count(each => each.size > 0) == parted.count(each => each.size > 0)
   _ = @sets.union(a, b)
   @merged = proof_only(@merged + [exit])
-}
-
-fn add_bans(edit bans: Node, take more: Node) {
-  claim every label: Size {
-    bans.allows(label) == ((old bans).allows(label) and (old more).allows(label))
-  }
-
-  if bans.allowed.size < more.allowed.size { swap(edit bans, edit more) }
-  for label, is_allowed in more.allowed {
-    if not is_allowed { bans.allowed[label] = false }
-  }
 }

@@ -245,7 +245,7 @@ fn Sieve.file(edit self, exit: Exit) {
   (own, other) = (@regions.find(exit.from), @regions.find(exit.to))
   size = @regions.at[own].size
   if own == other or size >= @smallest_patch { return }
-  if @regions.at[own].bans.allows(@regions.at[other].label) {
+  if not @regions.bans.has(own, @regions.at[other].label) {
     if @exits[own].is_empty() { @queue.push(Turn { size, first_node: own }, comes_first) }
     @exits[own].push(exit)
   } else {

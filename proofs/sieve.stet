@@ -13,7 +13,7 @@ spec fn Sieve.is_open(self, exit: Exit) -> Bool {
   exit.from < @exits.size
     and exit.to < @exits.size
     and @regions.first(exit.from) != @regions.first(exit.to)
-    and @regions.of(exit.from).bans.allows(@regions.of(exit.to).label)
+    and not @regions.bans.has(@regions.first(exit.from), @regions.of(exit.to).label)
 }
 
 // Whether the link can never matter again, or is kept where it will be found when it does.

@@ -251,6 +251,26 @@ test "a larger graph with many bans is sieved as the slow model says" (seed: Int
   expect_noise_sieved_plainly(graph_with_bans(edit rng), seed, edit rng)
 }
 
+// Up to six labels are spread among 130, and each node rules out the rest by bans or by evidence.
+test "a graph with many labels is sieved as the slow model says" (seed: Int) {
+  var rng = random.new(seed), plain = graph_with_bans(edit rng)
+  var places: List<Int> = [0, 1, 31, 32, 63, 64, 65, 127, 128, 129]
+  rng.shuffle(edit places)
+  places.truncate(plain.weights[0].size)
+  for node, row in copy plain.weights {
+    var weights = List.filled(130, 0.0)
+    for label, weight in row { weights[places[label]] = weight }
+    if rng.chance(0.5) {
+      plain.log_evidence.push((node, weights.map(weight => (weight - 1.0) * 1e30)))
+      weights.fill(1.0)
+    }
+
+    plain.weights[node] = weights
+  }
+
+  expect_noise_sieved_plainly(plain, seed, edit rng)
+}
+
 // The evidence adds up to gaps on both sides of a million, and the strong links give some nodes a
 // likeliest label that's ruled out for them.
 test "a graph with overwhelming evidence is sieved as the slow model says" (seed: Int) {

@@ -1,0 +1,70 @@
+// The labels that are ruled out for each region, at a bit apiece.
+
+import ./model { Count, Model, Node }
+
+// A small patch can't take a label whose log evidence is this far below the best, or further.
+// Everywhere else, such evidence isn't a ban.
+const ruling_out_gap = 1e6
+
+// Each row is for 64 labels, and has a word for each node. So asking many nodes about one label
+// reads a single row, however many labels there are.
+internal type Bans {
+  internal readonly label_count: Count,
+  internal readonly node_count: Size,
+  rows: List<List<u64>>,
+}
+  claim 64 * @rows.size >= @label_count and every row in @rows { row.size == @node_count }
+
+internal fn Bans.of(model: Model) -> Bans {
+  claim result.label_count == model.label_count and result.node_count == model.nodes.size
+  claim every node in 0..model.nodes.size {
+    every label in 0..model.label_count { result.has(node, label) == model.rules_out(node, label) }
+  }
+
+  rows = List.filled_by(model.label_count.ceil_div(64), row => {
+    model.nodes.map(node => word_of(node, 64 * row))
+  })
+
+  Bans { label_count: model.label_count, node_count: model.nodes.size, rows }
+}
+
+// A bit for each of 64 labels from the lowest on, which is set if the node rules it out. Each list
+// has a loop of its own so that it's vectorized, which is five times as fast.
+simd fn word_of(node: Node, lowest: Count) -> u64 {
+  claim every bit in 0..64 {
+    has_bit(result, bit)
+      == (not node.allows(lowest + bit) or node.log_weight(lowest + bit) <= -ruling_out_gap)
+  }
+
+  var word: u64 = 0
+  for bit in 0..min(64, node.allowed.size - lowest) {
+    word |= u64(Int(not node.allowed[lowest + bit])) <<% bit
+  }
+
+  for bit in 0..min(64, node.log_weights.size - lowest) {
+    word |= u64(Int(node.log_weights[lowest + bit] <= -ruling_out_gap)) <<% bit
+  }
+
+  word
+}
+
+internal fn Bans.has(self, node: Size, label: Size) -> Bool {
+  require node < @node_count and label < @label_count
+
+  ((@rows[label / 64][node] >> (label % 64)) & 1) == 1
+}
+
+// Gives one node all of another's bans too.
+internal fn Bans.add_all(edit self, node: Size, other: Size) {
+  proved require node < @node_count and other < @node_count
+
+  claim @label_count == old @label_count and @node_count == old @node_count
+  claim every at in 0..@node_count {
+    every label in 0..@label_count {
+      @has(at, label)
+        == ((old self).has(at, label) or (at == node and (old self).has(other, label)))
+    }
+  }
+
+  for edit row in @rows { row[node] |= row[other] }
+}
