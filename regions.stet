@@ -89,7 +89,7 @@ internal spec fn Regions.is_same_as(self, other: Regions) -> Bool {
 }
 
 // Each node begins as a region of its own.
-internal fn Regions.new(model: Model, labels: [Label]) -> Regions {
+fn Regions.new(model: Model, labels: [Label]) -> Regions {
   proved require model.permits(labels)
 
   claim identical(result.model, model) and result.merged.size == 0
@@ -104,6 +104,22 @@ internal fn Regions.new(model: Model, labels: [Label]) -> Regions {
   }
 }
 
+// Each patch of the labeling is a region.
+internal fn Regions.of_patches(model: Model, labels: [Label]) -> Regions {
+  proved require model.permits(labels)
+
+  var regions = Regions.new(model, labels)
+  for link in model.links {
+    if not link.agrees(labels) { continue }
+    (a, b) = (regions.find(link.a), regions.find(link.b))
+    if a != b {
+      regions.merge(a, b, proof_only(Exit { from: link.a, to: link.b }))
+    }
+  }
+
+  regions
+}
+
 // The first node of this node's region.
 internal fn Regions.find(edit self, node: Size) -> Size {
   proved require node < @at.size
@@ -111,14 +127,6 @@ internal fn Regions.find(edit self, node: Size) -> Size {
   claim @is_same_as(old self) and result == @first(node)
 
   @sets.find(node)
-}
-
-internal fn Regions.find_label(edit self, node: Size) -> Label {
-  proved require node < @at.size
-
-  claim @is_same_as(old self) and result == @of(node).label
-
-  @at[@find(node)].label
 }
 
 internal fn Regions.labels(self) -> List<Label> {
@@ -137,13 +145,14 @@ internal fn Regions.relabel(edit self, first: Size, label: Label) {
   @at[first].label = label
 }
 
-// Makes one region of the two at the ends of a link, which have the same label.
-internal fn Regions.merge(edit self, exit: Exit) {
-  proved require exit.is_in(@model) and @first(exit.from) != @first(exit.to)
-  proved require @of(exit.from).label == @of(exit.to).label
+// Makes one region of the two with these first nodes, which have the same label and a link between
+// them.
+internal fn Regions.merge(edit self, a: Size, b: Size, exit: ProofOnly<Exit>) {
+  proved require exit.is_in(@model) and a == @first(exit.from) and b == @first(exit.to)
+  proved require a != b and @at[a].label == @at[b].label
 
-  spec low = min((old self).first(exit.from), (old self).first(exit.to))
-  spec high = max((old self).first(exit.from), (old self).first(exit.to))
+  spec low = min(a, b)
+  spec high = max(a, b)
 
   claim identical(@model, old @model) and @merged == old @merged + [exit]
   claim every node in 0..@at.size {
@@ -162,7 +171,6 @@ internal fn Regions.merge(edit self, exit: Exit) {
     }
   }
 
-  (a, b) = (@sets.find(exit.from), @sets.find(exit.to))
   proof merging_moves_nodes(@merged, exit)
   prove every first in 0..@at.size {
     count_in_region(@merged + [exit], first, @at.size)
