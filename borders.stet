@@ -1,13 +1,35 @@
 // The links from one region to its neighbors, counted up so that each neighbor is visited once.
 
 import ./model { Count, Label }
-import ./regions { Exit, Regions }
+import ./regions { Exit, Regions, first_is_its_own_first }
 
 // Some links that all lead to the region that has this node. `exit` is one of them.
 internal data Border { node: u32, links: u32, exit: ProofOnly<Exit> }
 
-// Drops the borders that now lead back into the region, and makes one of those that lead to the
-// same neighbor. Each is then at that neighbor's first node.
+// Whether it's a border of the region with this first node.
+internal spec fn Border.leaves(self, first: Int, regions: Regions) -> Bool {
+  @exit.is_in(regions.model)
+    and @node < regions.at.size
+    and regions.first(@exit.from) == first
+    and regions.first(@exit.to) == regions.first(@node)
+}
+
+// Whether one of the borders leads to this node's region.
+internal spec fn lead_to(borders: [Border], node: Int, regions: Regions) -> Bool {
+  any border in borders { regions.first(border.node) == regions.first(node) }
+}
+
+// Whether each border is at the first node of a region other than this one.
+internal spec fn are_bundled(borders: [Border], first: Int, regions: Regions) -> Bool {
+  every border in borders {
+    border.node < regions.at.size
+      and border.node != first
+      and regions.first(border.node) == border.node
+  }
+}
+
+// Drops the borders that now lead back into the region, and joins those that lead to the same
+// neighbor, as far as their counts fit. Each is then at that neighbor's first node.
 //
 // `places` says where each neighbor's border was last put. It's checked before it's trusted, so it
 // needn't be cleared between regions.
@@ -17,8 +39,36 @@ internal fn bundle(
   edit regions: Regions,
   edit places: [Size],
 ) {
+  proved require places.size == regions.at.size
+  proved require every border in borders { border.leaves(first, regions) }
+
+  claim regions.is_same_as(old regions) and are_bundled(borders, first, regions)
+  claim every border in borders { border.leaves(first, regions) }
+
+  // No neighbor is lost.
+  claim every before in old borders {
+    regions.first(before.node) == first or lead_to(borders, before.node, regions)
+  }
+
   var kept = 0
   for at in 0..borders.size {
+    invariant 0 <= kept <= at
+      and borders.size == (old borders).size
+      and regions.is_same_as(old regions)
+    invariant every later in at..borders.size { identical(borders[later], (old borders)[later]) }
+    invariant every done in 0..kept {
+      borders[done].leaves(first, regions)
+        and borders[done].node != first
+        and regions.first(borders[done].node) == borders[done].node
+    }
+
+    invariant every done in 0..at {
+      regions.first((old borders)[done].node) == first or any place in 0..kept {
+        borders[place].node == regions.first((old borders)[done].node)
+      }
+    }
+
+    proof first_is_its_own_first(regions.merged, borders[at].node)
     node = regions.find(borders[at].node)
     if node == first { continue }
 
@@ -39,15 +89,35 @@ internal fn bundle(
 
 // Counts a region's links to each label. It's reused, since there may be far more labels than any
 // region has neighbors.
-internal type Votes { links: List<Int> }
+internal type Votes { internal readonly links: List<Int> }
+  claim every count in @links { count == 0 }
 
 internal fn Votes.new(label_count: Count) -> Votes { Votes { links: List.filled(label_count, 0) } }
 
 // Of the labels that the region can take, the one that most of its links lead to, or the lowest of
 // them in a tie. Its borders have just been bundled.
 internal fn Votes.choose(edit self, borders: [Border], first: Size, regions: Regions) -> Label? {
+  proved require first < regions.at.size and @links.size == regions.model.label_count
+  proved require every border in borders { border.node < regions.at.size }
+
+  claim @links.size == (old @links).size
+  claim if result is some(label) {
+    label < @links.size
+      and not regions.bans.has(first, label)
+      and any border in borders { regions.at[border.node].label == label }
+  } else {
+    every border in borders { regions.bans.has(first, regions.at[border.node].label) }
+  }
+
   var nearby = List<Label>()
-  for border in borders {
+  for at, border in borders {
+    invariant @links.size == (old @links).size
+    invariant every label, count in @links { count == 0 or (count > 0 and nearby.has(u32(label))) }
+    invariant every done in borders[..at] { nearby.has(regions.at[done.node].label) }
+    invariant every label in nearby {
+      label < @links.size and any other in borders { regions.at[other.node].label == label }
+    }
+
     label = regions.at[border.node].label
     if @links[label] == 0 { nearby.push(label) }
     @links[label] = @links[label].checked_add(border.links) else panic("no model has 2^63 links")
@@ -62,6 +132,16 @@ internal fn Votes.choose(edit self, borders: [Border], first: Size, regions: Reg
 // Moves the borders that are at `other` to `first`.
 internal fn pool(edit lists: [List<Border>], first: Size, other: Size) {
   proved require first < other < lists.size
+
+  claim lists[other].is_empty()
+  claim every border in lists[first] {
+    (old lists)[first].has(border) or (old lists)[other].has(border)
+  }
+
+  claim every border in (old lists)[first] + (old lists)[other] { lists[first].has(border) }
+  claim every at, list in lists {
+    at == first or at == other or identical(list, (old lists)[at])
+  }
 
   // It's the shorter list that's copied, or a region that keeps growing would take quadratic time.
   if lists[first].size < lists[other].size { lists.swap(first, other) }

@@ -108,13 +108,29 @@ fn Regions.new(model: Model, labels: [Label]) -> Regions {
 internal fn Regions.of_patches(model: Model, labels: [Label]) -> Regions {
   proved require model.permits(labels)
 
+  claim identical(result.model, model)
+  claim every node, label in labels { result.of(node).label == label }
+  claim every node in 0..labels.size { patch_size(model, labels, node) <= result.of(node).size }
+
   var regions = Regions.new(model, labels)
-  for link in model.links {
+  for at, link in model.links {
+    invariant identical(regions.model, model)
+    invariant every node, label in labels { regions.of(node).label == label }
+    invariant every done in model.links[..at] {
+      labels[done.a] != labels[done.b] or regions.first(done.a) == regions.first(done.b)
+    }
+
     if not link.agrees(labels) { continue }
     (a, b) = (regions.find(link.a), regions.find(link.b))
     if a != b {
       regions.merge(a, b, proof_only(Exit { from: link.a, to: link.b }))
     }
+  }
+
+  prove every node in 0..labels.size {
+    patch_size(model, labels, node) <= regions.of(node).size
+  } by {
+    patch_is_within_region(regions, labels, node)
   }
 
   regions

@@ -48,6 +48,7 @@ internal proof fn region_is_within_patch(regions: Regions, labels: [Label], node
     }
   }
 
+  prove regions.of(node).size > 0
   merged_links_are_inside(regions.merged)
   agreeing_links_stay_inside(links, labels)
 
@@ -59,7 +60,7 @@ internal proof fn region_is_within_patch(regions: Regions, labels: [Label], node
 }
 
 // If no agreeing link leads out of a region, each patch is all in one region.
-internal proof fn patch_is_within_region(regions: Regions, labels: [Label], node: Size) {
+proof fn patch_is_within_region(regions: Regions, labels: [Label], node: Size) {
   spec links = regions.model.links
 
   require node < labels.size == regions.at.size
