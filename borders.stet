@@ -1,7 +1,7 @@
 // The links from one region to its neighbors, counted up so that each neighbor is visited once.
 
 import ./model { Count, Label }
-import ./regions { Exit, Regions, first_is_its_own_first }
+import ./regions { Exit, Regions }
 
 // Some links that all lead to the region that has this node. `exit` is one of them.
 internal data Border { node: u32, links: u32, exit: ProofOnly<Exit> }
@@ -68,7 +68,6 @@ internal fn bundle(
       }
     }
 
-    proof first_is_its_own_first(regions.merged, borders[at].node)
     node = regions.find(borders[at].node)
     if node == first { continue }
 
@@ -111,7 +110,6 @@ internal fn Votes.choose(edit self, borders: [Border], first: Size, regions: Reg
 
   var nearby = List<Label>()
   for at, border in borders {
-    invariant @links.size == (old @links).size
     invariant every label, count in @links { count == 0 or (count > 0 and nearby.has(u32(label))) }
     invariant every done in borders[..at] { nearby.has(regions.at[done.node].label) }
     invariant every label in nearby {

@@ -114,7 +114,6 @@ internal fn Regions.of_patches(model: Model, labels: [Label]) -> Regions {
 
   var regions = Regions.new(model, labels)
   for at, link in model.links {
-    invariant identical(regions.model, model)
     invariant every node, label in labels { regions.of(node).label == label }
     invariant every done in model.links[..at] {
       labels[done.a] != labels[done.b] or regions.first(done.a) == regions.first(done.b)
@@ -196,18 +195,13 @@ internal fn Regions.merge(edit self, a: Size, b: Size, exit: ProofOnly<Exit>) {
         count_in_region(@merged, first, @at.size)
           + if first == low { count_in_region(@merged, high, @at.size) } else { 0 }
       }
-  } by {
-    merging_adds_sizes(@merged, exit, first, @at.size)
   }
 
   prove @at[low].size > 0 and @at[high].size > 0
   absorbed = replace(edit @at[max(a, b)], Region { label: 0, size: 0 })
-  prove @at.count(each => each.size > 0) == (old @at).count(each => each.size > 0) - 1
-  spec parted = @at
   edit region = @at[min(a, b)]
   region.size += absorbed.size
   @bans.add_all(min(a, b), max(a, b))
-  prove @at.count(each => each.size > 0) == parted.count(each => each.size > 0)
   _ = @sets.union(a, b)
   @merged = proof_only(@merged + [exit])
 }

@@ -134,7 +134,6 @@ fn Sieve.new(take regions: Regions, model: Model, smallest_patch: Int) -> Sieve 
   }
 
   for at, link in model.links {
-    invariant state.regions.is_same_as(old regions) and state.smallest_patch == smallest_patch
     invariant every done in model.links[..at] {
       state.has_border_for(Exit { from: done.a, to: done.b })
         and state.has_border_for(Exit { from: done.b, to: done.a })
@@ -145,13 +144,7 @@ fn Sieve.new(take regions: Regions, model: Model, smallest_patch: Int) -> Sieve 
   }
 
   prove state.has_all_borders()
-  for first in 0..node_count {
-    invariant state.regions.is_same_as(old regions) and state.smallest_patch == smallest_patch
-    invariant state.has_all_borders()
-    invariant every done in 0..first { state.is_tended(done) and not state.is_stuck[done] }
-
-    state.enqueue(first)
-  }
+  for first in 0..node_count { state.enqueue(first) }
 
   state
 }
@@ -236,9 +229,7 @@ fn Sieve.relabel(edit self, first: Size, label: Label) {
   claim @comes_from(old self) and @is_between_turns()
 
   @regions.relabel(first, label)
-  prove @has_all_borders()
   agreeing = @tell_neighbors(first)
-  prove @comes_from(old self)
   prove @has_all_borders()
   prove every exit: Exit {
     if exit.is_in(@regions.model) and @is_stuck[@regions.first(exit.from)] { not @is_open(exit) }
@@ -289,11 +280,6 @@ fn Sieve.tell_neighbors(edit self, first: Size) -> List<Border> {
   label = @regions.at[first].label
   var agreeing = List<Border>(), freed = List<Size>()
   for at, border in @borders[first] {
-    invariant every found in agreeing {
-      @borders[first].has(found) and @regions.at[found.node].label == label
-    }
-
-    invariant every neighbor in freed { neighbor < @borders.size }
     invariant every done in @borders[first][..at] {
       if @regions.at[done.node].label == label {
         agreeing.size > 0
@@ -310,12 +296,6 @@ fn Sieve.tell_neighbors(edit self, first: Size) -> List<Border> {
   }
 
   for at, neighbor in freed {
-    invariant identical(self, Sieve { ..old self, queue: @queue, is_stuck: @is_stuck })
-    invariant every other in 0..@borders.size {
-      (not @is_stuck[other] or (old @is_stuck)[other])
-        and (@is_tended(other) or not (old self).is_tended(other))
-    }
-
     invariant every done in freed[..at] { not @is_stuck[done] }
 
     @enqueue(neighbor)

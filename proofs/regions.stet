@@ -19,21 +19,6 @@ proof fn merging_moves_nodes(merged: [Exit], exit: Exit) {
   first_is_its_own_first(merged, exit.from)
 }
 
-proof fn merging_adds_sizes(merged: [Exit], exit: Exit, first: Int, end: Int) {
-  spec low = min(first_of(merged, exit.from), first_of(merged, exit.to))
-  spec high = max(first_of(merged, exit.from), first_of(merged, exit.to))
-
-  require low != high and end >= 0
-
-  claim count_in_region(merged + [exit], first, end)
-    == if first == high {
-      0
-    } else {
-      count_in_region(merged, first, end)
-        + if first == low { count_in_region(merged, high, end) } else { 0 }
-    }
-}
-
 // Each region was merged over links, so it's all in one patch of the regions' labels.
 internal proof fn region_is_within_patch(regions: Regions, labels: [Label], node: Size) {
   require node < labels.size == regions.at.size
