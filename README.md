@@ -180,7 +180,7 @@ It begins with the likeliest labels, where a patch is *small* if it has fewer no
 
 **So small patches can remain.** One with a pinned node never changes, so a speck can remain around a pinned cell, and small neighbors can take its label. With the 1 pinned in 0 0 0 0 1 0 0 0, a size of 2 keeps the speck, 4 gives 0 0 0 0 1 1 1 1, and 5 gives all 1. An island with no links to the rest stays small too. Any that remain are at the end of `patches`.
 
-A size of 1 changes no label, and a size below 1 fails with a `PatchSizeError`. A 1000 by 1000 grid of pure noise takes about a second at any size. With two chains and four labels, that raised a program's peak memory from 240 MB to 350 MB.
+A size of 1 changes no label, and a size below 1 fails with a `PatchSizeError`. A 1000 by 1000 grid of pure noise takes under a second at any size. With two chains and four labels, that raised a program's peak memory by about 100 MB. With many labels the time grows in step with them, as the report's counts do. A million cells with 512 labels and layered bans take about 1.5 s, and the hardest such maps that we could build took 3 to 4 s.
 
 ## What's proved, and what's tested
 **Proved,** for plain and fine sweeps and for calls that return, and taking Stet's libraries to work as documented:
@@ -207,10 +207,10 @@ The proofs add no memory to a run. The compiler also checks that sampling reads 
 - The default starts show up stuck chains in the cases that follow, but [not in every model](#sampling), and less often with [fine sweeps](#fine-sweeps). With plain sweeps, two linked nodes with drawn evidence and bans and up to 40 labels either settle on their exact chances or don't settle. So does a node that two sides compete for, with bans among up to 32 labels or pins among 70. With fine sweeps, the two linked nodes are tested with up to 8 labels.
 - Evidence of ordinary size multiplies, in any order with pins and bans, and weights from 1e-320 to 1e300 keep their ratios. Huge evidence rounds as described above.
 - A model with no pin or ban has at most seven `:all` starts. The `:all` starts of any model are in order and evenly spaced, as NOTES.md says, and `labelings()` is in the order of the chains.
-- A small patch changes as a whole, in its turn, to the neighbor's label that's described above, and one that can't change, such as an island, stays as it is. That's compared with a slow model on graphs of up to 20 nodes with pins, bans and evidence that rules labels out. The time is only measured, on a million nodes in grids, a path and hubs.
+- A small patch changes as a whole, in its turn, to the neighbor's label that's described above, and one that can't change, such as an island, stays as it is. That's compared with a slow model on graphs of up to 20 nodes with up to 130 labels, and with pins, bans and evidence that rules labels out. The time is only measured, on a million nodes in grids, a path and hubs, and on maps with 512 labels and layered bans.
 - A seed repeats its answer, other seeds and other chains get other numbers, and chains that run side by side match those that are swept one at a time.
 
 **Checked at run time,** with a panic:
 - The node whose frequencies you ask for exists, and a `most_labels` that you give `contrasting_starts` is from 0 to 2^32 - 1.
 - Each cluster, and each node that a fine sweep redraws, has a label to draw and a finite total weight. Only a bug here could break those.
-- A total of draws or of agreeing links stays below 2^63, and in `sample` the nodes times the labels are at most 2^56, which is far more than fits in memory.
+- A total of draws or of links stays below 2^63, and in `sample` the nodes times the labels are at most 2^56, which is far more than fits in memory.
