@@ -202,8 +202,8 @@ The proofs add no memory to a run. The compiler also checks that sampling reads 
 
 **Only tested:**
 - **Labelings come up as often as they should.** The proofs only say that a sweep gives allowed labels. When a link bonds, which label a cluster draws, and that a fine sweep then redraws each node are all only tested. Chains of both kinds are compared with exact chances on small graphs, with Onsager's solution on a critical grid, and with a million-node path and hub. Single plain sweeps are checked with up to 2^32 - 1 labels, with links from 0.002 to 50, and with strong evidence that nearly cancels.
-- A fine sweep redraws a node by its exact chances, with strengths from 0 to the largest float and log evidence up to 1e100. None of those makes it fail, and huge strengths round as described above. Its time is only measured, at a hub of a million nodes with 2^32 - 1 labels, and so is the time that `forbid` takes.
-- The memory that sampling takes is only measured, over two rounds, from one node with 20 million labels to 100,000 nodes with 200.
+- A fine sweep redraws a node by its exact chances, with strengths from 0 to the largest float and log evidence up to 1e100. None of those makes it fail, and huge strengths round as described above. Its time is only measured, at a hub of a million nodes with 2^32 - 1 labels.
+- The memory that sampling takes is only measured, over two rounds, from one node with 20 million labels to 100,000 nodes with 200. So is the time that `forbid` takes, in five orders of 100,000 labels.
 - The default starts show up stuck chains in the cases that follow, but [not in every model](#sampling), and less often with [fine sweeps](#fine-sweeps). With plain sweeps, two linked nodes with drawn evidence and bans and up to 40 labels either settle on their exact chances or don't settle. So does a node that two sides compete for, with bans among up to 32 labels or pins among 70. With fine sweeps, the two linked nodes are tested with up to 8 labels.
 - Evidence of ordinary size multiplies, in any order with pins and bans, and weights from 1e-320 to 1e300 keep their ratios. Huge evidence rounds as described above.
 - A model with no pin or ban has at most seven `:all` starts. The `:all` starts of any model are in order and evenly spaced, as NOTES.md says, and `labelings()` is in the order of the chains.

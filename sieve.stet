@@ -11,7 +11,7 @@ part proofs/sieve
 import ./borders { Border, Votes, are_bundled, bundle, lead_to, pool }
 import ./model { Label, Model }
 import ./patches { patch_can_take, patch_size }
-import ./regions { Exit, Regions, first_is_its_own_first, region_is_within_patch }
+import ./regions { Exit, Regions, region_is_within_patch }
 
 // A region's place in the queue. It's out of date once that region has merged with another.
 data Turn { size: Size, first_node: Size }
@@ -145,7 +145,6 @@ fn Sieve.new(take regions: Regions, model: Model, smallest_patch: Int) -> Sieve 
 
   prove state.has_all_borders()
   for first in 0..node_count { state.enqueue(first) }
-
   state
 }
 
@@ -231,6 +230,8 @@ fn Sieve.relabel(edit self, first: Size, label: Label) {
   @regions.relabel(first, label)
   agreeing = @tell_neighbors(first)
   prove @has_all_borders()
+
+  // Each link from a stuck neighbor is a link from this region too, so that neighbor was told.
   prove every exit: Exit {
     if exit.is_in(@regions.model) and @is_stuck[@regions.first(exit.from)] { not @is_open(exit) }
   } by {

@@ -2,7 +2,7 @@
 
 part of regions
 
-internal proof fn first_is_its_own_first(merged: [Exit], node: Int) {
+proof fn first_is_its_own_first(merged: [Exit], node: Int) {
   claim first_of(merged, first_of(merged, node)) == first_of(merged, node)
 }
 
