@@ -1,4 +1,4 @@
-// What a script has used so far.
+// What this program has used so far.
 
 import unix
 
