@@ -1,5 +1,6 @@
 import clumps { Chain, Model }
 import ./chances { follows, shares_of }
+import ./outcomes { refusal_of }
 import ./plain { Knowledge, SmallLabel }
 
 type Call = pin(SmallLabel) | forbid(SmallLabel) | weigh(Knowledge) | weigh_by_logs(Knowledge)
@@ -39,4 +40,25 @@ test "pins, bans and evidence at a node multiply, in any order" (calls: Calls) {
   var chain = Chain.new(model, 1)
   chain.sweep()
   expect follows(chain.labels, 3, shares_of(product))
+}
+
+test "evidence with several faults is refused for the one that its call checks first" {
+  var model = Model.new(2, 2)
+  expect refusal_of(() => model.add_evidence(5, [-1.0]))
+    == "a weight must be finite and at least 0, not -1"
+  expect refusal_of(() => model.add_evidence(5, [1.0])) == "there's no node 5"
+  expect refusal_of(() => model.add_log_evidence(5, [F64.infinity()])) == "there's no node 5"
+  expect refusal_of(() => model.add_log_evidence(0, [F64.infinity()]))
+    == "evidence needs one weight for each label, but has 1"
+}
+
+test "a label that's forbidden twice or by evidence counts once toward leaving none" {
+  var model = Model.new(1, 4)
+  for _ in 0..2 { model.forbid(0, 0) }
+  model.add_evidence(0, [1.0, 0.0, 1.0, 1.0])
+  model.add_log_evidence(0, [0.0, 0.0, -F64.infinity(), 0.0])
+  expect model.forbid(0, 3) fails :no_label_left(0)
+  model.forbid(0, 1)
+  model.pin(0, 3)
+  expect clumps.sample(model) is :settled(report) and report.frequencies(0) == [0.0, 0.0, 0.0, 1.0]
 }

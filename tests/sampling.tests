@@ -1,4 +1,5 @@
 import clumps { Model, Outcome, Report, Settings, Start, SweepKind, contrasting_starts, sample }
+import ./outcomes { refusal_of }
 import ./plain { Plain, Sketch }
 
 fn report_of(take outcome: Outcome) -> Report {
@@ -269,6 +270,18 @@ test "the default starts join the nodes, if there are bans and some labels have 
   expect not contrasting_starts(model, 3).has(:joined)
 }
 
+test "evidence adds the favorites to the default starts, even if its weights are all equal" {
+  var model = Model.new(1, 3)
+  model.add_evidence(0, [1.0, 1.0, 1.0])
+  expect contrasting_starts(model) == [:random, :all(0), :all(1), :all(2), :favorites]
+}
+
+test "a node whose evidence leaves it one label counts as pinned" {
+  var model = Model.new(1, 40)
+  model.add_evidence(0, List.filled_by(40, label => F64(Int(label == 39))))
+  expect contrasting_starts(model, 3) == [:random, :all(0), :all(19), :all(39), :favorites, :joined]
+}
+
 test "a graph with no nodes, or with one label, is settled at once" {
   model = each(Model.new(0, 3), Model.grid(2, 2, 1, 1.0))
   expect sample(model, Settings { draws: 1, threshold: 0.0, sweep_kind: each(SweepKind.all) })
@@ -287,6 +300,16 @@ test "settings that make no sense are refused" {
   expect sample(model, Settings { threshold: each(-0.1, 1.05, F64.nan()) }) fails :bad_threshold(_)
   expect sample(model, Settings { starts: [:random] }) fails :too_few_starts(1)
   expect sample(model, Settings { starts: [:random, :all(2)] }) fails :no_such_label(2)
+}
+
+test "settings with several faults are refused for the one that's checked first" {
+  model = Model.new(2, 2)
+  expect refusal_of(() => sample(model, Settings { burn_in: -1, draws: 0 }))
+    == "burn_in must be at least 0, not -1"
+  expect refusal_of(() => sample(model, Settings { threshold: 2.0, sweep_limit: 0 }))
+    == "threshold must be from 0 to 1, not 2"
+  expect refusal_of(() => clumps.go_on(report_of(sample(model)), 0, threshold: 2.0))
+    == "sweep_limit must cover a round's burn_in and draws, not 0"
 }
 
 test "the README's example gives the answer that it shows" {

@@ -182,6 +182,53 @@ test "a node may keep a label that's ruled out for it, and other patches may joi
   expect report.sieved_labeling(each(2, 3)).labels == [0, 0, 0]
 }
 
+test "a patch can't take back a label that's ruled out" {
+  (against, is_ruled_out) = each((-1_500_000.0, true), (-900_000.0, false))
+  var model = Model.new(15, 2)
+  for node in 1..15 {
+    model.link(node - 1, node, if node <= 2 { 1e7 } else { 0.0 })
+  }
+
+  for node in 0..2 { model.add_log_evidence(node, [900_000.0, 0.0]) }
+  model.add_log_evidence(2, [against, 0.0])
+  for node in 3..7 { model.add_log_evidence(node, [0.0, 50.0]) }
+  for node in 7..15 { model.add_log_evidence(node, [50.0, 0.0]) }
+  report = report_of(model, Settings { starts: [:all(0), :all(0)] })
+  expect report.likeliest_labels() == [0, 0, 0, 1, 1, 1, 1, 0, 0, 0, 0, 0, 0, 0, 0]
+
+  sieved = report.sieved_labeling(8)
+  if is_ruled_out {
+    expect sieved.labels == [1, 1, 1, 1, 1, 1, 1, 0, 0, 0, 0, 0, 0, 0, 0]
+    expect sieved.agreeing_links == 13 and patches_of(sieved) == [(0, 8, 7), (1, 7, 0)]
+  } else {
+    expect sieved.labels == List.filled(15, u32(0))
+  }
+}
+
+test "a gap under huge evidence rules a label out only if the ban came first" {
+  is_ban_first = each(true, false)
+  var model = row_around_a_speck(3)
+  if is_ban_first { model.forbid(2, 2) }
+  model.add_log_evidence(2, [-2_000_000.0, 0.0, 1e30])
+  if not is_ban_first { model.forbid(2, 2) }
+
+  report = report_of(model)
+  expected: List<Label> = [0, 0, u32(Int(is_ban_first)), 0, 0]
+  expect report.likeliest_labels() == expected and report.sieved_labeling(2).labels == expected
+}
+
+test "a run that was taken up again is sieved as a single round would be" {
+  model = Model.grid(12, 12, 2, 0.88)
+  earlier = report_of(model, Settings { seed: 1, burn_in: 10, draws: 20, sweep_limit: 1269 })
+  (:settled(report) | :unsettled(report)) = clumps.go_on(earlier, 1270)
+  expect report.sieved_labeling(1).patches.size == 11
+
+  sieved = report.sieved_labeling(5)
+  expect sieved.agreeing_links == 219 and patches_of(sieved) == [(0, 76, 0), (1, 63, 56), (1, 5, 6)]
+  single = report_of(model, Settings { seed: 1, burn_in: 630, draws: 640 })
+  expect single.sieved_labeling(5).labels == sieved.labels
+}
+
 test "a speck can remain around a pinned cell, and small neighbors can take its label" {
   var model = Model.grid(8, 1, 2, 0.5)
   model.pin(4, 1)
