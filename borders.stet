@@ -102,10 +102,10 @@ internal fn Votes.choose(edit self, borders: [Border], first: Size, regions: Reg
   claim @links.size == (old @links).size
   claim if result is some(label) {
     label < @links.size
-      and not regions.bans.has(first, label)
+      and not regions.ruled_out.has(first, label)
       and any border in borders { regions.at[border.node].label == label }
   } else {
-    every border in borders { regions.bans.has(first, regions.at[border.node].label) }
+    every border in borders { regions.ruled_out.has(first, regions.at[border.node].label) }
   }
 
   var nearby = List<Label>()
@@ -121,7 +121,7 @@ internal fn Votes.choose(edit self, borders: [Border], first: Size, regions: Reg
     @links[label] = @links[label].checked_add(border.links) else panic("no model has 2^63 links")
   }
 
-  choices = nearby.filter(label => not regions.bans.has(first, label))
+  choices = nearby.filter(label => not regions.ruled_out.has(first, label))
   chosen = choices.min_by(label => (-@links[label], label))
   for label in nearby { @links[label] = 0 }
   chosen

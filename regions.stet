@@ -3,7 +3,7 @@
 part proofs/regions
 
 import graph { UnionFind }
-import ./bans { Bans }
+import ./ruled_out { RuledOut }
 import ./model { Label, Link, Model }
 import ./patches { agreeing_links_stay_inside, patch_can_take, patch_of, patch_size }
 
@@ -24,14 +24,14 @@ internal type Regions {
   internal readonly at: List<Region>,
 
   // The labels that are ruled out at any of a region's nodes, which may include its own.
-  internal readonly bans: Bans,
+  internal readonly ruled_out: RuledOut,
   internal readonly model: ProofOnly<Model>,
 
   // The links that regions were merged over.
   internal readonly merged: ProofOnly<List<Exit>>,
 }
   claim @at.size == @model.nodes.size and @at.size < 1 << 32
-  claim @bans.node_count == @at.size and @bans.label_count == @model.label_count
+  claim @ruled_out.node_count == @at.size and @ruled_out.label_count == @model.label_count
   claim every exit in @merged { exit.is_in(@model) }
   claim every node in 0..@at.size { @sets.smallest_in_set(node) == first_of(@merged, node) }
   claim every first, region in @at { region.size == count_in_region(@merged, first, @at.size) }
@@ -42,16 +42,16 @@ internal type Regions {
   claim every region in @at { region.label < @model.label_count }
   claim every node in 0..@at.size { @model.allows(node, @at[first_of(@merged, node)].label) }
 
-  // A region bans a label just if one of its nodes rules it out.
+  // A label is ruled out for a region just if it is at one of its nodes.
   claim every node in 0..@at.size {
     every label in 0..@model.label_count {
-      @bans.has(first_of(@merged, node), label) or not @model.rules_out(node, label)
+      @ruled_out.has(first_of(@merged, node), label) or not @model.rules_out(node, label)
     }
   }
 
   claim every first in 0..@at.size {
     every label in 0..@model.label_count {
-      @at[first].size == 0 or not @bans.has(first, label) or any node in 0..@at.size {
+      @at[first].size == 0 or not @ruled_out.has(first, label) or any node in 0..@at.size {
         first_of(@merged, node) == first and @model.rules_out(node, label)
       }
     }
@@ -83,7 +83,7 @@ internal spec fn Regions.of(self, node: Int) -> Region {
 
 internal spec fn Regions.is_same_as(self, other: Regions) -> Bool {
   identical(@at, other.at)
-    and identical(@bans, other.bans)
+    and identical(@ruled_out, other.ruled_out)
     and identical(@model, other.model)
     and @merged == other.merged
 }
@@ -98,7 +98,7 @@ fn Regions.new(model: Model, labels: [Label]) -> Regions {
   Regions {
     sets: UnionFind.new(),
     at: labels.map(label => Region { label, size: 1 }),
-    bans: Bans.of(model),
+    ruled_out: RuledOut.of(model),
     model: proof_only(model),
     merged: proof_only([]),
   }
@@ -152,9 +152,13 @@ internal fn Regions.labels(self) -> List<Label> {
 }
 
 internal fn Regions.relabel(edit self, first: Size, label: Label) {
-  proved require first < @at.size and label < @model.label_count and not @bans.has(first, label)
+  proved require first < @at.size
+    and label < @model.label_count
+    and not @ruled_out.has(first, label)
 
-  claim identical(@model, old @model) and identical(@bans, old @bans) and @merged == old @merged
+  claim identical(@model, old @model)
+    and identical(@ruled_out, old @ruled_out)
+    and @merged == old @merged
   claim identical(@at, (old @at).with_item_at(first, Region { ..(old @at)[first], label }))
 
   @at[first].label = label
@@ -182,7 +186,7 @@ internal fn Regions.merge(edit self, a: Size, b: Size, exit: ProofOnly<Exit>) {
   claim @at[low].label == (old @at)[low].label
   claim every first in 0..@at.size {
     every label in 0..@model.label_count {
-      first == low or @bans.has(first, label) == (old @bans).has(first, label)
+      first == low or @ruled_out.has(first, label) == (old @ruled_out).has(first, label)
     }
   }
 
@@ -201,7 +205,7 @@ internal fn Regions.merge(edit self, a: Size, b: Size, exit: ProofOnly<Exit>) {
   absorbed = replace(edit @at[max(a, b)], Region { label: 0, size: 0 })
   edit region = @at[min(a, b)]
   region.size += absorbed.size
-  @bans.add_all(min(a, b), max(a, b))
+  @ruled_out.add_all(min(a, b), max(a, b))
   _ = @sets.union(a, b)
   @merged = proof_only(@merged + [exit])
 }

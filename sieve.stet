@@ -204,7 +204,7 @@ fn Sieve.choose_label(edit self, first: Size) -> Label? {
   claim @has_all_borders() and @is_rightly_stuck() and are_bundled(@borders[first], first, @regions)
   claim if result is some(label) {
     label < @regions.model.label_count
-      and not @regions.bans.has(first, label)
+      and not @regions.ruled_out.has(first, label)
       and any border in @borders[first] { @regions.at[border.node].label == label }
   }
 
@@ -221,7 +221,7 @@ fn Sieve.relabel(edit self, first: Size, label: Label) {
   proved require @has_all_borders() and @is_rightly_stuck() and not @is_stuck[first]
   proved require every other in 0..@borders.size { other == first or @is_tended(other) }
   proved require are_bundled(@borders[first], first, @regions)
-  proved require label < @regions.model.label_count and not @regions.bans.has(first, label)
+  proved require label < @regions.model.label_count and not @regions.ruled_out.has(first, label)
   proved require any border in @borders[first] { @regions.at[border.node].label == label }
 
   claim @regions.merged.size > (old @regions).merged.size
@@ -274,7 +274,7 @@ fn Sieve.tell_neighbors(edit self, first: Size) -> List<Border> {
     if @regions.at[border.node].label == taken {
       result.size > 0
     } else {
-      not @is_stuck[border.node] or @regions.bans.has(border.node, taken)
+      not @is_stuck[border.node] or @regions.ruled_out.has(border.node, taken)
     }
   }
 
@@ -285,13 +285,13 @@ fn Sieve.tell_neighbors(edit self, first: Size) -> List<Border> {
       if @regions.at[done.node].label == label {
         agreeing.size > 0
       } else {
-        not @is_stuck[done.node] or @regions.bans.has(done.node, label) or freed.has(done.node)
+        not @is_stuck[done.node] or @regions.ruled_out.has(done.node, label) or freed.has(done.node)
       }
     }
 
     if @regions.at[border.node].label == label {
       agreeing.push(border)
-    } else if @is_stuck[border.node] and not @regions.bans.has(border.node, label) {
+    } else if @is_stuck[border.node] and not @regions.ruled_out.has(border.node, label) {
       freed.push(border.node)
     }
   }

@@ -29,7 +29,7 @@ internal proof fn region_is_within_patch(regions: Regions, labels: [Label], node
   claim regions.of(node).size <= patch_size(regions.model, labels, node)
   claim every label in 0..regions.model.label_count {
     if patch_can_take(regions.model, labels, node, label) {
-      not regions.bans.has(regions.first(node), label)
+      not regions.ruled_out.has(regions.first(node), label)
     }
   }
 

@@ -7,7 +7,7 @@ spec fn Sieve.is_open(self, exit: Exit) -> Bool {
   exit.from < @borders.size
     and exit.to < @borders.size
     and @regions.of(exit.from).label != @regions.of(exit.to).label
-    and not @regions.bans.has(@regions.first(exit.from), @regions.of(exit.to).label)
+    and not @regions.ruled_out.has(@regions.first(exit.from), @regions.of(exit.to).label)
 }
 
 // Whether the link can never matter again, or its region has a border that leads to the same place.

@@ -1,21 +1,22 @@
-// The labels that are ruled out for each region, at a bit apiece.
+// The labels that are ruled out at each node, at a bit apiece. Those are the labels that it
+// forbids, and also those that its evidence is overwhelmingly against, which the model still
+// allows.
 
 import ./model { Count, Model, Node }
 
-// A small patch can't take a label whose log evidence is this far below the best, or further.
-// Everywhere else, such evidence isn't a ban.
+// A label is ruled out if its log evidence is this far below the best, or further.
 const ruling_out_gap = 1e6
 
 // Each row is for 64 labels, and has a word for each node. So asking many nodes about one label
 // reads a single row, however many labels there are.
-internal type Bans {
+internal type RuledOut {
   internal readonly label_count: Count,
   internal readonly node_count: Size,
   rows: List<List<u64>>,
 }
   claim 64 * @rows.size >= @label_count and every row in @rows { row.size == @node_count }
 
-internal fn Bans.of(model: Model) -> Bans {
+internal fn RuledOut.of(model: Model) -> RuledOut {
   claim result.label_count == model.label_count and result.node_count == model.nodes.size
   claim every node in 0..model.nodes.size {
     every label in 0..model.label_count { result.has(node, label) == model.rules_out(node, label) }
@@ -25,7 +26,7 @@ internal fn Bans.of(model: Model) -> Bans {
     model.nodes.map(node => word_of(node, 64 * row))
   })
 
-  Bans { label_count: model.label_count, node_count: model.nodes.size, rows }
+  RuledOut { label_count: model.label_count, node_count: model.nodes.size, rows }
 }
 
 // A bit for each of 64 labels from the lowest on, which is set if the node rules it out. Each list
@@ -48,14 +49,14 @@ simd fn word_of(node: Node, lowest: Count) -> u64 {
   word
 }
 
-internal fn Bans.has(self, node: Size, label: Size) -> Bool {
+internal fn RuledOut.has(self, node: Size, label: Size) -> Bool {
   require node < @node_count and label < @label_count
 
   ((@rows[label / 64][node] >> (label % 64)) & 1) == 1
 }
 
-// Gives one node all of another's bans too.
-internal fn Bans.add_all(edit self, node: Size, other: Size) {
+// Rules out at one node all that's ruled out at another too.
+internal fn RuledOut.add_all(edit self, node: Size, other: Size) {
   proved require node < @node_count and other < @node_count
 
   claim @label_count == old @label_count and @node_count == old @node_count
