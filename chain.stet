@@ -2,37 +2,10 @@
 
 import random { Rng }
 import ./fine { Neighbors, are_neighbors_in, neighbors_of, redraw_each }
-import ./join { join }
 import ./model { Label, Link, Model, ModelError, count_agreeing }
 import ./patches { Patch, are_patches_of, find_patches }
+import ./starts { Start, first_labels }
 import ./sweep { bond, relabel }
-
-// Where a chain begins. With `all`, a node that forbids the label gets a random one that it allows.
-// With `favorites`, each node has the label that its own evidence favors, and ties fall at random.
-// With `joined`, linked nodes agree as far as pins and bans let them, strongest link first.
-pub type Start = random | all(Int) | given(List<Label>) | favorites | joined
-
-// Whether a chain on this model can begin here.
-pub spec fn Start.suits(self, model: Model) -> Bool {
-  match self {
-    :random | :favorites | :joined => true
-    :all(label) => 0 <= label < model.label_count
-    :given(labels) => model.permits(labels)
-  }
-}
-
-// Whether a chain that begins here may have these labels at first.
-pub spec fn Start.leads_to(self, labels: [Label], model: Model) -> Bool {
-  match self {
-    :random | :joined => true
-    :all(wanted) => every node, label in labels {
-      label == wanted or not model.allows(node, wanted)
-    }
-    :given(wanted) => labels == wanted
-    :favorites => labels.size == model.nodes.size
-      and every node, label in labels { model.nodes[node].favors(label, model.label_count) }
-  }
-}
 
 // A plain sweep relabels bonded clusters. A fine one then also redraws each node by itself.
 pub type SweepKind = plain | fine
@@ -145,7 +118,7 @@ internal fn Chain.sharing(
   take model: Frozen<Model>,
   take rng: Rng,
   start: Start,
-  take sweeper: Sweeper = :plain,
+  take sweeper: Sweeper,
 ) -> Chain {
   proved require sweeper.suits(model.value)
 
@@ -161,27 +134,6 @@ internal fn Chain.sharing(
   labels = first_labels(model.value, start, edit rng)
   agreeing_links = model.links.count(link => link.agrees(labels))
   Chain { model, sweeper, rng, history: proof_only([labels]), labels, agreeing_links }
-}
-
-fn first_labels(model: Model, start: Start, edit rng: Rng) -> List<Label> {
-  match start {
-    :random => model.nodes.map(node => node.random_label(model.label_count, edit rng))
-    :all(label) => {
-      model.check_label(label)
-      model.nodes.map(node => {
-        if node.allows(label) { u32(label) } else { node.random_label(model.label_count, edit rng) }
-      })
-    }
-    :given(labels) => {
-      model.check_labeling(labels)
-      labels
-    }
-    :favorites => model.nodes.map(node => node.favorite_label(model.label_count, edit rng))
-    :joined => {
-      roots = join(model, edit rng)
-      relabel(model, roots, edit rng)
-    }
-  }
 }
 
 // Bonds neighbors that agree, each by its link's chance, and draws a new label for each cluster.

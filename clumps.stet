@@ -18,6 +18,7 @@ import ./picks { pick_labels }
 import ./report { going_on_twice, same_chains_give_the_same_answer }
 import ./round { fits }
 import ./run
+import ./starts
 
 pub type Model = model.Model
 pub type ModelError = model.ModelError
@@ -25,7 +26,7 @@ pub type Label = model.Label
 pub type Count = model.Count
 
 pub type Chain = chain.Chain
-pub type Start = chain.Start
+pub type Start = starts.Start
 pub type SweepKind = chain.SweepKind
 pub type Patch = patches.Patch
 

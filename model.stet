@@ -1,7 +1,5 @@
 // What the user supplies: a graph, the labels, and what's known about each node.
 
-import random { Rng }
-
 // Nodes and labels are numbered from 0, and stored in 32 bits.
 pub type Count = Int where 0 <= it < 1 << 32
 pub type Label = u32
@@ -92,45 +90,6 @@ fn Node.pinned_label(self, label_count: Count) -> Int? {
 
 spec fn Node.is_pinned_to(self, label: Int, label_count: Count) -> Bool {
   0 <= label < label_count and every other in 0..label_count { @allows(other) == (other == label) }
-}
-
-// Returns one of the labels that the node allows, each equally likely.
-internal fn Node.random_label(self, label_count: Count, edit rng: Rng) -> Label {
-  proved require any label in 0..label_count { @allows(label) }
-
-  if @allowed.is_empty() { return u32(rng.below(label_count)) }
-  choices = List.filled_by(label_count, label => u32(label)).filter(label => @allows(label))
-  choices[rng.below(choices.size)]
-}
-
-// Returns the allowed label that has the most weight. In a tie, each is equally likely.
-internal fn Node.favorite_label(self, label_count: Count, edit rng: Rng) -> Label {
-  proved require any label in 0..label_count { @allows(label) }
-
-  claim @favors(result, label_count)
-
-  if @log_weights.is_empty() { return @random_label(label_count, edit rng) }
-  var choices = List<Label>(), largest = -F64.infinity()
-  for label in 0..label_count {
-    invariant not largest.is_nan()
-    invariant every done in 0..label { not (@allows(done) and @log_weight(done) > largest) }
-    invariant every choice in choices {
-      choice < label and @allows(choice) and not @log_weight(choice) < largest
-    }
-
-    invariant choices.size > 0
-      or (largest == -F64.infinity() and every done in 0..label { not @allows(done) })
-
-    if not @allows(label) or @log_weight(label) < largest { continue }
-    if @log_weight(label) > largest {
-      largest = @log_weight(label)
-      choices.clear()
-    }
-
-    choices.push(u32(label))
-  }
-
-  choices[rng.below(choices.size)]
 }
 
 // Whether the node allows this label, and no other that it allows has more weight.
