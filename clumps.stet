@@ -14,7 +14,6 @@ import ./chain { Sweeper, continuing_twice }
 import ./comparison
 import ./model
 import ./patches
-import ./picks { pick_labels }
 import ./report { going_on_twice, same_chains_give_the_same_answer }
 import ./round { fits }
 import ./run
@@ -37,11 +36,6 @@ pub type Draws = run.Draws
 pub type Run = run.Run
 pub type Labeling = run.Labeling
 pub type Comparison = comparison.Comparison
-
-// Each chain costs time and memory, so a model with more labels than this starts from just some.
-// Pins and bans can make any label the one that wins, so they call for more.
-const default_uniform_starts = 7
-const default_uniform_starts_with_bans = 32
 
 pub data Settings {
   seed: Int = 0,
@@ -150,47 +144,7 @@ pub spec fn Outcome.stops_in_time(self, first: Int, sweep_limit: Int) -> Bool {
 // that's 32 in a model that has pins or bans, and otherwise 7. If there's evidence, `:favorites`
 // follows, and if labels were left out of a model that has pins or bans, so does `:joined`.
 pub fn contrasting_starts(model: Model, most_labels: Count? = none) -> List<Start> {
-  spec uniform = min(model.label_count, most_labels else if model.has_bans() { 32 } else { 7 })
-  spec needs_joining = uniform < model.label_count and model.has_bans()
-
-  claim result.size == 1 + uniform + Int(model.has_evidence()) + Int(needs_joining)
-  claim result[0] == :random
-  claim every at in 1..1 + uniform { result[at] is :all(_) }
-  claim every start in result { start.suits(model) }
-  claim result.has(:favorites) == model.has_evidence() and result.has(:joined) == needs_joining
-
-  // If there's room for every label, each has a start.
-  claim if uniform == model.label_count {
-    every label in 0..uniform { result[1 + label] == :all(label) }
-  }
-
-  // A pinned label is only left out if other pinned labels have taken all of the room.
-  claim (every start in result { start is not :all(label) or model.has_pin_at(label) })
-    or every label in 0..model.label_count {
-      result.has(:all(label)) or not model.has_pin_at(label)
-    }
-
-  // No two are the same.
-  claim every later in 0..result.size {
-    every earlier in 0..later { result[earlier] != result[later] }
-  }
-
-  by_default = if model.has_bans() {
-    default_uniform_starts_with_bans
-  } else {
-    default_uniform_starts
-  }
-
-  count = min(model.label_count, most_labels else by_default)
-  var starts: List<Start> = [:random]
-  for label in pick_labels(model, count) { starts.push(:all(label)) }
-
-  // Those can all bond nodes that the evidence would keep apart, and strong bonds don't let go.
-  if model.has_evidence() { starts.push(:favorites) }
-
-  // The only labels that some nodes can agree on may be among those that were left out.
-  if count < model.label_count and model.has_bans() { starts.push(:joined) }
-  starts
+  starts.contrasting(model, most_labels)
 }
 
 // Runs the chains side by side and compares them, in as many rounds as it takes and the limit

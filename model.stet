@@ -72,23 +72,7 @@ internal spec fn Node.fits(self, label_count: Int) -> Bool {
   @allowed.size <= label_count and @log_weights.size <= label_count
 }
 
-// Returns the label that the node allows, if there's just one.
-fn Node.pinned_label(self, label_count: Count) -> Int? {
-  claim every label: Int { (result == label) == @is_pinned_to(label, label_count) }
-
-  var found: Int? = none
-  for label in 0..label_count {
-    invariant every done in 0..label { @allows(done) == (found == done) }
-
-    if not @allows(label) { continue }
-    if found is not none { return none }
-    found = label
-  }
-
-  found
-}
-
-spec fn Node.is_pinned_to(self, label: Int, label_count: Count) -> Bool {
+internal spec fn Node.is_pinned_to(self, label: Int, label_count: Count) -> Bool {
   0 <= label < label_count and every other in 0..label_count { @allows(other) == (other == label) }
 }
 
@@ -223,17 +207,6 @@ internal fn Model.link_counts(self) -> List<Size> {
   }
 
   counts
-}
-
-// The labels that nodes are pinned to, in order.
-internal fn Model.pinned_labels(self) -> List<Int> {
-  claim is_rising(result)
-  claim every label: Int { result.has(label) == @has_pin_at(label) }
-
-  var labels = @nodes.filter_map(node => node.pinned_label(@label_count))
-  labels.sort()
-  labels.dedup()
-  labels
 }
 
 // Links two nodes, which makes a labeling e^strength times as likely if they agree in it.
@@ -438,12 +411,6 @@ pub spec fn Model.rules_out(self, node: Int, label: Int) -> Bool {
 // Whether some node allows this label and no other, be it by `pin` or by bans.
 pub spec fn Model.has_pin_at(self, label: Int) -> Bool {
   any node in @nodes { node.is_pinned_to(label, @label_count) }
-}
-
-internal spec fn is_rising(numbers: [Int]) -> Bool {
-  every later in 0..numbers.size {
-    every earlier in 0..later { numbers[earlier] < numbers[later] }
-  }
 }
 
 // The number of links whose two ends have the same label.
