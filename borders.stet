@@ -1,6 +1,6 @@
 // The links from one region to its neighbors, counted up so that each neighbor is visited once.
 
-import ./model { Count, Label }
+import ./nodes { Count, Label }
 import ./regions { Exit, Regions }
 
 // Some links that all lead to the region that has this node. `exit` is one of them.

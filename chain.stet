@@ -2,7 +2,8 @@
 
 import random { Rng }
 import ./fine { Neighbors, are_neighbors_in, neighbors_of, redraw_each }
-import ./model { Label, Link, Model, ModelError, count_agreeing }
+import ./model { Link, Model, ModelError, count_agreeing }
+import ./nodes { Label }
 import ./patches { Patch, are_patches_of, find_patches }
 import ./starts { Start, first_labels }
 import ./sweep { bond, relabel }

@@ -13,6 +13,7 @@ import random
 import ./chain { Sweeper, continuing_twice }
 import ./comparison
 import ./model
+import ./nodes
 import ./patches
 import ./report { going_on_twice, same_chains_give_the_same_answer }
 import ./round { fits }
@@ -21,8 +22,8 @@ import ./starts
 
 pub type Model = model.Model
 pub type ModelError = model.ModelError
-pub type Label = model.Label
-pub type Count = model.Count
+pub type Label = nodes.Label
+pub type Count = nodes.Count
 
 pub type Chain = chain.Chain
 pub type Start = starts.Start

@@ -1,6 +1,6 @@
 // How many of a chain's draws gave each label to each node.
 
-import ./model { Count, Label }
+import ./nodes { Count, Label }
 
 // There's a row for each label, with a cell for each node. The rows share one list, since a list
 // for each would take more memory than its cells do when there are few nodes.

@@ -1,7 +1,8 @@
 // What a fine sweep adds to a plain one: redrawing each node, given its neighbors' labels.
 
 import random { Rng }
-import ./model { Count, Label, Model, Node }
+import ./model { Model }
+import ./nodes { Count, Label, Node }
 import ./sweep { Ballot }
 
 // A pull is a strength divided by 2^64, so that any number of them can be added up without

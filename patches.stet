@@ -1,7 +1,8 @@
 // Finds the patches in a labeling.
 
 import graph { UnionFind }
-import ./model { Label, Link, Model }
+import ./model { Link, Model }
+import ./nodes { Label }
 
 // A largest group of nodes that are joined by agreeing links, whether or not a sweep bonded them.
 // first_node is the lowest of them.

@@ -4,7 +4,8 @@ part proofs/regions
 
 import graph { UnionFind }
 import ./ruled_out { RuledOut }
-import ./model { Label, Link, Model }
+import ./model { Link, Model }
+import ./nodes { Label }
 import ./patches { agreeing_links_stay_inside, patch_can_take, patch_of, patch_size }
 
 // A link, as it's seen from one of its ends.

@@ -8,7 +8,8 @@ import ./comparison {
   Comparison, are_all_within, are_comparable, frequency_lead, is_agreement_gap,
   is_node_agreement_gap, is_node_gap, node_agreement_lead,
 }
-import ./model { Count, Label, Model }
+import ./model { Model }
+import ./nodes { Count, Label }
 import ./patches { find_patches }
 import ./round { Round }
 import ./run { Draws, Labeling, Run, times_drawn }

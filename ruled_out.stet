@@ -2,7 +2,8 @@
 // forbids, and also those that its evidence is overwhelmingly against, which the model still
 // allows.
 
-import ./model { Count, Model, Node }
+import ./model { Model }
+import ./nodes { Count, Node }
 
 // A label is ruled out if its log evidence is this far below the best, or further.
 const ruling_out_gap = 1e6

@@ -2,7 +2,8 @@
 
 import ./chain { Chain }
 import ./counts { Counts }
-import ./model { Count, Label, Model }
+import ./model { Model }
+import ./nodes { Count, Label }
 import ./patches { Patch, are_patches_of }
 
 pub type Draws = Int where 1 <= it < 1 << 32

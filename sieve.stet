@@ -9,7 +9,8 @@
 part proofs/sieve
 
 import ./borders { Border, Votes, are_bundled, bundle, lead_to, pool }
-import ./model { Label, Model }
+import ./model { Model }
+import ./nodes { Label }
 import ./patches { patch_can_take, patch_size }
 import ./regions { Exit, Regions, region_is_within_patch }
 

@@ -3,7 +3,8 @@
 
 import graph { UnionFind }
 import random { Rng }
-import ./model { Count, Label, Model, Node }
+import ./model { Model }
+import ./nodes { Count, Label, Node }
 import ./sweep { are_roots, relabel }
 
 // Each chain costs time and memory, so a model with more labels than this starts from just some.

@@ -3,7 +3,8 @@
 
 import graph { UnionFind }
 import random { Rng }
-import ./model { Count, Label, Link, Model, Node }
+import ./model { Link, Model }
+import ./nodes { Count, Label, Node }
 
 // roots has the lowest node of each node's cluster, and loose has the links that weren't bonded.
 internal data Clusters { roots: List<Size>, loose: List<Link>, bonded: ProofOnly<List<Link>> }
