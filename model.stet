@@ -1,6 +1,6 @@
 // What the user supplies: a graph, the labels, and what's known about each node.
 
-import ./nodes { Count, Label, Node }
+import ./nodes { Count, Label, Node, remove_offset }
 
 // Log weights of this size can be added up over any cluster without overflowing.
 const max_log_weight = 1e100
@@ -69,7 +69,7 @@ pub type Model {
   claim every link in @links { link.a < @nodes.size and link.b < @nodes.size }
   claim every node in @nodes { node.fits(@label_count) }
   claim @ban_counts.size == @nodes.size and every at, node in @nodes {
-    @ban_counts[at] == node.allowed.count(is_allowed => not is_allowed)
+    @ban_counts[at] == node.bans.allowed.count(is_allowed => not is_allowed)
   }
 
   // Every node has a label that it allows, so there's always a labeling to draw.
@@ -163,7 +163,7 @@ internal fn Model.has_evidence(self) -> Bool { @nodes.any(node => not node.log_w
 internal fn Model.has_bans(self) -> Bool {
   claim result or @is_blank(@nodes.size, @label_count)
 
-  @nodes.any(node => not node.allowed.is_empty())
+  @nodes.any(node => not node.bans.is_empty())
 }
 
 // The number of links at each node.
@@ -239,9 +239,9 @@ pub fn Model.forbid(edit self, node: Int, label: Int) fails ModelError {
   if @ban_counts[node] == @label_count - 1 { fail ModelError.no_label_left(node) }
 
   @ban_counts[node] += 1
-  @nodes[node].allowed.grow_to(@label_count, true)
-  @nodes[node].allowed[label] = false
-  @nodes[node].remove_offset()
+  @nodes[node].bans.allowed.grow_to(@label_count, true)
+  @nodes[node].bans.allowed[label] = false
+  remove_offset(edit @nodes[node].log_weights, @nodes[node].bans)
 }
 
 // Adds evidence at a node, as a weight for each label, such as a classifier's probabilities. Only
@@ -315,8 +315,8 @@ fn Model.restrict(edit self, node: Size, kept: [Bool]) {
   allowed = List.filled_by(kept.size, label => kept[label] and @nodes[node].allows(label))
   if not allowed.has(true) { fail ModelError.no_label_left(node) }
   @ban_counts[node] = u32(allowed.count(is_allowed => not is_allowed))
-  @nodes[node].allowed = allowed
-  @nodes[node].remove_offset()
+  @nodes[node].bans.allowed = allowed
+  remove_offset(edit @nodes[node].log_weights, @nodes[node].bans)
 }
 
 fn check_strength(strength: F64) {

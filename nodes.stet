@@ -4,21 +4,35 @@
 pub type Count = Int where 0 <= it < 1 << 32
 pub type Label = u32
 
-// Each list has an entry for every label, or is empty if it would say nothing, so a node that
-// nothing is known about costs the same however many labels there are. A pinned node is one that
-// allows a single label.
-internal data Node { allowed: List<Bool> = [], log_weights: List<F64> = [] }
+// The labels that a node or a cluster can never have. Evidence is only a ban if its weight is 0,
+// and a pin is a ban on all labels but one. The list has an entry for every label, or else is
+// empty.
+internal data Bans { allowed: List<Bool> = [] }
 
-internal fn Node.allows(self, label: Size) -> Bool { label >= @allowed.size or @allowed[label] }
+internal fn Bans.allows(self, label: Size) -> Bool { label >= @allowed.size or @allowed[label] }
+
+internal fn Bans.is_empty(self) -> Bool { @allowed.is_empty() }
+
+// These bans and the others together, or none if they'd leave no label.
+internal fn Bans.joined_with(self, other: Bans, label_count: Count) -> Bans? {
+  allowed = List.filled_by(label_count, label => @allows(label) and other.allows(label))
+  if allowed.has(true) { Bans { allowed } } else { none }
+}
+
+// There's a log weight for every label, or none if there's no evidence. So a node that nothing is
+// known about costs the same however many labels there are.
+internal data Node { bans: Bans = Bans {}, log_weights: List<F64> = [] }
+
+internal fn Node.allows(self, label: Size) -> Bool { @bans.allows(label) }
 
 internal fn Node.log_weight(self, label: Size) -> F64 {
   if label < @log_weights.size { @log_weights[label] } else { 0.0 }
 }
 
-internal fn Node.is_indifferent(self) -> Bool { @allowed.is_empty() and @log_weights.is_empty() }
+internal fn Node.is_indifferent(self) -> Bool { @bans.is_empty() and @log_weights.is_empty() }
 
 internal spec fn Node.fits(self, label_count: Int) -> Bool {
-  @allowed.size <= label_count and @log_weights.size <= label_count
+  @bans.allowed.size <= label_count and @log_weights.size <= label_count
 }
 
 internal spec fn Node.is_pinned_to(self, label: Int, label_count: Count) -> Bool {
@@ -32,24 +46,23 @@ internal spec fn Node.favors(self, label: Size, label_count: Count) -> Bool {
   }
 }
 
-internal fn Node.add_log_weights(edit self, log_weights: [F64]) {
-  var added = Node { allowed: @allowed, log_weights }
-  added.remove_offset()
-  @log_weights.grow_to(log_weights.size, 0.0)
-  for label, weight in added.log_weights { @log_weights[label] += weight }
-  @remove_offset()
+internal fn Node.add_log_weights(edit self, take added: List<F64>) {
+  remove_offset(edit added, @bans)
+  @log_weights.grow_to(added.size, 0.0)
+  for label, weight in added { @log_weights[label] += weight }
+  remove_offset(edit @log_weights, @bans)
 }
 
 // Moves the largest log weight that's allowed to 0, since a huge offset would round away whatever
 // is added to it, such as a neighbor's evidence. A forbidden label's is never drawn on, and is
 // cleared.
-internal fn Node.remove_offset(edit self) {
+internal fn remove_offset(edit log_weights: [F64], bans: Bans) {
   var largest = -F64.infinity()
-  for label, weight in @log_weights {
-    if @allows(label) { largest = max(largest, weight) }
+  for label, weight in log_weights {
+    if bans.allows(label) { largest = max(largest, weight) }
   }
 
-  for label in 0..@log_weights.size {
-    @log_weights[label] = if @allows(label) { @log_weights[label] - largest } else { 0.0 }
+  for label in 0..log_weights.size {
+    log_weights[label] = if bans.allows(label) { log_weights[label] - largest } else { 0.0 }
   }
 }

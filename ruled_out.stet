@@ -39,8 +39,8 @@ simd fn word_of(node: Node, lowest: Count) -> u64 {
   }
 
   var word: u64 = 0
-  for bit in 0..min(64, node.allowed.size - lowest) {
-    word |= u64(Int(not node.allowed[lowest + bit])) <<% bit
+  for bit in 0..min(64, node.bans.allowed.size - lowest) {
+    word |= u64(Int(not node.bans.allowed[lowest + bit])) <<% bit
   }
 
   for bit in 0..min(64, node.log_weights.size - lowest) {

@@ -69,7 +69,7 @@ internal fn first_labels(model: Model, start: Start, edit rng: Rng) -> List<Labe
 fn random_label(node: Node, label_count: Count, edit rng: Rng) -> Label {
   proved require any label in 0..label_count { node.allows(label) }
 
-  if node.allowed.is_empty() { return u32(rng.below(label_count)) }
+  if node.bans.is_empty() { return u32(rng.below(label_count)) }
   choices = List.filled_by(label_count, label => u32(label)).filter(label => node.allows(label))
   choices[rng.below(choices.size)]
 }
@@ -122,7 +122,7 @@ fn join(model: Model, edit rng: Rng) -> List<Size> {
   links.sort_by(link => -link.bond_chance)
 
   // A cluster's bans are kept at its root.
-  var sets = UnionFind.new(), bans = model.nodes.map(node => Node { allowed: node.allowed })
+  var sets = UnionFind.new(), bans = model.nodes.map(node => node.bans)
   for link in links {
     invariant every cluster in bans {
       any label in 0..model.label_count { cluster.allows(label) }
@@ -137,13 +137,10 @@ fn join(model: Model, edit rng: Rng) -> List<Size> {
     (a, b) = (sets.find(link.a), sets.find(link.b))
     (root, other) = (min(a, b), max(a, b))
     if root == other { continue }
-    if bans[root].allowed.is_empty() {
+    if bans[root].is_empty() {
       bans.swap(root, other)
-    } else if not bans[other].allowed.is_empty() {
-      allowed =
-        List.filled_by(model.label_count, at => bans[root].allows(at) and bans[other].allows(at))
-      if not allowed.has(true) { continue }
-      bans[root].allowed = allowed
+    } else if not bans[other].is_empty() {
+      bans[root] = bans[root].joined_with(bans[other], model.label_count) else continue
     }
 
     _ = sets.union(root, other)

@@ -174,7 +174,7 @@ fn Ballot.add(edit self, node: Node) {
     is_allowed == ((old @allowed)[label] and node.allows(label))
   }
 
-  for label, is_allowed in node.allowed { @allowed[label] = @allowed[label] & is_allowed }
+  for label, is_allowed in node.bans.allowed { @allowed[label] = @allowed[label] & is_allowed }
   for label, log_weight in node.log_weights { @log_weights[label] += log_weight }
 }
 
