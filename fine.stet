@@ -18,7 +18,7 @@ internal type Neighbors = List<List<Neighbor>>
 internal fn neighbors_of(model: Model) -> Neighbors {
   claim are_neighbors_in(result, model)
 
-  var neighbors = List.filled(model.nodes.size, List<Neighbor>())
+  var neighbors = List.filled(model.node_count(), List<Neighbor>())
   for at, link in model.links {
     if link.a == link.b { continue }
     pull = model.strengths[at] / strength_per_pull
@@ -30,8 +30,8 @@ internal fn neighbors_of(model: Model) -> Neighbors {
 }
 
 internal spec fn are_neighbors_in(neighbors: [List<Neighbor>], model: Model) -> Bool {
-  neighbors.size == model.nodes.size and every around in neighbors {
-    every neighbor in around { neighbor.node < model.nodes.size }
+  neighbors.size == model.node_count() and every around in neighbors {
+    every neighbor in around { neighbor.node < model.node_count() }
   }
 }
 
@@ -44,7 +44,7 @@ internal fn redraw_each(model: Model, neighbors: Neighbors, edit labels: [Label]
   // Nodes that nothing is known about go first. Their labels at a `:favorites` start are random,
   // and would otherwise pull their neighbors away from the evidence before it had been tried.
   var nearby = NearbyLabels {}
-  for at, node in model.nodes {
+  for at, node in model.nodes() {
     invariant model.permits(labels)
 
     if node.is_indifferent() {
@@ -53,9 +53,9 @@ internal fn redraw_each(model: Model, neighbors: Neighbors, edit labels: [Label]
   }
 
   // This has room for every label, which a model with no evidence or bans needn't pay for.
-  if model.nodes.all(node => node.is_indifferent()) { return }
+  if model.nodes().all(node => node.is_indifferent()) { return }
   var all = AllLabels.new(model.label_count)
-  for at, node in model.nodes {
+  for at, node in model.nodes() {
     invariant model.permits(labels) and all.pulls.size == model.label_count
 
     if not node.is_indifferent() { labels[at] = all.draw(node, neighbors[at], labels, edit rng) }

@@ -1,6 +1,6 @@
 // What the user supplies: a graph, the labels, and what's known about each node.
 
-import ./nodes { Count, Label, Node, remove_offset }
+import ./nodes { Count, Label, Node, NodeTable }
 
 // Log weights of this size can be added up over any cluster without overflowing.
 const max_log_weight = 1e100
@@ -55,31 +55,19 @@ spec fn is_strength(strength: F64) -> Bool { 0.0 <= strength < F64.infinity() }
 
 pub type Model {
   pub readonly label_count: Count,
-  internal readonly nodes: List<Node>,
+  node_table: NodeTable,
   internal readonly links: List<Link>,
 
   // There's one for each link. A plain sweep doesn't read them, and is slower if a Link holds one.
   internal readonly strengths: List<F64>,
-
-  // How many labels each node forbids, so that `forbid` needn't search for one that's left.
-  ban_counts: List<u32>,
 }
-  claim @label_count >= 1 and @nodes.size < 1 << 32
+  claim @label_count == @node_table.label_count >= 1 and @node_count() < 1 << 32
   claim @strengths.size == @links.size
-  claim every link in @links { link.a < @nodes.size and link.b < @nodes.size }
-  claim every node in @nodes { node.fits(@label_count) }
-  claim @ban_counts.size == @nodes.size and every at, node in @nodes {
-    @ban_counts[at] == node.bans.allowed.count(is_allowed => not is_allowed)
-  }
-
-  // Every node has a label that it allows, so there's always a labeling to draw.
-  claim every node in @nodes {
-    any label in 0..@label_count { node.allows(label) }
-  }
+  claim every link in @links { link.a < @node_count() and link.b < @node_count() }
 
   // Nothing that's done later undoes a pin, or brings back a forbidden label.
   claim every pub method {
-    every node in 0..@nodes.size {
+    every node in 0..@node_count() {
       every label in 0..@label_count {
         if @allows(node, label) { (old self).allows(node, label) }
       }
@@ -97,10 +85,9 @@ pub fn Model.new(node_count: Int, label_count: Int) -> Model fails ModelError {
   if not 1 <= label_count < 1 << 32 { fail ModelError.bad_label_count(label_count) }
   Model {
     label_count,
-    nodes: List.filled(node_count, Node {}),
+    node_table: NodeTable.new(node_count, label_count),
     links: [],
     strengths: [],
-    ban_counts: List.filled(node_count, u32(0)),
   }
 }
 
@@ -149,28 +136,32 @@ spec fn are_grid_links(links: [Link], width: Int, end: Int, strength: F64) -> Bo
   }
 }
 
-pub fn Model.node_count(self) -> Size { @nodes.size }
+internal fn Model.nodes(self) -> [Node] { @node_table.nodes }
+
+pub fn Model.node_count(self) -> Size { @nodes().size }
 
 pub fn Model.link_count(self) -> Size { @links.size }
 
 // Whether the node may have this label. It's false if there's no such node or label.
 pub fn Model.allows(self, node: Int, label: Int) -> Bool {
-  0 <= node < @nodes.size and 0 <= label < @label_count and @nodes[node].allows(label)
+  0 <= node < @node_count() and 0 <= label < @label_count and @nodes()[node].allows(label)
 }
 
-internal fn Model.has_evidence(self) -> Bool { @nodes.any(node => not node.log_weights.is_empty()) }
+internal fn Model.has_evidence(self) -> Bool {
+  @nodes().any(node => not node.log_weights.is_empty())
+}
 
 internal fn Model.has_bans(self) -> Bool {
-  claim result or @is_blank(@nodes.size, @label_count)
+  claim result or @is_blank(@node_count(), @label_count)
 
-  @nodes.any(node => not node.bans.is_empty())
+  @nodes().any(node => not node.bans.is_empty())
 }
 
 // The number of links at each node.
 internal fn Model.link_counts(self) -> List<Size> {
-  claim result.size == @nodes.size and every node, count in result { count == @links_at(node) }
+  claim result.size == @node_count() and every node, count in result { count == @links_at(node) }
 
-  var counts = List<Size>.filled(@nodes.size, 0)
+  var counts = List<Size>.filled(@node_count(), 0)
   for link in @links {
     counts[link.a] += 1
     if link.b != link.a { counts[link.b] += 1 }
@@ -181,7 +172,7 @@ internal fn Model.link_counts(self) -> List<Size> {
 
 // Links two nodes, which makes a labeling e^strength times as likely if they agree in it.
 pub fn Model.link(edit self, a: Int, b: Int, strength: F64) fails ModelError {
-  claim succeeds == (0 <= a < @nodes.size and 0 <= b < @nodes.size and is_strength(strength))
+  claim succeeds == (0 <= a < @node_count() and 0 <= b < @node_count() and is_strength(strength))
   claim if fails { identical(self, old self) }
 
   // It adds just this link, at its full strength.
@@ -215,7 +206,7 @@ pub fn Model.pin(edit self, node: Int, label: Int) fails ModelError {
 
   @check_node(node)
   @check_label(label)
-  @restrict(node, List.filled_by(@label_count, other => other == label))
+  @restrict(node, 0, List.filled_by(@label_count, other => other == label))
 }
 
 // Keeps a label from a node. It fails if that's the only label that the node allows. At a node
@@ -235,13 +226,7 @@ pub fn Model.forbid(edit self, node: Int, label: Int) fails ModelError {
 
   @check_node(node)
   @check_label(label)
-  if not @nodes[node].allows(label) { return }
-  if @ban_counts[node] == @label_count - 1 { fail ModelError.no_label_left(node) }
-
-  @ban_counts[node] += 1
-  @nodes[node].bans.allowed.grow_to(@label_count, true)
-  @nodes[node].bans.allowed[label] = false
-  remove_offset(edit @nodes[node].log_weights, @nodes[node].bans)
+  if @allows(node, label) { @restrict(node, label, [false]) }
 }
 
 // Adds evidence at a node, as a weight for each label, such as a classifier's probabilities. Only
@@ -268,8 +253,8 @@ pub fn Model.add_evidence(edit self, node: Int, weights: [F64]) fails ModelError
   if weights.size != @label_count { fail ModelError.wrong_weight_count(weights.size) }
 
   // Bans are read from the weights and not their logarithms, which the prover can't follow.
-  if weights.has(0.0) { @restrict(node, weights.map(weight => weight != 0.0)) }
-  @nodes[node].add_log_weights(weights.map(weight => weight.ln()))
+  if weights.has(0.0) { @restrict(node, 0, weights.map(weight => weight != 0.0)) }
+  @node_table.add_log_weights(node, weights.map(weight => weight.ln()))
 }
 
 // The same as add_evidence, with the natural logarithms of the weights, for those that would be too
@@ -300,23 +285,18 @@ pub fn Model.add_log_evidence(edit self, node: Int, log_weights: [F64]) fails Mo
   }
 
   if log_weights.any(is_forbidding) {
-    @restrict(node, log_weights.map(weight => not is_forbidding(weight)))
+    @restrict(node, 0, log_weights.map(weight => not is_forbidding(weight)))
   }
 
-  @nodes[node].add_log_weights(log_weights)
+  @node_table.add_log_weights(node, log_weights)
 }
 
 fn is_forbidding(log_weight: F64) -> Bool { log_weight == -F64.infinity() }
 
-// Forbids each label whose entry in `kept` is false.
-fn Model.restrict(edit self, node: Size, kept: [Bool]) {
-  require node < @nodes.size, kept.size == @label_count
+inline fn Model.restrict(edit self, node: Size, first: Size, kept: [Bool]) {
+  proved require node < @node_count() and first + kept.size <= @label_count
 
-  allowed = List.filled_by(kept.size, label => kept[label] and @nodes[node].allows(label))
-  if not allowed.has(true) { fail ModelError.no_label_left(node) }
-  @ban_counts[node] = u32(allowed.count(is_allowed => not is_allowed))
-  @nodes[node].bans.allowed = allowed
-  remove_offset(edit @nodes[node].log_weights, @nodes[node].bans)
+  if not @node_table.restrict(node, first, kept) { fail ModelError.no_label_left(node) }
 }
 
 fn check_strength(strength: F64) {
@@ -324,7 +304,7 @@ fn check_strength(strength: F64) {
 }
 
 fn Model.check_node(self, node: Int) {
-  if not 0 <= node < @nodes.size { fail ModelError.no_such_node(node) }
+  if not 0 <= node < @node_count() { fail ModelError.no_such_node(node) }
 }
 
 internal fn Model.check_label(self, label: Int) {
@@ -332,7 +312,7 @@ internal fn Model.check_label(self, label: Int) {
 }
 
 internal fn Model.check_labeling(self, labels: [Label]) {
-  if labels.size != @nodes.size { fail ModelError.wrong_labeling_size(labels.size) }
+  if labels.size != @node_count() { fail ModelError.wrong_labeling_size(labels.size) }
   for node, label in labels {
     if not @allows(node, label) { fail ModelError.not_allowed(node, label) }
   }
@@ -347,18 +327,18 @@ pub spec fn Model.is_blank(self, node_count: Int, label_count: Int) -> Bool {
 
 // Whether there's a label for each node, and it's one that the node allows.
 pub spec fn Model.permits(self, labels: [Label]) -> Bool {
-  labels.size == @nodes.size and every node, label in labels { @allows(node, label) }
+  labels.size == @node_count() and every node, label in labels { @allows(node, label) }
 }
 
 // Whether the node forbids the label, or its log evidence for it is a million or more below that of
 // the best label that it allows. Log weights are kept relative to that one's.
 pub spec fn Model.rules_out(self, node: Int, label: Int) -> Bool {
-  not @allows(node, label) or @nodes[node].log_weight(label) <= -1_000_000.0
+  not @allows(node, label) or @nodes()[node].log_weight(label) <= -1_000_000.0
 }
 
 // Whether some node allows this label and no other, be it by `pin` or by bans.
 pub spec fn Model.has_pin_at(self, label: Int) -> Bool {
-  any node in @nodes { node.is_pinned_to(label, @label_count) }
+  any node in @nodes() { node.is_pinned_to(label, @label_count) }
 }
 
 // The number of links whose two ends have the same label.
@@ -384,8 +364,8 @@ pub spec fn Model.differs_only_at(self, node: Int, before: Model) -> Bool {
   @label_count == before.label_count
     and identical(@links, before.links)
     and identical(@strengths, before.strengths)
-    and @nodes.size == before.nodes.size
-    and every other in 0..@nodes.size {
-      other == node or identical(@nodes[other], before.nodes[other])
+    and @node_count() == before.node_count()
+    and every other in 0..@node_count() {
+      other == node or identical(@nodes()[other], before.nodes()[other])
     }
 }

@@ -59,7 +59,7 @@ test "evidence multiplies, and only its ratios matter" {
   var model = Model.new(1, 2)
   model.add_evidence(0, [10.0, 20.0])
   model.add_evidence(0, [0.1, 0.3])
-  [first, second] = model.nodes[0].log_weights else panic("there are two labels")
+  [first, second] = model.nodes()[0].log_weights else panic("there are two labels")
   expect (second - first).exp().is_near(6.0, 1e-12)
 }
 
@@ -68,7 +68,7 @@ test "weights keep their ratio, however small or large they are" {
   var model = Model.new(2, 2)
   model.add_evidence(0, [scale, 4.0 * scale])
   model.add_evidence(1, [scale, 1.0])
-  ratios = model.nodes.map(node => node.log_weights[1] - node.log_weights[0])
+  ratios = model.nodes().map(node => node.log_weights[1] - node.log_weights[0])
   expect ratios[0].is_near(4.0.ln(), 1e-12) and ratios[1].is_near(-scale.ln(), 1e-12)
 }
 
@@ -76,7 +76,7 @@ test "a huge offset doesn't round away other evidence" {
   var model = Model.new(1, 2)
   model.add_log_evidence(0, [-1.0, 0.0])
   model.add_log_evidence(0, [-1e100, -1e100])
-  expect model.nodes[0].log_weights == [-1.0, 0.0]
+  expect model.nodes()[0].log_weights == [-1.0, 0.0]
 }
 
 test "a weight of 0 forbids its label, and the smallest other weight doesn't" {
@@ -141,8 +141,8 @@ test "no huge offset is left when the favored label is forbidden, or other evide
   for node in 0..2 { model.add_log_evidence(node, [0.0, -1e30, -1e30]) }
   model.forbid(0, 0)
   model.add_log_evidence(1, [-1e30, 0.0, 0.0])
-  expect model.nodes[0].log_weights[1..] == [0.0, 0.0]
-  expect model.nodes[1].log_weights == [0.0, 0.0, 0.0]
+  expect model.nodes()[0].log_weights[1..] == [0.0, 0.0]
+  expect model.nodes()[1].log_weights == [0.0, 0.0, 0.0]
 }
 
 test "huge evidence rounds the labels that it's against, where the README says it does" {
@@ -152,7 +152,7 @@ test "huge evidence rounds the labels that it's against, where the README says i
   for node in 0..2 { model.add_log_evidence(node, [huge, 0.0, 3.0.ln()]) }
   model.forbid(1, 0)
   model.add_log_evidence(2, [-1e30, 0.0, 3.0.ln()])
-  leads = model.nodes.map(node => node.log_weights[2] - node.log_weights[1])
+  leads = model.nodes().map(node => node.log_weights[2] - node.log_weights[1])
   expect leads == [3.0.ln(), (3.0.ln() / step).round() * step, 3.0.ln()]
 }
 

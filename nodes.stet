@@ -7,7 +7,7 @@ pub type Label = u32
 // The labels that a node or a cluster can never have. Evidence is only a ban if its weight is 0,
 // and a pin is a ban on all labels but one. The list has an entry for every label, or else is
 // empty.
-internal data Bans { allowed: List<Bool> = [] }
+internal type Bans { internal readonly allowed: List<Bool> = [] }
 
 internal fn Bans.allows(self, label: Size) -> Bool { label >= @allowed.size or @allowed[label] }
 
@@ -46,17 +46,67 @@ internal spec fn Node.favors(self, label: Size, label_count: Count) -> Bool {
   }
 }
 
-internal fn Node.add_log_weights(edit self, take added: List<F64>) {
-  remove_offset(edit added, @bans)
-  @log_weights.grow_to(added.size, 0.0)
-  for label, weight in added { @log_weights[label] += weight }
-  remove_offset(edit @log_weights, @bans)
+// All of a model's nodes. Only this changes one, so only this has to keep their bans counted.
+internal type NodeTable {
+  internal readonly label_count: Count,
+  internal readonly nodes: List<Node>,
+
+  // How many labels each node forbids, so that a ban needn't search for one that's left. Inside
+  // Bans, each count would be padded to twice its size, and every sweep would have to read past it.
+  ban_counts: List<u32>,
+}
+  claim @ban_counts.size == @nodes.size and every at, node in @nodes {
+    @ban_counts[at] == node.bans.allowed.count(is_allowed => not is_allowed)
+  }
+
+  claim every node in @nodes { node.fits(@label_count) }
+
+  // Every node has a label that it allows, so there's always a labeling to draw.
+  claim every node in @nodes {
+    any label in 0..@label_count { node.allows(label) }
+  }
+
+internal fn NodeTable.new(node_count: Count, label_count: Count) -> NodeTable {
+  proved require label_count >= 1
+
+  NodeTable {
+    label_count,
+    nodes: List.filled(node_count, Node {}),
+    ban_counts: List.filled(node_count, u32(0)),
+  }
+}
+
+// Forbids each label from `first` on whose entry in `kept` is false. If that would leave the node
+// no label, it changes nothing and returns false. Without `inline`, `forbid` takes twice as long.
+internal inline fn NodeTable.restrict(edit self, at: Size, first: Size, kept: [Bool]) -> Bool {
+  proved require at < @nodes.size and first + kept.size <= @label_count
+
+  edit node = @nodes[at]
+  var count = Int(@ban_counts[at])
+  for offset, is_kept in kept { count += Int(not is_kept and node.allows(first + offset)) }
+  if count == @label_count { return false }
+
+  @ban_counts[at] = u32(count)
+  node.bans.allowed.grow_to(@label_count, true)
+  for offset, is_kept in kept { node.bans.allowed[first + offset] &= is_kept }
+  if not node.log_weights.is_empty() { remove_offset(edit node.log_weights, node.bans) }
+  true
+}
+
+internal fn NodeTable.add_log_weights(edit self, at: Size, take added: List<F64>) {
+  proved require at < @nodes.size and added.size == @label_count
+
+  edit node = @nodes[at]
+  remove_offset(edit added, node.bans)
+  node.log_weights.grow_to(added.size, 0.0)
+  for label, weight in added { node.log_weights[label] += weight }
+  remove_offset(edit node.log_weights, node.bans)
 }
 
 // Moves the largest log weight that's allowed to 0, since a huge offset would round away whatever
 // is added to it, such as a neighbor's evidence. A forbidden label's is never drawn on, and is
 // cleared.
-internal fn remove_offset(edit log_weights: [F64], bans: Bans) {
+fn remove_offset(edit log_weights: [F64], bans: Bans) {
   var largest = -F64.infinity()
   for label, weight in log_weights {
     if bans.allows(label) { largest = max(largest, weight) }

@@ -10,7 +10,7 @@ pub data Patch { label: Label, size: Int, first_node: Size }
 
 // Returns the largest patch first. Those of the same size are in the order of their first nodes.
 internal fn find_patches(model: Model, labels: [Label]) -> List<Patch> {
-  require labels.size == model.nodes.size
+  require labels.size == model.node_count()
 
   claim are_patches_of(result, model, labels)
 
@@ -47,7 +47,7 @@ internal fn find_patches(model: Model, labels: [Label]) -> List<Patch> {
 
 // For each node, the size of the patch that it's the first node of, or else 0.
 fn patch_sizes(model: Model, labels: [Label]) -> List<Int> {
-  require labels.size == model.nodes.size
+  require labels.size == model.node_count()
 
   claim result.size == labels.size and result.sum() == labels.size
   claim every first, size in result {

@@ -12,7 +12,7 @@ import ./patches { agreeing_links_stay_inside, patch_can_take, patch_of, patch_s
 internal data Exit { from: u32, to: u32 }
 
 internal spec fn Exit.is_in(self, model: Model) -> Bool {
-  @from < model.nodes.size and @to < model.nodes.size and any link in model.links {
+  @from < model.node_count() and @to < model.node_count() and any link in model.links {
     (link.a == @from and link.b == @to) or (link.b == @from and link.a == @to)
   }
 }
@@ -31,7 +31,7 @@ internal type Regions {
   // The links that regions were merged over.
   internal readonly merged: ProofOnly<List<Exit>>,
 }
-  claim @at.size == @model.nodes.size and @at.size < 1 << 32
+  claim @at.size == @model.node_count() and @at.size < 1 << 32
   claim @ruled_out.node_count == @at.size and @ruled_out.label_count == @model.label_count
   claim every exit in @merged { exit.is_in(@model) }
   claim every node in 0..@at.size { @sets.smallest_in_set(node) == first_of(@merged, node) }

@@ -107,7 +107,7 @@ internal fn Report.next(take self) -> Report {
   claim result.continues(old self) and result.rounds.size == (old self).rounds.size + 1
   claim identical(result.comparison.threshold, (old self).comparison.threshold)
 
-  prove @node_count == @model().nodes.size
+  prove @node_count == @model().node_count()
   last = @last_round()
   kept = @runs[0].labelings.size
   threshold = @comparison.threshold

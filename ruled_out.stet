@@ -18,16 +18,16 @@ internal type RuledOut {
   claim 64 * @rows.size >= @label_count and every row in @rows { row.size == @node_count }
 
 internal fn RuledOut.of(model: Model) -> RuledOut {
-  claim result.label_count == model.label_count and result.node_count == model.nodes.size
-  claim every node in 0..model.nodes.size {
+  claim result.label_count == model.label_count and result.node_count == model.node_count()
+  claim every node in 0..model.node_count() {
     every label in 0..model.label_count { result.has(node, label) == model.rules_out(node, label) }
   }
 
   rows = List.filled_by(model.label_count.ceil_div(64), row => {
-    model.nodes.map(node => word_of(node, 64 * row))
+    model.nodes().map(node => word_of(node, 64 * row))
   })
 
-  RuledOut { label_count: model.label_count, node_count: model.nodes.size, rows }
+  RuledOut { label_count: model.label_count, node_count: model.node_count(), rows }
 }
 
 // A bit for each of 64 labels from the lowest on, which is set if the node rules it out. Each list

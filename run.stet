@@ -54,7 +54,7 @@ internal fn Run.of(take chain: Chain, burn_in: Int, draws: Draws, kept: Count) -
 
   spec discarded = chain.history
   spec var drawn = List<List<Label>>()
-  var counts = Counts.new(chain.model.label_count, chain.model.nodes.size)
+  var counts = Counts.new(chain.model.label_count, chain.model.node_count())
   var node_totals = List<Total>.filled(chain.labels.size, 0)
   var labelings = List<Labeling>(), agreeing_total = 0, progress = 0
   for done in 0..draws {
@@ -92,7 +92,7 @@ internal fn Run.of(take chain: Chain, burn_in: Int, draws: Draws, kept: Count) -
 
 // Adds the number of each node's links that agree to its total.
 fn tally_agreeing(edit totals: [Total], model: Model, labels: [Label]) {
-  proved require totals.size == labels.size == model.nodes.size
+  proved require totals.size == labels.size == model.node_count()
   proved require every total in totals { total + model.fresh_count(labels) <= Int.max_value() }
 
   claim every node, total in totals {
@@ -190,7 +190,7 @@ pub spec fn total_agreeing_at(drawn: [List<Label>], model: Model, node: Int) -> 
 
 spec fn are_counts_of(counts: Counts, drawn: [List<Label>], model: Model) -> Bool {
   counts.label_count == model.label_count
-    and counts.node_count == model.nodes.size
+    and counts.node_count == model.node_count()
     and every label in 0..counts.label_count {
       every node in 0..counts.node_count {
         counts.of(label, node) == times_drawn(drawn, node, label)
@@ -199,7 +199,7 @@ spec fn are_counts_of(counts: Counts, drawn: [List<Label>], model: Model) -> Boo
 }
 
 spec fn are_node_totals_of(totals: [Total], drawn: [List<Label>], model: Model) -> Bool {
-  totals.size == model.nodes.size
+  totals.size == model.node_count()
     and every node, total in totals { total == total_agreeing_at(drawn, model, node) }
 }
 

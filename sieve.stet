@@ -78,7 +78,7 @@ internal fn sieve(model: Model, labels: [Label], smallest_patch: Int) -> List<La
 
 // Whether no small patch can take the label at the other end of any of its links.
 pub spec fn is_sieved(labels: [Label], model: Model, smallest_patch: Int) -> Bool {
-  labels.size == model.nodes.size and every link in model.links {
+  labels.size == model.node_count() and every link in model.links {
     cannot_spread(labels, model, smallest_patch, link.a, link.b)
       and cannot_spread(labels, model, smallest_patch, link.b, link.a)
   }
@@ -123,7 +123,7 @@ fn Sieve.new(take regions: Regions, model: Model, smallest_patch: Int) -> Sieve 
   claim result.regions.is_same_as(old regions) and result.smallest_patch == smallest_patch
   claim result.is_between_turns()
 
-  node_count = model.nodes.size
+  node_count = model.node_count()
   var state = Sieve {
     smallest_patch,
     regions,

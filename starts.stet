@@ -34,18 +34,18 @@ pub spec fn Start.leads_to(self, labels: [Label], model: Model) -> Bool {
       label == wanted or not model.allows(node, wanted)
     }
     :given(wanted) => labels == wanted
-    :favorites => labels.size == model.nodes.size
-      and every node, label in labels { model.nodes[node].favors(label, model.label_count) }
+    :favorites => labels.size == model.node_count()
+      and every node, label in labels { model.nodes()[node].favors(label, model.label_count) }
   }
 }
 
 // The labels that a chain begins with. It fails if the start doesn't suit the model.
 internal fn first_labels(model: Model, start: Start, edit rng: Rng) -> List<Label> {
   match start {
-    :random => model.nodes.map(node => random_label(node, model.label_count, edit rng))
+    :random => model.nodes().map(node => random_label(node, model.label_count, edit rng))
     :all(label) => {
       model.check_label(label)
-      model.nodes.map(node => {
+      model.nodes().map(node => {
         if node.allows(label) {
           u32(label)
         } else {
@@ -57,7 +57,7 @@ internal fn first_labels(model: Model, start: Start, edit rng: Rng) -> List<Labe
       model.check_labeling(labels)
       labels
     }
-    :favorites => model.nodes.map(node => favorite_label(node, model.label_count, edit rng))
+    :favorites => model.nodes().map(node => favorite_label(node, model.label_count, edit rng))
     :joined => {
       roots = join(model, edit rng)
       relabel(model, roots, edit rng)
@@ -107,7 +107,7 @@ fn favorite_label(node: Node, label_count: Count, edit rng: Rng) -> Label {
 // Bonds each link, strongest first, unless that would leave a cluster with no label that all of its
 // nodes allow. It returns the lowest node of each node's cluster.
 fn join(model: Model, edit rng: Rng) -> List<Size> {
-  claim are_roots(result) and result.size == model.nodes.size
+  claim are_roots(result) and result.size == model.node_count()
 
   // Every cluster has a label to draw.
   claim every root in result {
@@ -122,7 +122,7 @@ fn join(model: Model, edit rng: Rng) -> List<Size> {
   links.sort_by(link => -link.bond_chance)
 
   // A cluster's bans are kept at its root.
-  var sets = UnionFind.new(), bans = model.nodes.map(node => node.bans)
+  var sets = UnionFind.new(), bans = model.nodes().map(node => node.bans)
   for link in links {
     invariant every cluster in bans {
       any label in 0..model.label_count { cluster.allows(label) }
@@ -146,7 +146,7 @@ fn join(model: Model, edit rng: Rng) -> List<Size> {
     _ = sets.union(root, other)
   }
 
-  sets.labels(model.nodes.size)
+  sets.labels(model.node_count())
 }
 
 // What `clumps.contrasting_starts` gives.
@@ -234,7 +234,7 @@ fn pinned_labels(model: Model) -> List<Int> {
   claim is_rising(result)
   claim every label: Int { result.has(label) == model.has_pin_at(label) }
 
-  var labels = model.nodes.filter_map(node => pinned_label(node, model.label_count))
+  var labels = model.nodes().filter_map(node => pinned_label(node, model.label_count))
   labels.sort()
   labels.dedup()
   labels

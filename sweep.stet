@@ -10,7 +10,7 @@ import ./nodes { Count, Label, Node }
 internal data Clusters { roots: List<Size>, loose: List<Link>, bonded: ProofOnly<List<Link>> }
 
 internal fn bond(model: Model, labels: [Label], edit rng: Rng) -> Clusters {
-  require labels.size == model.nodes.size
+  require labels.size == model.node_count()
 
   claim are_roots(result.roots) and result.roots.size == labels.size
   claim is_permutation(model.links, result.loose + result.bonded)
@@ -49,12 +49,12 @@ internal spec fn are_roots(roots: [Size]) -> Bool {
 
 // Draws a label for each cluster, and returns each node's.
 internal fn relabel(model: Model, roots: [Size], edit rng: Rng) -> List<Label> {
-  proved require roots.size == model.nodes.size and are_roots(roots)
+  proved require roots.size == model.node_count() and are_roots(roots)
 
   claim model.permits(result)
   claim every node, root in roots { result[node] == result[root] }
 
-  members = Members.of(model.nodes, roots)
+  members = Members.of(model.nodes(), roots)
   var ballot = Ballot.new(0), labels = List<Label>()
   labels.reserve(roots.size)
   for node, root in roots {
@@ -71,7 +71,7 @@ internal fn relabel(model: Model, roots: [Size], edit rng: Rng) -> List<Label> {
     } else {
       // It has room for every label, which a model with no evidence or bans needn't pay for.
       if ballot.allowed.is_empty() { ballot = Ballot.new(model.label_count) }
-      ballot.gather(model.nodes, members, root, proof_only(roots))
+      ballot.gather(model.nodes(), members, root, proof_only(roots))
       ballot.draw(edit rng)
     }
 
