@@ -245,16 +245,13 @@ pub fn Model.add_evidence(edit self, node: Int, weights: [F64]) fails ModelError
 
   claim if succeeds { @differs_only_at(node, old self) } else { identical(self, old self) }
 
-  for weight in weights {
-    if not (weight.is_finite() and weight >= 0.0) { fail ModelError.bad_weight(weight) }
-  }
-
-  @check_node(node)
-  if weights.size != @label_count { fail ModelError.wrong_weight_count(weights.size) }
+  // The weights are checked first here, and last in add_log_evidence. Neither needs its order, but
+  // it decides which of several faults a caller is told of, so it stays.
+  for weight in weights { check_weight(weight) }
+  @check_evidence_fits(node, weights.size)
 
   // Bans are read from the weights and not their logarithms, which the prover can't follow.
-  if weights.has(0.0) { @restrict(node, 0, weights.map(weight => weight != 0.0)) }
-  @node_table.add_log_weights(node, weights.map(weight => weight.ln()))
+  @weigh(node, weights.map(weight => weight.ln()), label => weights[label] != 0.0)
 }
 
 // The same as add_evidence, with the natural logarithms of the weights, for those that would be too
@@ -276,22 +273,21 @@ pub fn Model.add_log_evidence(edit self, node: Int, log_weights: [F64]) fails Mo
 
   claim if succeeds { @differs_only_at(node, old self) } else { identical(self, old self) }
 
-  @check_node(node)
-  if log_weights.size != @label_count { fail ModelError.wrong_weight_count(log_weights.size) }
-  for weight in log_weights {
-    if not (is_forbidding(weight) or weight.abs() <= max_log_weight) {
-      fail ModelError.bad_log_weight(weight)
-    }
-  }
+  @check_evidence_fits(node, log_weights.size)
+  for weight in log_weights { check_log_weight(weight) }
+  @weigh(node, log_weights, label => log_weights[label] != -F64.infinity())
+}
 
-  if log_weights.any(is_forbidding) {
-    @restrict(node, 0, log_weights.map(weight => not is_forbidding(weight)))
+// Adds sound evidence at a node, after forbidding the labels that it doesn't keep.
+fn Model.weigh(edit self, node: Size, take log_weights: List<F64>, keeps: pure fn(Size) -> Bool) {
+  proved require node < @node_count() and log_weights.size == @label_count
+
+  if any label in 0..@label_count { not keeps(label) } {
+    @restrict(node, 0, List.filled_by(@label_count, label => keeps(label)))
   }
 
   @node_table.add_log_weights(node, log_weights)
 }
-
-fn is_forbidding(log_weight: F64) -> Bool { log_weight == -F64.infinity() }
 
 inline fn Model.restrict(edit self, node: Size, first: Size, kept: [Bool]) {
   proved require node < @node_count() and first + kept.size <= @label_count
@@ -301,6 +297,21 @@ inline fn Model.restrict(edit self, node: Size, first: Size, kept: [Bool]) {
 
 fn check_strength(strength: F64) {
   if not (strength.is_finite() and strength >= 0.0) { fail ModelError.bad_strength(strength) }
+}
+
+fn check_weight(weight: F64) {
+  if not (weight.is_finite() and weight >= 0.0) { fail ModelError.bad_weight(weight) }
+}
+
+fn check_log_weight(log_weight: F64) {
+  if not (log_weight == -F64.infinity() or log_weight.abs() <= max_log_weight) {
+    fail ModelError.bad_log_weight(log_weight)
+  }
+}
+
+fn Model.check_evidence_fits(self, node: Int, weight_count: Int) {
+  @check_node(node)
+  if weight_count != @label_count { fail ModelError.wrong_weight_count(weight_count) }
 }
 
 fn Model.check_node(self, node: Int) {
