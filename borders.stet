@@ -1,4 +1,5 @@
-// The links from one region to its neighbors, counted up so that each neighbor is visited once.
+// The links from one region to its neighbors, counted up so that each neighbor is visited once. The
+// top of sieve.stet says how they relate to regions and exits.
 
 import ./nodes { Count, Label }
 import ./regions { Exit, Regions }

@@ -1,4 +1,5 @@
-// Groups of nodes that share a label, and can merge and change it but never part.
+// Groups of nodes that share a label, and can merge and change it but never part. The top of
+// sieve.stet says how they relate to patches, exits and borders.
 
 part proofs/regions
 

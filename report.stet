@@ -13,7 +13,8 @@ import ./nodes { Count, Label }
 import ./patches { find_patches }
 import ./round { Round }
 import ./run { Draws, Labeling, Run, times_drawn }
-import ./sieve { gives_nothing_ruled_out, is_sieved, keeps_large_patches, sieve }
+import ./sieve { sieve }
+import ./sieve_rules { gives_nothing_ruled_out, is_sieved, keeps_large_patches }
 
 // runs has one item for each start, in the same order. They and the comparison are of the last
 // round alone.

@@ -1,26 +1,42 @@
-// Merges the patches of a labeling that are too small into their neighbors.
+// Merges the patches of a labeling that are too small into their neighbors. sieve_rules.stet says
+// what that promises, and these are the terms that the work is done in:
 //
-// A patch only looks at its neighbors when it has its turn. If it can't take any of their labels
-// it's stuck, and costs nothing until it grows or a neighbor takes a label that it can take too.
+// - A *patch* is a largest group of nodes that agreeing links connect. Users and the rules see only
+//   patches, but finding them afresh after each change would be far too slow.
+// - A *region* (regions.stet) stands for a patch as the labels change. It's known by its first
+//   node, and has a label, a size and the labels that are ruled out for it (ruled_out.stet).
+//   Between turns the regions are just the patches. Within one, neighbors that agree may not have
+//   merged yet.
+// - An *exit* is a link as it's seen from one of its ends, and so from that end's region. Only
+//   proofs keep exits, to show that a region is connected and that none of its links is overlooked.
+// - A *border* (borders.stet) stands for some of a small region's exits to one neighbor, as a count
+//   and a node of that neighbor. Each exit begins as a border of its own, and merging leaves
+//   borders as they are. *Bundling* a region's borders brings them up to date, and joins those that
+//   lead to the same neighbor.
 //
-// A turn usually doubles a patch. But one that only merges with smaller, stuck ones can have a turn
-// for every label, so a turn has to do very little for each neighbor, and nothing for each link.
+// Small regions wait in a queue, smallest first. In its *turn*, one bundles its borders, lets them
+// vote for a label, takes it and merges with each neighbor that has it. If it can't take any of
+// their labels it's *stuck*, and costs nothing until it grows or a neighbor takes one that it can.
+//
+// A turn usually doubles a region. But one that only merges with smaller, stuck ones can have a
+// turn for every label, so a turn has to do very little for each neighbor, and nothing for each
+// link.
 
 part proofs/sieve
 
 import ./borders { Border, Votes, are_bundled, bundle, lead_to, pool }
 import ./model { Model }
 import ./nodes { Label }
-import ./patches { patch_can_take, patch_size }
 import ./regions { Exit, Regions, region_is_within_patch }
+import ./sieve_rules { cannot_spread, gives_nothing_ruled_out, is_sieved, keeps_large_patches }
 
 // A region's place in the queue. It's out of date once that region has merged with another.
 data Turn { size: Size, first_node: Size }
 
 fn comes_first(a: Turn, b: Turn) -> Bool { (a.size, a.first_node) < (b.size, b.first_node) }
 
-// Between turns, the regions are the patches. A small one is either stuck or in the queue, and its
-// borders and whether it's stuck are kept at its first node.
+// Between turns, a small region is either stuck or in the queue. Its borders and whether it's stuck
+// are kept at its first node.
 type Sieve {
   smallest_patch: Int,
   regions: Regions,
@@ -74,47 +90,6 @@ internal fn sieve(model: Model, labels: [Label], smallest_patch: Int) -> List<La
   }
 
   sieved
-}
-
-// Whether no small patch can take the label at the other end of any of its links.
-pub spec fn is_sieved(labels: [Label], model: Model, smallest_patch: Int) -> Bool {
-  labels.size == model.node_count() and every link in model.links {
-    cannot_spread(labels, model, smallest_patch, link.a, link.b)
-      and cannot_spread(labels, model, smallest_patch, link.b, link.a)
-  }
-}
-
-// Whether the node's patch has its neighbor's label already, isn't small, or can't take that label.
-spec fn cannot_spread(
-  labels: [Label],
-  model: Model,
-  smallest_patch: Int,
-  node: Size,
-  neighbor: Size,
-) -> Bool {
-  require node < labels.size and neighbor < labels.size
-
-  labels[node] == labels[neighbor]
-    or patch_size(model, labels, node) >= smallest_patch
-    or not patch_can_take(model, labels, node, labels[neighbor])
-}
-
-// Whether each node whose patch wasn't small has the label that it had.
-pub spec fn keeps_large_patches(
-  labels: [Label],
-  before: [Label],
-  model: Model,
-  smallest_patch: Int,
-) -> Bool {
-  labels.size == before.size and every node, label in before {
-    labels[node] == label or patch_size(model, before, node) < smallest_patch
-  }
-}
-
-// Whether each node has the label that it had, or else one that isn't ruled out for it.
-pub spec fn gives_nothing_ruled_out(labels: [Label], before: [Label], model: Model) -> Bool {
-  labels.size == before.size
-    and every node, label in labels { label == before[node] or not model.rules_out(node, label) }
 }
 
 fn Sieve.new(take regions: Regions, model: Model, smallest_patch: Int) -> Sieve {
