@@ -76,8 +76,12 @@ internal spec fn count_in_region(merged: [Exit], first: Int, end: Int) -> Int {
 
 internal spec fn Regions.first(self, node: Int) -> Int { first_of(@merged, node) }
 
-// This node's region.
-internal spec fn Regions.of(self, node: Int) -> Region {
+// Whether these are the first nodes of a's region and of b's, the lower one first.
+internal spec fn Regions.are_firsts(self, low: Int, high: Int, a: Int, b: Int) -> Bool {
+  low == min(@first(a), @first(b)) and high == max(@first(a), @first(b))
+}
+
+internal spec fn Regions.region_of(self, node: Int) -> Region {
   require 0 <= node < @at.size
 
   @at[@first(node)]
@@ -95,7 +99,7 @@ fn Regions.new(model: Model, labels: [Label]) -> Regions {
   proved require model.permits(labels)
 
   claim identical(result.model, model) and result.merged.size == 0
-  claim every node, label in labels { result.of(node).label == label }
+  claim every node, label in labels { result.region_of(node).label == label }
 
   Regions {
     sets: UnionFind.new(),
@@ -111,25 +115,27 @@ internal fn Regions.of_patches(model: Model, labels: [Label]) -> Regions {
   proved require model.permits(labels)
 
   claim identical(result.model, model)
-  claim every node, label in labels { result.of(node).label == label }
-  claim every node in 0..labels.size { patch_size(model, labels, node) <= result.of(node).size }
+  claim every node, label in labels { result.region_of(node).label == label }
+  claim every node in 0..labels.size {
+    patch_size(model, labels, node) <= result.region_of(node).size
+  }
 
   var regions = Regions.new(model, labels)
   for at, link in model.links {
-    invariant every node, label in labels { regions.of(node).label == label }
+    invariant every node, label in labels { regions.region_of(node).label == label }
     invariant every done in model.links[..at] {
       labels[done.a] != labels[done.b] or regions.first(done.a) == regions.first(done.b)
     }
 
     if not link.agrees(labels) { continue }
-    (a, b) = (regions.find(link.a), regions.find(link.b))
-    if a != b {
-      regions.merge(a, b, proof_only(Exit { from: link.a, to: link.b }))
+    (low, high) = regions.find_both(link.a, link.b)
+    if low < high {
+      regions.merge(low, high, proof_only(Exit { from: link.a, to: link.b }))
     }
   }
 
   prove every node in 0..labels.size {
-    patch_size(model, labels, node) <= regions.of(node).size
+    patch_size(model, labels, node) <= regions.region_of(node).size
   } by {
     patch_is_within_region(regions, labels, node)
   }
@@ -146,9 +152,19 @@ internal fn Regions.find(edit self, node: Size) -> Size {
   @sets.find(node)
 }
 
+// The first nodes of these two nodes' regions, in the order that `merge` takes them.
+internal fn Regions.find_both(edit self, a: Size, b: Size) -> (Size, Size) {
+  proved require a < @at.size and b < @at.size
+
+  claim @is_same_as(old self) and @are_firsts(result.0, result.1, a, b)
+
+  (first, other) = (@find(a), @find(b))
+  (min(first, other), max(first, other))
+}
+
 internal fn Regions.labels(self) -> List<Label> {
   claim @model.permits(result)
-  claim every node, label in result { label == @of(node).label }
+  claim every node, label in result { label == @region_of(node).label }
 
   @sets.labels(@at.size).map(first => @at[first].label)
 }
@@ -167,13 +183,10 @@ internal fn Regions.relabel(edit self, first: Size, label: Label) {
 }
 
 // Makes one region of the two with these first nodes, which have the same label and a link between
-// them.
-internal fn Regions.merge(edit self, a: Size, b: Size, exit: ProofOnly<Exit>) {
-  proved require exit.is_in(@model) and a == @first(exit.from) and b == @first(exit.to)
-  proved require a != b and @at[a].label == @at[b].label
-
-  spec low = min(a, b)
-  spec high = max(a, b)
+// them. It's kept at the lower node.
+internal fn Regions.merge(edit self, low: Size, high: Size, exit: ProofOnly<Exit>) {
+  proved require exit.is_in(@model) and @are_firsts(low, high, exit.from, exit.to)
+  proved require low < high and @at[low].label == @at[high].label
 
   claim identical(@model, old @model) and @merged == old @merged + [exit]
   claim every node in 0..@at.size {
@@ -204,10 +217,9 @@ internal fn Regions.merge(edit self, a: Size, b: Size, exit: ProofOnly<Exit>) {
   }
 
   prove @at[low].size > 0 and @at[high].size > 0
-  absorbed = replace(edit @at[max(a, b)], Region { label: 0, size: 0 })
-  edit region = @at[min(a, b)]
-  region.size += absorbed.size
-  @ruled_out.add_all(min(a, b), max(a, b))
-  _ = @sets.union(a, b)
+  absorbed = replace(edit @at[high], Region { label: 0, size: 0 })
+  @at[low].size += absorbed.size
+  @ruled_out.add_all(low, high)
+  _ = @sets.union(low, high)
   @merged = proof_only(@merged + [exit])
 }

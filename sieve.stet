@@ -75,7 +75,7 @@ internal fn sieve(model: Model, labels: [Label], smallest_patch: Int) -> List<La
     spec merges = state.regions.merged.size
 
     decreases (labels.size - merges, state.queue.size)
-    invariant state.comes_from(begun) and state.is_between_turns()
+    invariant state.has_only_sieved_since(begun) and state.is_between_turns()
 
     state.take_turn()
   }
@@ -158,7 +158,7 @@ fn Sieve.take_turn(edit self) {
 
   claim @regions.merged.size > (old @regions).merged.size
     or (@regions.merged == (old @regions).merged and @queue.size < max((old @queue).size, 1))
-  claim @comes_from(old self) and @is_between_turns()
+  claim @has_only_sieved_since(old self) and @is_between_turns()
 
   turn = @queue.pop(comes_first) else return
   first = turn.first_node
@@ -201,7 +201,7 @@ fn Sieve.relabel(edit self, first: Size, label: Label) {
   proved require any border in @borders[first] { @regions.at[border.node].label == label }
 
   claim @regions.merged.size > (old @regions).merged.size
-  claim @comes_from(old self) and @is_between_turns()
+  claim @has_only_sieved_since(old self) and @is_between_turns()
 
   @regions.relabel(first, label)
   agreeing = @tell_neighbors(first)
@@ -216,7 +216,7 @@ fn Sieve.relabel(edit self, first: Size, label: Label) {
 
   spec told = self
   for at, border in agreeing {
-    invariant @extends(told) and @has_all_borders() and @is_rightly_stuck()
+    invariant @has_only_merged_since(told) and @has_all_borders() and @is_rightly_stuck()
     invariant every other in agreeing { other.leaves(@regions.first(first), @regions) }
     invariant every other in 0..@borders.size { (at == 0 and other == first) or @is_tended(other) }
     invariant if at == 0 {
@@ -284,12 +284,12 @@ fn Sieve.tell_neighbors(edit self, first: Size) -> List<Border> {
 // Merges this node's region with the one across a border, which has the same label.
 fn Sieve.merge(edit self, node: Size, border: Border) {
   proved require node < @borders.size and border.leaves(@regions.first(node), @regions)
-  proved require @regions.of(node).label == @regions.of(border.node).label
+  proved require @regions.region_of(node).label == @regions.region_of(border.node).label
   proved require @has_all_borders() and @is_rightly_stuck()
 
   spec are_apart = (old self).regions.first(node) != (old self).regions.first(border.node)
 
-  claim @extends(old self) and @has_all_borders() and @is_rightly_stuck()
+  claim @has_only_merged_since(old self) and @has_all_borders() and @is_rightly_stuck()
   claim @regions.merged.size == (old @regions).merged.size + Int(are_apart)
   claim every other: Border {
     if other.leaves((old self).regions.first(node), (old self).regions) {
@@ -303,9 +303,9 @@ fn Sieve.merge(edit self, node: Size, border: Border) {
     }
   }
 
-  (a, b) = (@regions.find(node), @regions.find(border.node))
-  if a == b { return }
-  @regions.merge(a, b, border.exit)
-  pool(edit @borders, min(a, b), max(a, b))
-  @enqueue(min(a, b))
+  (low, high) = @regions.find_both(node, border.node)
+  if low == high { return }
+  @regions.merge(low, high, border.exit)
+  pool(edit @borders, low, high)
+  @enqueue(low)
 }

@@ -22,18 +22,18 @@ proof fn merging_moves_nodes(merged: [Exit], exit: Exit) {
 // Each region was merged over links, so it's all in one patch of the regions' labels.
 internal proof fn region_is_within_patch(regions: Regions, labels: [Label], node: Size) {
   require node < labels.size == regions.at.size
-  require every other, label in labels { label == regions.of(other).label }
+  require every other, label in labels { label == regions.region_of(other).label }
 
   spec links = regions.model.links
 
-  claim regions.of(node).size <= patch_size(regions.model, labels, node)
+  claim regions.region_of(node).size <= patch_size(regions.model, labels, node)
   claim every label in 0..regions.model.label_count {
     if patch_can_take(regions.model, labels, node, label) {
       not regions.ruled_out.has(regions.first(node), label)
     }
   }
 
-  prove regions.of(node).size > 0
+  prove regions.region_of(node).size > 0
   merged_links_are_inside(regions.merged)
   agreeing_links_stay_inside(links, labels)
 
@@ -53,7 +53,7 @@ proof fn patch_is_within_region(regions: Regions, labels: [Label], node: Size) {
     labels[link.a] != labels[link.b] or regions.first(link.a) == regions.first(link.b)
   }
 
-  claim patch_size(regions.model, labels, node) <= regions.of(node).size
+  claim patch_size(regions.model, labels, node) <= regions.region_of(node).size
 
   prove every other in 0..labels.size {
     regions.first(patch_of(links, labels, other)) == regions.first(other)

@@ -6,8 +6,8 @@ part of sieve
 spec fn Sieve.is_open(self, exit: Exit) -> Bool {
   exit.from < @borders.size
     and exit.to < @borders.size
-    and @regions.of(exit.from).label != @regions.of(exit.to).label
-    and not @regions.ruled_out.has(@regions.first(exit.from), @regions.of(exit.to).label)
+    and @regions.region_of(exit.from).label != @regions.region_of(exit.to).label
+    and not @regions.ruled_out.has(@regions.first(exit.from), @regions.region_of(exit.to).label)
 }
 
 // Whether the link can never matter again, or its region has a border that leads to the same place.
@@ -15,7 +15,7 @@ spec fn Sieve.has_border_for(self, exit: Exit) -> Bool {
   exit.from < @borders.size
     and exit.to < @borders.size
     and (@regions.first(exit.from) == @regions.first(exit.to)
-      or @regions.of(exit.from).size >= @smallest_patch
+      or @regions.region_of(exit.from).size >= @smallest_patch
       or lead_to(@borders[@regions.first(exit.from)], exit.to, @regions))
 }
 
@@ -47,37 +47,40 @@ spec fn Sieve.is_between_turns(self) -> Bool {
     and every first in 0..@borders.size { @is_tended(first) }
 }
 
-// Whether regions have only grown since then, and only small ones have changed their labels, to
-// labels that aren't ruled out.
-spec fn Sieve.comes_from(self, earlier: Sieve) -> Bool {
+// Whether this is the same job as earlier, and no node's region has shrunk.
+spec fn Sieve.has_grown_since(self, earlier: Sieve) -> Bool {
   identical(@regions.model, earlier.regions.model)
     and @smallest_patch == earlier.smallest_patch
     and every node in 0..@borders.size {
-      @regions.of(node).size >= earlier.regions.of(node).size
-        and (@regions.of(node).label == earlier.regions.of(node).label
-          or (earlier.regions.of(node).size < @smallest_patch
-            and not @regions.model.rules_out(node, @regions.of(node).label)))
+      @regions.region_of(node).size >= earlier.regions.region_of(node).size
     }
 }
 
-// Whether, besides that, no label has changed at all.
-spec fn Sieve.extends(self, earlier: Sieve) -> Bool {
-  identical(@regions.model, earlier.regions.model)
-    and @smallest_patch == earlier.smallest_patch
-    and every node in 0..@borders.size {
-      @regions.of(node).size >= earlier.regions.of(node).size
-        and @regions.of(node).label == earlier.regions.of(node).label
-    }
+// Whether regions have grown, and no label has changed.
+spec fn Sieve.has_only_merged_since(self, earlier: Sieve) -> Bool {
+  @has_grown_since(earlier) and every node in 0..@borders.size {
+    @regions.region_of(node).label == earlier.regions.region_of(node).label
+  }
+}
+
+// Whether regions have grown, and only small ones have changed their labels, to labels that aren't
+// ruled out.
+spec fn Sieve.has_only_sieved_since(self, earlier: Sieve) -> Bool {
+  @has_grown_since(earlier) and every node in 0..@borders.size {
+    @regions.region_of(node).label == earlier.regions.region_of(node).label
+      or (earlier.regions.region_of(node).size < @smallest_patch
+        and not @regions.model.rules_out(node, @regions.region_of(node).label))
+  }
 }
 
 proof fn exit_ends_up_closed(state: Sieve, labels: [Label], exit: Exit) {
   require state.queue.is_empty() and state.is_between_turns() and exit.is_in(state.regions.model)
   require labels.size == state.borders.size
-  require every node, label in labels { label == state.regions.of(node).label }
+  require every node, label in labels { label == state.regions.region_of(node).label }
 
   claim cannot_spread(labels, state.regions.model, state.smallest_patch, exit.from, exit.to)
 
   region_is_within_patch(state.regions, labels, exit.from)
   prove state.is_tended(state.regions.first(exit.from))
-  prove state.regions.of(exit.from).size > 0
+  prove state.regions.region_of(exit.from).size > 0
 }
