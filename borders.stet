@@ -4,7 +4,8 @@
 import ./nodes { Count, Label }
 import ./regions { Exit, Regions }
 
-// Some links that all lead to the region that has this node. `exit` is one of them.
+// Some links that all lead to the region that has this node. `exit` is one of them. The node
+// needn't be that region's first, so code that reads the region there has to require `are_bundled`.
 internal data Border { node: u32, links: u32, exit: ProofOnly<Exit> }
 
 // Whether it's a border of the region with this first node.
@@ -95,18 +96,20 @@ internal type Votes { internal readonly links: List<Int> }
 internal fn Votes.new(label_count: Count) -> Votes { Votes { links: List.filled(label_count, 0) } }
 
 // Of the labels that the region can take, the one that most of its links lead to, or the lowest of
-// them in a tie. Its borders have just been bundled.
+// them in a tie.
 internal fn Votes.choose(edit self, borders: [Border], first: Size, regions: Regions) -> Label? {
   proved require first < regions.at.size and @links.size == regions.model.label_count
-  proved require every border in borders { border.node < regions.at.size }
+  proved require are_bundled(borders, first, regions)
 
   claim @links.size == (old @links).size
   claim if result is some(label) {
     label < @links.size
       and not regions.ruled_out.has(first, label)
-      and any border in borders { regions.at[border.node].label == label }
+      and any border in borders { regions.region_of(border.node).label == label }
   } else {
-    every border in borders { regions.ruled_out.has(first, regions.at[border.node].label) }
+    every border in borders {
+      regions.ruled_out.has(first, regions.region_of(border.node).label)
+    }
   }
 
   var nearby = List<Label>()

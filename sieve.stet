@@ -232,7 +232,7 @@ fn Sieve.relabel(edit self, first: Size, label: Label) {
 // Frees the stuck neighbors that can take the region's new label, and returns its borders with
 // those that have it already.
 fn Sieve.tell_neighbors(edit self, first: Size) -> List<Border> {
-  proved require first < @borders.size
+  proved require first < @borders.size and are_bundled(@borders[first], first, @regions)
 
   spec taken = (old self).regions.at[first].label
 
