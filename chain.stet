@@ -133,7 +133,7 @@ internal fn Chain.sharing(
   }
 
   labels = first_labels(model.value, start, edit rng)
-  agreeing_links = model.links.count(link => link.agrees(labels))
+  agreeing_links = model.value.agreeing_links(labels)
   Chain { model, sweeper, rng, history: proof_only([labels]), labels, agreeing_links }
 }
 

@@ -12,6 +12,7 @@ must only panic explicitly
 import random
 import ./chain { Sweeper, continuing_twice }
 import ./comparison
+import ./labeling
 import ./model
 import ./nodes
 import ./patches
@@ -35,7 +36,7 @@ pub type PatchSizeError = report.PatchSizeError
 pub type Round = round.Round
 pub type Draws = run.Draws
 pub type Run = run.Run
-pub type Labeling = run.Labeling
+pub type Labeling = labeling.Labeling
 pub type Comparison = comparison.Comparison
 
 pub data Settings {

@@ -170,6 +170,14 @@ internal fn Model.link_counts(self) -> List<Size> {
   counts
 }
 
+internal fn Model.agreeing_links(self, labels: [Label]) -> Int {
+  proved require labels.size == @node_count()
+
+  claim result == @fresh_count(labels)
+
+  @links.count(link => link.agrees(labels))
+}
+
 // Links two nodes, which makes a labeling e^strength times as likely if they agree in it.
 pub fn Model.link(edit self, a: Int, b: Int, strength: F64) fails ModelError {
   claim succeeds == (0 <= a < @node_count() and 0 <= b < @node_count() and is_strength(strength))

@@ -8,11 +8,11 @@ import ./comparison {
   Comparison, are_all_within, are_comparable, frequency_lead, is_agreement_gap,
   is_node_agreement_gap, is_node_gap, node_agreement_lead,
 }
+import ./labeling { Labeling }
 import ./model { Model }
 import ./nodes { Count, Label }
-import ./patches { find_patches }
 import ./round { Round }
-import ./run { Draws, Labeling, Run, times_drawn }
+import ./run { Draws, Run, times_drawn }
 import ./sieve { sieve }
 import ./sieve_rules { gives_nothing_ruled_out, is_sieved, keeps_large_patches }
 
@@ -285,8 +285,8 @@ pub fn Report.sieved_labeling(self, smallest_patch: Int) -> Labeling fails Patch
 
   model = @runs[0].chain.model.value
   labels = sieve(model, @likeliest_labels(), smallest_patch)
-  agreeing_links = model.links.count(link => link.agrees(labels))
-  Labeling { patches: find_patches(model, labels), labels, agreeing_links }
+  agreeing_links = model.agreeing_links(labels)
+  Labeling.of(model, labels, agreeing_links)
 }
 
 fn Report.counts(self, node: Size) -> List<Int> {

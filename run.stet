@@ -2,15 +2,12 @@
 
 import ./chain { Chain }
 import ./counts { Counts }
+import ./labeling { Labeling }
 import ./model { Model }
 import ./nodes { Count, Label }
-import ./patches { Patch, are_patches_of }
 
 pub type Draws = Int where 1 <= it < 1 << 32
 internal type Total = Int where it >= 0
-
-// A label for each node, as in one draw. Its patches are in order of size, largest first.
-pub data Labeling { labels: List<Label>, agreeing_links: Int, patches: List<Patch> }
 
 // What one chain drew after its burn-in. agreeing_total adds up the agreeing links of every draw,
 // and node_totals does that for each node's own links.
@@ -82,7 +79,7 @@ internal fn Run.of(take chain: Chain, burn_in: Int, draws: Draws, kept: Count) -
     progress += kept
     if progress >= draws {
       progress -= draws
-      labelings.push(Labeling.of(chain))
+      labelings.push(Labeling.of(chain.model.value, chain.labels, chain.agreeing_links))
     }
   }
 
@@ -105,10 +102,6 @@ fn tally_agreeing(edit totals: [Total], model: Model, labels: [Label]) {
     totals[link.a] += agreeing
     if link.b != link.a { totals[link.b] += agreeing }
   }
-}
-
-fn Labeling.of(chain: Chain) -> Labeling {
-  Labeling { labels: chain.labels, agreeing_links: chain.agreeing_links, patches: chain.patches() }
 }
 
 // The share of this chain's draws in which the node had each label.
@@ -159,12 +152,6 @@ pub spec fn Run.is_of(self, model: Model) -> Bool {
   identical(@model(), model)
     and (every labels in @drawn() { model.permits(labels) })
     and every labeling in @labelings { labeling.is_of(model) }
-}
-
-pub spec fn Labeling.is_of(self, model: Model) -> Bool {
-  model.permits(@labels)
-    and @agreeing_links == model.fresh_count(@labels)
-    and are_patches_of(@patches, model, @labels)
 }
 
 // The number of these draws in which the node had the label.
