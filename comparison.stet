@@ -70,7 +70,7 @@ fn count_gap(runs: [Run], node: Size) -> Int {
 
   var widest = 0
   for label in 0..runs[0].counts.label_count {
-    widest = max(widest, spread(runs, run => run.counts.of(label, node)))
+    widest = max(widest, spread(runs, run => run.counts.get(label, node)))
   }
 
   widest
@@ -244,12 +244,12 @@ internal spec fn are_comparable(runs: [Run], node_count: Size) -> Bool {
 spec fn is_widest_gap(gap: Int, runs: [Run], node: Int, end: Int) -> Bool {
   (every label in 0..end {
     every a in runs {
-      every b in runs { a.counts.of(label, node) - b.counts.of(label, node) <= gap }
+      every b in runs { a.counts.get(label, node) - b.counts.get(label, node) <= gap }
     }
   })
     and (gap == 0 or any label in 0..end {
       any a in runs {
-        any b in runs { a.counts.of(label, node) - b.counts.of(label, node) == gap }
+        any b in runs { a.counts.get(label, node) - b.counts.get(label, node) == gap }
       }
     })
 }

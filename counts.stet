@@ -14,14 +14,14 @@ internal type Counts {
 internal fn Counts.new(label_count: Count, node_count: Count) -> Counts {
   claim result.label_count == label_count and result.node_count == node_count
   claim every label in 0..label_count {
-    every node in 0..node_count { result.of(label, node) == 0 }
+    every node in 0..node_count { result.get(label, node) == 0 }
   }
 
   size = Size.of(i128(label_count) * node_count) else panic("no memory holds 2^56 counts")
   Counts { label_count, node_count, cells: List.filled(size, u32(0)) }
 }
 
-internal fn Counts.of(self, label: Size, node: Size) -> u32 {
+internal fn Counts.get(self, label: Size, node: Size) -> u32 {
   require label < @label_count and node < @node_count
 
   @cells[label * @node_count + node]
@@ -31,20 +31,20 @@ internal fn Counts.of(self, label: Size, node: Size) -> u32 {
 internal fn Counts.add(edit self, labels: [Label]) {
   proved require labels.size == @node_count
   proved require every node, label in labels {
-    label < @label_count and @of(label, node) < u32.max_value()
+    label < @label_count and @get(label, node) < u32.max_value()
   }
 
   claim @label_count == old @label_count and @node_count == old @node_count
   claim every label in 0..@label_count {
     every node in 0..@node_count {
-      @of(label, node) == (old self).of(label, node) + Int(labels[node] == label)
+      @get(label, node) == (old self).get(label, node) + Int(labels[node] == label)
     }
   }
 
   for node, label in labels {
     invariant every other in 0..@label_count {
       every at in 0..@node_count {
-        @of(other, at) == (old self).of(other, at) + Int(at < node and labels[at] == other)
+        @get(other, at) == (old self).get(other, at) + Int(at < node and labels[at] == other)
       }
     }
 

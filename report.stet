@@ -11,6 +11,7 @@ import ./comparison {
 import ./labeling { Labeling }
 import ./model { Model }
 import ./nodes { Count, Label }
+import ./pooled { pooled }
 import ./round { Round }
 import ./run { Draws, Run, times_drawn }
 import ./sieve { sieve }
@@ -189,9 +190,10 @@ pub fn Report.frequencies(self, node: Size) -> List<F64> {
   // A forbidden label is never reported as even slightly likely.
   claim every label, share in result { @model().allows(node, label) or share == 0.0 }
 
-  draws = @total(run => run.draws)
-  counts = @counts(node)
+  draws = pooled(@runs, 1, (run, _) => u32(run.draws))[0]
+  counts = pooled(@runs, @runs[0].counts.label_count, (run, label) => run.counts.get(label, node))
   proof sum_same(@runs, run => run.draws, run => run.drawn().size)
+  proof only_allowed_labels_are_drawn(self, node)
   proof shares_are_those_drawn(self, node, counts, draws)
   counts.map(count => F64(count) / F64(draws))
 }
@@ -237,15 +239,7 @@ fn Report.counts_at_each_node(self, label: Size) -> List<Int> {
   claim result.size == @node_count
   claim every node, count in result { count == @times_drawn(node, label) }
 
-  var counts = List.filled(@node_count, 0)
-  for run in @runs {
-    for node in 0..@node_count {
-      count = run.counts.of(label, node)
-      counts[node] = counts[node].checked_add(count) else panic("no report is made from 2^63 draws")
-    }
-  }
-
-  counts
+  pooled(@runs, @node_count, (run, node) => run.counts.get(label, node))
 }
 
 pub type PatchSizeError = bad_smallest_patch(Int)
@@ -287,27 +281,6 @@ pub fn Report.sieved_labeling(self, smallest_patch: Int) -> Labeling fails Patch
   labels = sieve(model, @likeliest_labels(), smallest_patch)
   agreeing_links = model.agreeing_links(labels)
   Labeling.of(model, labels, agreeing_links)
-}
-
-fn Report.counts(self, node: Size) -> List<Int> {
-  proved require node < @node_count
-
-  claim result.size == @model().label_count
-  claim every label, count in result { count == @times_drawn(node, label) }
-
-  // The node has had some label, and none that it forbids.
-  claim any count in result { count > 0 }
-  claim every label, count in result { count == 0 or @model().allows(node, label) }
-
-  proof only_allowed_labels_are_drawn(self, node)
-  proof some_label_is_drawn(self, node)
-  List.filled_by(@runs[0].counts.label_count, label => @total(run => run.counts.of(label, node)))
-}
-
-fn Report.total(self, count: pure fn(Run) -> Int) -> Int {
-  claim result == @runs.sum(run => count(run))
-
-  Int.of(@runs.sum(run => i128(count(run)))) else panic("no report is made from 2^63 draws")
 }
 
 // A node is listed as unsettled just when two chains' draws differ there beyond the threshold.

@@ -67,7 +67,7 @@ internal fn Run.of(take chain: Chain, burn_in: Int, draws: Draws, kept: Count) -
     chain.sweep()
     prove every node, label in chain.labels {
       label < counts.label_count
-        and counts.of(label, node) == times_drawn(drawn, node, label) <= done
+        and counts.get(label, node) == times_drawn(drawn, node, label) <= done
     }
 
     counts.add(chain.labels)
@@ -113,7 +113,7 @@ pub fn Run.frequencies(self, node: Size) -> List<F64> {
     share == F64(times_drawn(@drawn(), node, label)) / F64(@drawn().size)
   }
 
-  List.filled_by(@counts.label_count, label => @share_of_draws(@counts.of(label, node)))
+  List.filled_by(@counts.label_count, label => @share_of_draws(@counts.get(label, node)))
 }
 
 // The share of links that agreed, on average. It's 0 if there are no links.
@@ -180,7 +180,7 @@ spec fn are_counts_of(counts: Counts, drawn: [List<Label>], model: Model) -> Boo
     and counts.node_count == model.node_count()
     and every label in 0..counts.label_count {
       every node in 0..counts.node_count {
-        counts.of(label, node) == times_drawn(drawn, node, label)
+        counts.get(label, node) == times_drawn(drawn, node, label)
       }
     }
 }

@@ -14,12 +14,12 @@ proof fn count_gap_is_widest(runs: [Run], node_count: Size, node: Int, gap: Int)
       every label in 0..a.model().label_count {
         identical(
           frequency_lead(a, b, node, label),
-          runs[0].share_of_draws(a.counts.of(label, node) - b.counts.of(label, node)),
+          runs[0].share_of_draws(a.counts.get(label, node) - b.counts.get(label, node)),
         ) and frequency_lead(a, b, node, label) <= runs[0].share_of_draws(gap)
       }
     }
   } by {
-    share_of_draws_grows(a, a.counts.of(label, node) - b.counts.of(label, node), runs[0], gap)
+    share_of_draws_grows(a, a.counts.get(label, node) - b.counts.get(label, node), runs[0], gap)
   }
 
   prove if gap == 0 {
