@@ -19,6 +19,8 @@ import ./patches
 import ./report { going_on_twice, same_chains_give_the_same_answer }
 import ./round { fits }
 import ./run
+import ./sampling { first_round, next_round }
+import ./sieve
 import ./starts
 
 pub type Model = model.Model
@@ -32,7 +34,7 @@ pub type SweepKind = chain.SweepKind
 pub type Patch = patches.Patch
 
 pub type Report = report.Report
-pub type PatchSizeError = report.PatchSizeError
+pub type PatchSizeError = sieve.PatchSizeError
 pub type Round = round.Round
 pub type Draws = run.Draws
 pub type Run = run.Run
@@ -231,7 +233,7 @@ pub fn sample(take model: Model, settings: Settings = Settings {}) -> Outcome
     chains.push(Chain.sharing(shared_model, random.stream(settings.seed, at), start, sweeper))
   }
 
-  first = Report.begin(chains, settings.burn_in, draws, kept, settings.threshold)
+  first = first_round(chains, settings.burn_in, draws, kept, settings.threshold)
   spec begun = first
   prove settings.lead_to(first, old model)
   outcome = if settings.sweep_limit is some(limit) {
@@ -299,7 +301,7 @@ fn add_rounds(take latest: Report, sweep_limit: Int) -> Outcome {
     }
 
     spec before = latest
-    latest = latest.next()
+    latest = next_round(latest)
     proof going_on_twice(old latest, before, latest)
   }
 

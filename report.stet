@@ -2,19 +2,18 @@
 
 part proofs/report
 
-import parallel
-import ./chain { Chain, continuing_twice }
+import ./chain { continuing_twice }
 import ./comparison {
   Comparison, are_all_within, are_comparable, frequency_lead, is_agreement_gap,
   is_node_agreement_gap, is_node_gap, node_agreement_lead,
 }
 import ./labeling { Labeling }
 import ./model { Model }
-import ./nodes { Count, Label }
+import ./nodes { Label }
 import ./pooled { pooled }
 import ./round { Round }
-import ./run { Draws, Run, times_drawn }
-import ./sieve { sieve }
+import ./run { Run, times_drawn }
+import ./sieve { PatchSizeError, sieve }
 import ./sieve_rules { gives_nothing_ruled_out, is_sieved, keeps_large_patches }
 
 // runs has one item for each start, in the same order. They and the comparison are of the last
@@ -76,48 +75,6 @@ pub spec fn Report.has_answer_of(self, other: Report) -> Bool {
     and @comparison == other.comparison
 }
 
-// Runs the first round, with the chains side by side.
-internal fn Report.begin(
-  chains: [Chain],
-  burn_in: Int,
-  draws: Draws,
-  kept: Count,
-  threshold: F64,
-) -> Report {
-  proved require burn_in >= 0 and kept <= draws and chains.size > 0
-  proved require every chain in chains {
-    identical(chain.model.value, chains[0].model.value) and chain.history.size == 1
-  }
-
-  claim result.runs.size == chains.size and every at, run in result.runs {
-    run.chain.continues(chains[at]) and run.labelings.size == kept
-  }
-
-  claim result.rounds.size == 1
-    and result.rounds[0].burn_in == burn_in
-    and result.rounds[0].draws == draws
-  claim identical(result.comparison.threshold, threshold)
-
-  runs = parallel.map(chains, chain => Run.of(chain, burn_in, draws, kept))
-  Report.of(runs, [], burn_in, threshold)
-}
-
-// Runs the next round, in which every chain goes on from where it is.
-internal fn Report.next(take self) -> Report {
-  proved require 2 * @last_round().draws < 1 << 32 and @last_round().sweeps() <= Int.max_value()
-
-  claim result.continues(old self) and result.rounds.size == (old self).rounds.size + 1
-  claim identical(result.comparison.threshold, (old self).comparison.threshold)
-
-  prove @node_count == @model().node_count()
-  last = @last_round()
-  kept = @runs[0].labelings.size
-  threshold = @comparison.threshold
-  (chains, rounds) = @without_counts()
-  runs = parallel.map(chains, chain => Run.of(chain, 0, 2 * last.draws, kept))
-  Report.of(runs, rounds, last.burn_in + last.draws, threshold)
-}
-
 // The same draws and gaps, with another threshold.
 internal fn Report.judged_by(take self, threshold: F64) -> Report {
   claim identical(result.runs, (old self).runs) and identical(result.rounds, (old self).rounds)
@@ -127,13 +84,8 @@ internal fn Report.judged_by(take self, threshold: F64) -> Report {
   self
 }
 
-// This frees a round's counts, so that the next round's don't have to fit in memory beside them.
-fn Report.without_counts(take self) -> (List<Chain>, List<Round>) {
-  (@runs.map(run => run.chain), @rounds)
-}
-
 // Compares the runs, and lists their round after the earlier ones.
-fn Report.of(
+internal fn Report.of(
   take runs: List<Run>,
   take rounds: List<Round>,
   burn_in: Int,
@@ -242,16 +194,6 @@ fn Report.counts_at_each_node(self, label: Size) -> List<Int> {
   pooled(@runs, @node_count, (run, node) => run.counts.get(label, node))
 }
 
-pub type PatchSizeError = bad_smallest_patch(Int)
-
-PatchSizeError is Shown {
-  fn text(self) -> Text {
-    match self {
-      :bad_smallest_patch(size) => "smallest_patch must be at least 1, not {size}"
-    }
-  }
-}
-
 // The likeliest labels, after each patch with fewer than `smallest_patch` nodes has taken a
 // neighbor's label, unless those are all ruled out. That's a map to publish, and not a draw.
 //
@@ -281,32 +223,4 @@ pub fn Report.sieved_labeling(self, smallest_patch: Int) -> Labeling fails Patch
   labels = sieve(model, @likeliest_labels(), smallest_patch)
   agreeing_links = model.agreeing_links(labels)
   Labeling.of(model, labels, agreeing_links)
-}
-
-// A node is listed as unsettled just when two chains' draws differ there beyond the threshold.
-pub proof fn unsettled_nodes_are_those_in_dispute(report: Report, node: Size) {
-  require node < report.node_count
-
-  claim report.comparison.unsettled_nodes().has(node) == any a in report.runs {
-    any b in report.runs {
-      any label in 0..a.model().label_count {
-        frequency_lead(a, b, node, label) > report.comparison.threshold
-      }
-    }
-  }
-
-  prove is_node_gap(report.comparison.node_gaps[node], report.runs, node)
-}
-
-// The same goes for the nodes whose agreement is listed as unsettled.
-pub proof fn unsettled_agreement_nodes_are_those_in_dispute(report: Report, node: Size) {
-  require node < report.node_count
-
-  claim report.comparison.unsettled_agreement_nodes().has(node) == any a in report.runs {
-    any b in report.runs {
-      node_agreement_lead(a, b, node) > report.comparison.threshold
-    }
-  }
-
-  prove is_node_agreement_gap(report.comparison.node_agreement_gaps[node], report.runs, node)
 }

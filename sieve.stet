@@ -30,6 +30,16 @@ import ./nodes { Label }
 import ./regions { Exit, Regions, region_is_within_patch }
 import ./sieve_rules { cannot_spread, gives_nothing_ruled_out, is_sieved, keeps_large_patches }
 
+pub type PatchSizeError = bad_smallest_patch(Int)
+
+PatchSizeError is Shown {
+  fn text(self) -> Text {
+    match self {
+      :bad_smallest_patch(size) => "smallest_patch must be at least 1, not {size}"
+    }
+  }
+}
+
 // A region's place in the queue. It's out of date once that region has merged with another.
 data Turn { size: Size, first_node: Size }
 

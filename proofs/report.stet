@@ -1,6 +1,34 @@
-// What a report's counts and shares have to be, given its chains' draws.
+// What a report's counts, shares and gaps have to be, given its chains' draws.
 
 part of report
+
+// A node is listed as unsettled just when two chains' draws differ there beyond the threshold.
+pub proof fn unsettled_nodes_are_those_in_dispute(report: Report, node: Size) {
+  require node < report.node_count
+
+  claim report.comparison.unsettled_nodes().has(node) == any a in report.runs {
+    any b in report.runs {
+      any label in 0..a.model().label_count {
+        frequency_lead(a, b, node, label) > report.comparison.threshold
+      }
+    }
+  }
+
+  prove is_node_gap(report.comparison.node_gaps[node], report.runs, node)
+}
+
+// The same goes for the nodes whose agreement is listed as unsettled.
+pub proof fn unsettled_agreement_nodes_are_those_in_dispute(report: Report, node: Size) {
+  require node < report.node_count
+
+  claim report.comparison.unsettled_agreement_nodes().has(node) == any a in report.runs {
+    any b in report.runs {
+      node_agreement_lead(a, b, node) > report.comparison.threshold
+    }
+  }
+
+  prove is_node_agreement_gap(report.comparison.node_agreement_gaps[node], report.runs, node)
+}
 
 // Whether this is the node's likeliest of the labels below `end`, and was drawn `count` times.
 spec fn Report.leads(self, node: Int, label: Int, count: Int, end: Int) -> Bool {
