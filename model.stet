@@ -383,8 +383,5 @@ pub spec fn Model.differs_only_at(self, node: Int, before: Model) -> Bool {
   @label_count == before.label_count
     and identical(@links, before.links)
     and identical(@strengths, before.strengths)
-    and @node_count() == before.node_count()
-    and every other in 0..@node_count() {
-      other == node or identical(@nodes()[other], before.nodes()[other])
-    }
+    and @node_table.differs_only_at(node, before.node_table)
 }

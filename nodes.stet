@@ -13,6 +13,11 @@ internal fn Bans.allows(self, label: Size) -> Bool { label >= @allowed.size or @
 
 internal fn Bans.is_empty(self) -> Bool { @allowed.is_empty() }
 
+// Whether the label is still allowed once those from `first` on that aren't kept are forbidden.
+internal spec fn Bans.leave(self, label: Size, first: Size, kept: [Bool]) -> Bool {
+  @allows(label) and (label < first or label >= first + kept.size or kept[label - first])
+}
+
 // These bans and the others together, or none if they'd leave no label.
 internal fn Bans.joined_with(self, other: Bans, label_count: Count) -> Bans? {
   allowed = List.filled_by(label_count, label => @allows(label) and other.allows(label))
@@ -81,14 +86,39 @@ internal fn NodeTable.new(node_count: Count, label_count: Count) -> NodeTable {
 internal inline fn NodeTable.restrict(edit self, at: Size, first: Size, kept: [Bool]) -> Bool {
   proved require at < @nodes.size and first + kept.size <= @label_count
 
+  spec before = (old self).nodes[at].bans
+
+  claim result == any label in 0..@label_count { before.leave(label, first, kept) }
+  claim if result { @differs_only_at(at, old self) } else { identical(self, old self) }
+  claim if result {
+    every label in 0..@label_count { @nodes[at].allows(label) == before.leave(label, first, kept) }
+  }
+
   edit node = @nodes[at]
   var count = Int(@ban_counts[at])
-  for offset, is_kept in kept { count += Int(not is_kept and node.allows(first + offset)) }
+  spec var left = before.allowed + List.filled(@label_count - before.allowed.size, true)
+  for offset, is_kept in kept {
+    invariant left.size == @label_count and count == left.count(is_allowed => not is_allowed)
+    invariant every label, is_left in left { is_left == before.leave(label, first, kept[..offset]) }
+
+    count += Int(not is_kept and node.allows(first + offset))
+    spec left = left.with_item_at(first + offset, left[first + offset] and is_kept)
+  }
+
   if count == @label_count { return false }
 
   @ban_counts[at] = u32(count)
   node.bans.allowed.grow_to(@label_count, true)
-  for offset, is_kept in kept { node.bans.allowed[first + offset] &= is_kept }
+  for offset, is_kept in kept {
+    invariant node.bans.allowed.size == @label_count
+      and every label, is_allowed in node.bans.allowed {
+        is_allowed == before.leave(label, first, kept[..offset])
+      }
+
+    node.bans.allowed[first + offset] &= is_kept
+  }
+
+  prove node.bans.allowed == left
   if not node.log_weights.is_empty() { remove_offset(edit node.log_weights, node.bans) }
   true
 }
@@ -101,6 +131,14 @@ internal fn NodeTable.add_log_weights(edit self, at: Size, take added: List<F64>
   node.log_weights.grow_to(added.size, 0.0)
   for label, weight in added { node.log_weights[label] += weight }
   remove_offset(edit node.log_weights, node.bans)
+}
+
+internal spec fn NodeTable.differs_only_at(self, at: Int, before: NodeTable) -> Bool {
+  @label_count == before.label_count
+    and @nodes.size == before.nodes.size
+    and every other in 0..@nodes.size {
+      other == at or identical(@nodes[other], before.nodes[other])
+    }
 }
 
 // Moves the largest log weight that's allowed to 0, since a huge offset would round away whatever

@@ -142,8 +142,8 @@ pub fn Report.frequencies(self, node: Size) -> List<F64> {
   // A forbidden label is never reported as even slightly likely.
   claim every label, share in result { @model().allows(node, label) or share == 0.0 }
 
-  draws = pooled(@runs, 1, (run, _) => u32(run.draws))[0]
-  counts = pooled(@runs, @runs[0].counts.label_count, (run, label) => run.counts.get(label, node))
+  draws = pooled(@runs, :draws)[0]
+  counts = pooled(@runs, :at_node(node))
   proof sum_same(@runs, run => run.draws, run => run.drawn().size)
   proof only_allowed_labels_are_drawn(self, node)
   proof shares_are_those_drawn(self, node, counts, draws)
@@ -191,7 +191,7 @@ fn Report.counts_at_each_node(self, label: Size) -> List<Int> {
   claim result.size == @node_count
   claim every node, count in result { count == @times_drawn(node, label) }
 
-  pooled(@runs, @node_count, (run, node) => run.counts.get(label, node))
+  pooled(@runs, :of_label(label))
 }
 
 // The likeliest labels, after each patch with fewer than `smallest_patch` nodes has taken a
