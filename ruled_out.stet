@@ -23,9 +23,20 @@ internal fn RuledOut.of(model: Model) -> RuledOut {
     every label in 0..model.label_count { result.has(node, label) == model.rules_out(node, label) }
   }
 
-  rows = List.filled_by(model.label_count.ceil_div(64), row => {
-    model.nodes().map(node => word_of(node, 64 * row))
-  })
+  // Going a node at a time reads its bans and evidence in order.
+  var rows =
+    List.filled_by(model.label_count.ceil_div(64), _ => List.filled(model.node_count(), u64(0)))
+  for at, node in model.nodes() {
+    for row in 0..rows.size {
+      invariant every index, words in rows {
+        words.size == model.node_count() and every done in 0..at + Int(index < row) {
+          is_word_of(words[done], model.nodes()[done], 64 * index)
+        }
+      }
+
+      rows[row][at] = word_of(node, 64 * row)
+    }
+  }
 
   RuledOut { label_count: model.label_count, node_count: model.node_count(), rows }
 }
@@ -33,10 +44,7 @@ internal fn RuledOut.of(model: Model) -> RuledOut {
 // A bit for each of 64 labels from the lowest on, which is set if the node rules it out. Each list
 // has a loop of its own so that it's vectorized, which is five times as fast.
 simd fn word_of(node: Node, lowest: Count) -> u64 {
-  claim every bit in 0..64 {
-    has_bit(result, bit)
-      == (not node.allows(lowest + bit) or node.log_weight(lowest + bit) <= -ruling_out_gap)
-  }
+  claim is_word_of(result, node, lowest)
 
   var word: u64 = 0
   for bit in 0..min(64, node.bans.allowed.size - lowest) {
@@ -48,6 +56,13 @@ simd fn word_of(node: Node, lowest: Count) -> u64 {
   }
 
   word
+}
+
+spec fn is_word_of(word: u64, node: Node, lowest: Size) -> Bool {
+  every bit in 0..64 {
+    has_bit(word, bit)
+      == (not node.allows(lowest + bit) or node.log_weight(lowest + bit) <= -ruling_out_gap)
+  }
 }
 
 internal fn RuledOut.has(self, node: Size, label: Size) -> Bool {
