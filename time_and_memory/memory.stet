@@ -2,7 +2,7 @@
 // at each node, in each chain.
 
 import clumps { Model, Settings, SweepKind }
-import ./usage { peak_megabytes }
+import ../test/helpers/usage { peak_megabytes }
 
 // The counts of eight chains come to 640 MB.
 fn samples_two_nodes() -> Bool {

@@ -2,7 +2,7 @@
 
 import clumps { Model }
 import random
-import ./usage { cpu_time }
+import ../test/helpers/usage { cpu_time }
 
 fn leaves_five_of_4000(name: Str, label_at: fn(Int) -> Int) -> Bool {
   start = cpu_time()

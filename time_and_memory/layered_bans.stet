@@ -5,7 +5,7 @@
 
 import clumps { Labeling, Model, Settings }
 import random
-import ./usage { cpu_time }
+import ../test/helpers/usage { cpu_time }
 
 const label_count = 512
 
