@@ -3,6 +3,7 @@
 
 import clumps { Labeling, Model, Report, Settings }
 import random
+import ./helpers/checks { check, check_equal }
 
 const side = 1000
 const node_count = side * side
@@ -35,11 +36,18 @@ fn timed(name: Str, report: Report, smallest_patch: Int) -> Labeling {
 }
 
 // Where nothing is forbidden and all is connected, no small patch is left unless it's the only one.
-fn clears(name: Str, report: Report) -> Bool {
-  timed(name, report, 1).labels == report.likeliest_labels()
-    and [10, 1000, Int.max_value()].all(size => {
-      timed(name, report, size).patches.all(patch => patch.size >= min(size, node_count))
-    })
+fn clears(name: Str, report: Report) {
+  check(
+    "{name}: a size of 1 changes no label",
+    timed(name, report, 1).labels == report.likeliest_labels(),
+  )
+  for size in [10, 1000, Int.max_value()] {
+    patches = timed(name, report, size).patches
+    check(
+      "{name}: a size of {size} leaves no small patch",
+      patches.all(patch => patch.size >= min(size, node_count)),
+    )
+  }
 }
 
 fn noise() -> Report {
@@ -48,7 +56,7 @@ fn noise() -> Report {
 }
 
 // Every cell is a patch of its own.
-fn checks() -> Report {
+fn checkerboard() -> Report {
   showing(Model.grid(side, side, 4, 0.0), node => node % 2 + 2 * (node / side % 2))
 }
 
@@ -62,18 +70,20 @@ fn hub() -> Report {
 }
 
 // Each cell forbids a label, so patches get stuck as they grow, and some are freed again.
-fn keeps_bans() -> Bool {
+fn keeps_bans() {
   var model = Model.grid(side, side, 8, 0.0), rng = random.new(1)
   for node in 0..node_count { model.forbid(node, rng.below(8)) }
 
   labels = timed("bans", showing(model, _ => rng.below(8)), Int.max_value()).labels
-  every node, label in labels { model.allows(node, label) }
+  check("bans: no cell has a label that it forbids", every node, label in labels {
+    model.allows(node, label)
+  })
 }
 
 // A hub is pinned to label 0, and linked to the first node of each row of four. That node has label
 // 1 and the last is pinned to 2. The two between have label 3, and can only take 2, which frees the
 // first to take it too. So a neighbor of the hub changes 250,000 times, and the hub never can.
-fn waits_at_a_stuck_hub() -> Bool {
+fn waits_at_a_stuck_hub() {
   var model = Model.new(node_count, 4)
   model.pin(0, 0)
   for first in 4..node_count by 4 {
@@ -85,16 +95,19 @@ fn waits_at_a_stuck_hub() -> Bool {
   }
 
   report = showing(model, node => if node < 4 { 0 } else { [1, 3, 3, 2][node % 4] })
-  timed("stuck hub", report, Int.max_value()).labels.count(label => label == 2) == node_count - 4
+  labels = timed("stuck hub", report, Int.max_value()).labels
+  check_equal(
+    "stuck hub: the nodes with label 2",
+    labels.count(label => label == 2),
+    node_count - 4,
+  )
 }
 
-fn main() -> u8 {
-  all_pass = clears("noise", noise())
-    and clears("checks", checks())
-    and clears("path", path())
-    and clears("hub", hub())
-    and keeps_bans()
-    and waits_at_a_stuck_hub()
-
-  if all_pass { 0 } else { 1 }
+fn main() {
+  clears("noise", noise())
+  clears("checkerboard", checkerboard())
+  clears("path", path())
+  clears("hub", hub())
+  keeps_bans()
+  waits_at_a_stuck_hub()
 }

@@ -5,6 +5,7 @@
 
 import clumps { Labeling, Model, Settings }
 import random
+import ../test/helpers/checks { check, check_equal }
 import ../test/helpers/usage { cpu_time }
 
 const label_count = 512
@@ -34,7 +35,7 @@ fn sieved_in_time(name: Str, take model: Model) -> Labeling {
 }
 
 // The cells whose x and y are both odd are specks, with the labels from 1 up in turn.
-fn climbs_through_specks(side: Int) -> Bool {
+fn climbs_through_specks(side: Int) {
   var model = Model.grid(side, side, label_count, 0.0), specks = 0
   for node in 0..side * side {
     (x, y) = (node % side, node / side)
@@ -44,14 +45,17 @@ fn climbs_through_specks(side: Int) -> Bool {
   }
 
   sieved = sieved_in_time("specks", model)
-  sieved.labels.all(label => label == label_count - 1)
-    and sieved.agreeing_links == 2 * side * (side - 1)
-    and sieved.patches.size == 1
+  check(
+    "specks: all cells end with the last label",
+    sieved.labels.all(label => label == label_count - 1),
+  )
+  check_equal("specks: the agreeing links", sieved.agreeing_links, 2 * side * (side - 1))
+  check_equal("specks: the patches", sieved.patches.size, 1)
 }
 
 // The same, but evidence rules the lower labels out, and the specks' labels are drawn, mostly low.
 // So the patch skips some labels, and the specks that have those are freed to join it.
-fn climbs_by_evidence(side: Int) -> Bool {
+fn climbs_by_evidence(side: Int) {
   var model = Model.grid(side, side, label_count, 0.0), rng = random.new(1), highest = 0
   for node in 0..side * side {
     is_speck = node % side % 2 == 1 and node / side % 2 == 1
@@ -62,13 +66,14 @@ fn climbs_by_evidence(side: Int) -> Bool {
     }))
   }
 
-  sieved_in_time("evidence", model).labels.all(label => label == highest)
+  labels = sieved_in_time("evidence", model).labels
+  check("evidence: all cells end with the highest label", labels.all(label => label == highest))
 }
 
 // The patch is a comb with a tooth in every third row, so it has as many neighbors as a patch can.
 // Two thirds of the cells are pinned to the last two labels, which it forbids. It's led through all
 // of the others by a speck for each, and never gets rid of the pinned cells.
-fn climbs_past_pins(side: Int) -> Bool {
+fn climbs_past_pins(side: Int) {
   highest = label_count - 3
   var model = Model.grid(side, side, label_count, 0.0), specks = 0
   for node in 0..side * side {
@@ -85,14 +90,13 @@ fn climbs_past_pins(side: Int) -> Bool {
     }
   }
 
-  sieved_in_time("pins", model).labels.all(label => label >= highest)
+  labels = sieved_in_time("pins", model).labels
+  check("pins: the comb climbs to the highest label", labels.all(label => label >= highest))
 }
 
-fn main() -> u8 {
+fn main() {
   side = if Env.args() is [given] { given.to_int() else panic("pass a map's width") } else { 400 }
-  if climbs_through_specks(side) and climbs_by_evidence(side) and climbs_past_pins(side) {
-    0
-  } else {
-    1
-  }
+  climbs_through_specks(side)
+  climbs_by_evidence(side)
+  climbs_past_pins(side)
 }
