@@ -1,48 +1,28 @@
 // Sieves a million nodes, in the shapes that would take quadratic time if a patch looked at all of
 // its links again whenever it grew or a neighbor changed.
 
-import clumps { Labeling, Model, Report, Settings }
+import clumps { Model, Report }
 import random
 import ./helpers/checks { check, check_equal }
+import ./helpers/maps { favor, quick_report, sieved_in_time }
 
 const side = 1000
 const node_count = side * side
 
-// The labels are so much likelier than any others that one draw from each of two chains shows them.
+// Each takes about a second. This leaves room for a slow and busy machine.
+const limit = 30s
+
 fn showing(take model: Model, label_at: fn(Int) -> Int) -> Report {
-  for node in 0..node_count {
-    shown = label_at(node)
-    model.add_log_evidence(node, List.filled_by(model.label_count, label => if label == shown {
-      50.0
-    } else {
-      0.0
-    }))
-  }
-
-  settings = Settings { burn_in: 0, draws: 1, labelings_per_chain: 0, starts: [:random, :random] }
-  (:settled(report) | :unsettled(report)) = clumps.sample(model, settings)
-  report
-}
-
-fn timed(name: Str, report: Report, smallest_patch: Int) -> Labeling {
-  start = Clock.monotonic()
-  sieved = report.sieved_labeling(smallest_patch)
-  time = Clock.monotonic() - start
-  Console.print("{name}: a size of {smallest_patch} leaves {sieved.patches.size} patches in {time}")
-
-  // It takes about a second. This leaves room for a slow and busy machine.
-  if time > 30s { panic("that's far too slow") }
-  sieved
+  for node in 0..node_count { favor(edit model, node, label_at(node)) }
+  quick_report(model)
 }
 
 // Where nothing is forbidden and all is connected, no small patch is left unless it's the only one.
 fn clears(name: Str, report: Report) {
-  check(
-    "{name}: a size of 1 changes no label",
-    timed(name, report, 1).labels == report.likeliest_labels(),
-  )
+  labels = sieved_in_time(name, report, 1, limit).labels
+  check("{name}: a size of 1 changes no label", labels == report.likeliest_labels())
   for size in [10, 1000, Int.max_value()] {
-    patches = timed(name, report, size).patches
+    patches = sieved_in_time(name, report, size, limit).patches
     check(
       "{name}: a size of {size} leaves no small patch",
       patches.all(patch => patch.size >= min(size, node_count)),
@@ -74,7 +54,8 @@ fn keeps_bans() {
   var model = Model.grid(side, side, 8, 0.0), rng = random.new(1)
   for node in 0..node_count { model.forbid(node, rng.below(8)) }
 
-  labels = timed("bans", showing(model, _ => rng.below(8)), Int.max_value()).labels
+  report = showing(model, _ => rng.below(8))
+  labels = sieved_in_time("bans", report, Int.max_value(), limit).labels
   check("bans: no cell has a label that it forbids", every node, label in labels {
     model.allows(node, label)
   })
@@ -95,7 +76,7 @@ fn waits_at_a_stuck_hub() {
   }
 
   report = showing(model, node => if node < 4 { 0 } else { [1, 3, 3, 2][node % 4] })
-  labels = timed("stuck hub", report, Int.max_value()).labels
+  labels = sieved_in_time("stuck hub", report, Int.max_value(), limit).labels
   check_equal(
     "stuck hub: the nodes with label 2",
     labels.count(label => label == 2),

@@ -3,35 +3,23 @@
 //
 // The maps are 400 cells wide. Pass 1000 for a million cells, which takes about 10 GB.
 
-import clumps { Labeling, Model, Settings }
+import clumps { Labeling, Model }
 import random
 import ../test/helpers/checks { check, check_equal }
-import ../test/helpers/usage { cpu_time }
+import ../test/helpers/maps { favor, quick_report, sieved_in_time }
 
 const label_count = 512
 
 // Gives the node this label, and a ban on each lower one.
 fn layer(edit model: Model, node: Int, own: Int) {
   for label in 0..own { model.forbid(node, label) }
-  model.add_log_evidence(node, List.filled_by(label_count, label => 50.0 * F64(Int(label == own))))
+  favor(edit model, node, own)
 }
 
 // Every patch counts as small. The limit is five seconds for a million cells.
-fn sieved_in_time(name: Str, take model: Model) -> Labeling {
+fn cleared(name: Str, take model: Model) -> Labeling {
   node_count = model.node_count()
-  settings = Settings { burn_in: 0, draws: 1, starts: [:favorites, :favorites] }
-  (:settled(report) | :unsettled(report)) = clumps.sample(model, settings)
-
-  // A busy machine can spoil one try.
-  for _ in 0..3 {
-    start = cpu_time()
-    sieved = report.sieved_labeling(smallest_patch: node_count)
-    time = cpu_time() - start
-    Console.print("{name}: {node_count} cells in {time}")
-    if time <= 5us * node_count { return sieved }
-  }
-
-  panic("that's too slow")
+  sieved_in_time(name, quick_report(model), node_count, limit: 5us * node_count, tries: 3)
 }
 
 // The cells whose x and y are both odd are specks, with the labels from 1 up in turn.
@@ -44,7 +32,7 @@ fn climbs_through_specks(side: Int) {
     specks += Int(is_speck)
   }
 
-  sieved = sieved_in_time("specks", model)
+  sieved = cleared("specks", model)
   check(
     "specks: all cells end with the last label",
     sieved.labels.all(label => label == label_count - 1),
@@ -66,7 +54,7 @@ fn climbs_by_evidence(side: Int) {
     }))
   }
 
-  labels = sieved_in_time("evidence", model).labels
+  labels = cleared("evidence", model).labels
   check("evidence: all cells end with the highest label", labels.all(label => label == highest))
 }
 
@@ -90,7 +78,7 @@ fn climbs_past_pins(side: Int) {
     }
   }
 
-  labels = sieved_in_time("pins", model).labels
+  labels = cleared("pins", model).labels
   check("pins: the comb climbs to the highest label", labels.all(label => label >= highest))
 }
 
