@@ -1,7 +1,7 @@
 // What fine sweeps do that plain ones can't. sweeping.tests has what the two have in common.
 
 import clumps { Chain, Label, Model, Settings, Start, sample }
-import ./chances { follows, shares_of }
+import ../helpers/chances { follows, shares_of }
 
 // Node 0's labels in 4,000 fine sweeps. Each of its links, given as a label and a strength, leads
 // to a node of its own that's pinned to that label, so the draws are independent.

@@ -1,12 +1,12 @@
 import clumps { Chain, Label, Model }
-import ./chances { is_as_expected }
-import ./plain { Plain, Sketch }
+import ../helpers/chances { is_as_expected }
+import ../helpers/slow_model { SlowModel, Sketch }
 
 // The nodes that these two can reach by agreeing links of at least this strength.
-fn reach(plain: Plain, labels: [Label], ends: [Int], least: F64) -> Set<Int> {
+fn reach(slow: SlowModel, labels: [Label], ends: [Int], least: F64) -> Set<Int> {
   var nodes = Set.of(ends)
   for _ in labels {
-    for (a, b, strength) in plain.links {
+    for (a, b, strength) in slow.links {
       if strength >= least and labels[a] == labels[b] and (nodes.has(a) or nodes.has(b)) {
         nodes.extend([a, b])
       }
@@ -20,13 +20,13 @@ test "in a joined start, a link only gives way to bans and to links that are as 
   sketch: Sketch,
   seed: Int,
 ) {
-  plain = sketch.plain()
-  labels = Chain.new(plain.model(), seed, :joined).labels
-  expect plain.is_allowed(labels)
-  expect plain.links.all(((a, b, strength)) => {
-    nodes = reach(plain, labels, [a, b], strength)
+  slow = sketch.slow_model()
+  labels = Chain.new(slow.model(), seed, :joined).labels
+  expect slow.is_allowed(labels)
+  expect slow.links.all(((a, b, strength)) => {
+    nodes = reach(slow, labels, [a, b], strength)
     labels[a] == labels[b]
-      or [0, 1, 2].all(label => nodes.any(node => plain.weights[node][label] == 0.0))
+      or [0, 1, 2].all(label => nodes.any(node => slow.weights[node][label] == 0.0))
   })
 }
 

@@ -1,7 +1,7 @@
 import clumps { Chain, Model }
-import ./chances { follows, shares_of }
-import ./outcomes { refusal_of }
-import ./plain { Knowledge, SmallLabel }
+import ../helpers/chances { follows, shares_of }
+import ../helpers/outcomes { refusal_of }
+import ../helpers/slow_model { Knowledge, SmallLabel }
 
 type Call = pin(SmallLabel) | forbid(SmallLabel) | weigh(Knowledge) | weigh_by_logs(Knowledge)
 type Calls = List<Call> where it.size <= 6

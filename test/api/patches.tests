@@ -1,5 +1,5 @@
 import clumps { Chain, Model, Patch }
-import ./plain { Sketch }
+import ../helpers/slow_model { Sketch }
 
 test "nodes with the same label are separate patches unless agreeing links join them" {
   var model = Model.new(6, 2)
@@ -14,11 +14,11 @@ test "nodes with the same label are separate patches unless agreeing links join 
 
 test "an empty graph has no patches" { expect Chain.new(Model.new(0, 2), 1).patches().is_empty() }
 
-test "patches match a plain search" (sketch: Sketch, seed: Int) {
-  plain = sketch.plain()
-  var chain = Chain.new(plain.model(), seed)
+test "patches match a slow search" (sketch: Sketch, seed: Int) {
+  slow = sketch.slow_model()
+  var chain = Chain.new(slow.model(), seed)
   for _ in 0..4 {
-    expect chain.patches() == plain.patches(chain.labels)
+    expect chain.patches() == slow.patches(chain.labels)
     chain.sweep()
   }
 }

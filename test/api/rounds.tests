@@ -1,6 +1,6 @@
 import clumps { Model, Outcome, Report, Round, Settings, SweepKind, go_on, sample }
 import parallel
-import ./plain { Sketch }
+import ../helpers/slow_model { Sketch }
 
 fn report_of(outcome: Outcome) -> Report {
   (:settled(report) | :unsettled(report)) = outcome
@@ -123,7 +123,7 @@ test "each round is what a single round with its burn-in and draws gives" (
   sketch: Sketch,
   plan: Plan,
 ) {
-  model = sketch.plain().model()
+  model = sketch.slow_model().model()
   (expected, rounds) = rounds_from_scratch(model, plan.settings(), plan.sweep_limit())
   outcome = sample(model, plan.settings())
   expect report_of(outcome).rounds == rounds
@@ -191,7 +191,7 @@ test "however a run is taken up again, it ends as a single round would" (
   plan: Plan,
   steps: [(u8, Few?); 3],
 ) {
-  model = sketch.plain().model()
+  model = sketch.slow_model().model()
   var settings = plan.settings(), outcome = sample(copy model, plan.settings())
   for (spare, tenths) in steps {
     earlier = report_of(outcome)

@@ -1,6 +1,6 @@
 import clumps { Model, Outcome, Report, Settings, Start, SweepKind, contrasting_starts, sample }
-import ./outcomes { refusal_of }
-import ./plain { Plain, Sketch }
+import ../helpers/outcomes { refusal_of }
+import ../helpers/slow_model { SlowModel, Sketch }
 
 fn report_of(take outcome: Outcome) -> Report {
   match take outcome {
@@ -9,19 +9,19 @@ fn report_of(take outcome: Outcome) -> Report {
 }
 
 test "chains on an easy graph settle on the exact frequencies" {
-  plain = Plain {
+  slow = SlowModel {
     links: [(0, 1, 1.0), (1, 2, 0.5), (2, 3, 1.0), (1, 3, 0.3)],
     weights: [[0.0, 1.0, 0.0], [1.0, 1.0, 1.0], [1.0, 0.0, 1.0], [1.0, 2.0, 6.0]],
   }
 
-  outcome = sample(plain.model(), Settings { draws: 10_000, threshold: 0.05 })
+  outcome = sample(slow.model(), Settings { draws: 10_000, threshold: 0.05 })
   expect outcome is :settled(_)
   report = report_of(outcome)
   expect report.frequencies(0) == [0.0, 1.0, 0.0] and report.frequencies(2)[1] == 0.0
   expect report.likeliest_labels() == [1, 1, 2, 2]
   for node in 0..4 {
     var exact = [0.0; 3]
-    for labels, chance in plain.chances() { exact[labels[node]] += chance }
+    for labels, chance in slow.chances() { exact[labels[node]] += chance }
     for label in 0..3 {
       expect report.frequencies(node)[label].is_near(exact[label], 0.015)
     }
@@ -107,7 +107,7 @@ test "chains in different phases are unsettled, though their frequencies match" 
 type Tenths = Int where 0 <= it <= 10
 
 test "a report matches what its labelings show" (sketch: Sketch, seed: Int, tenths: Tenths) {
-  plain = sketch.plain()
+  slow = sketch.slow_model()
   settings = Settings {
     seed,
     burn_in: 2,
@@ -117,15 +117,15 @@ test "a report matches what its labelings show" (sketch: Sketch, seed: Int, tent
     sweep_kind: each(SweepKind.all),
   }
 
-  outcome = sample(plain.model(), settings)
+  outcome = sample(slow.model(), settings)
   report = report_of(outcome)
   labelings = report.labelings()
   draws = if sketch.nodes.any(known => known is :favors(_) | :ranks(_)) { 50 } else { 40 }
   expect labelings.size == draws
   for labeling in labelings {
-    expect plain.is_allowed(labeling.labels)
-    expect labeling.agreeing_links == plain.agreeing_links(labeling.labels)
-    expect labeling.patches == plain.patches(labeling.labels)
+    expect slow.is_allowed(labeling.labels)
+    expect labeling.agreeing_links == slow.agreeing_links(labeling.labels)
+    expect labeling.patches == slow.patches(labeling.labels)
   }
 
   var unsettled_nodes = List<Int>()
@@ -142,7 +142,7 @@ test "a report matches what its labelings show" (sketch: Sketch, seed: Int, tent
 
   var nodes_in_doubt = List<Int>()
   for node in 0..6 {
-    own = plain.around(node)
+    own = slow.around(node)
     by_chain = report.runs.map(run => run.labelings.sum(drawn => own.agreeing_links(drawn.labels)))
     if differ_by_more(by_chain, tenths * own.links.size) { nodes_in_doubt.push(node) }
     gap = (by_chain.max() else 0) - (by_chain.min() else 0)
@@ -157,7 +157,7 @@ test "a report matches what its labelings show" (sketch: Sketch, seed: Int, tent
   expect (outcome is :unsettled(_))
     == (unsettled_nodes.size > 0
       or nodes_in_doubt.size > 0
-      or differ_by_more(agreeing, tenths * plain.links.size))
+      or differ_by_more(agreeing, tenths * slow.links.size))
 }
 
 fn differ_by_more(values: [Int], limit: Int) -> Bool {
@@ -228,7 +228,7 @@ test "pinned labels get their starts first, and the others are evenly spaced" {
 
 type Twelfth = Int where 0 <= it < 12
 
-test "the labels that get a start are those of a plain list" (pins: List<Twelfth>, by_bans: Bool) {
+test "the labels that get a start are those of a slow search" (pins: List<Twelfth>, by_bans: Bool) {
   var model = Model.new(pins.size, 12)
   for node, pin in pins {
     if not by_bans { model.pin(node, pin) }

@@ -2,8 +2,8 @@
 // those tests accept an unsettled answer or a right one. The last two show README.md's limits.
 
 import clumps { Model, Settings, Start, SweepKind, contrasting_starts, sample }
-import ./chances { shares_of }
-import ./plain { Plain }
+import ../helpers/chances { shares_of }
+import ../helpers/slow_model { SlowModel }
 
 // Splitting up costs the towns e^20, and gains them 4^30, which is about e^42.
 test "two towns with opposite leanings aren't reported as sharing one opinion" {
@@ -101,17 +101,17 @@ fn expect_truth_or_doubt(
   seed: Int,
   sweep_kind: SweepKind,
 ) {
-  plain = Plain {
+  slow = SlowModel {
     links: [(0, 1, strength.value)],
     weights: ends.map(end => end.weights(label_count)),
   }
 
   settings = Settings { seed, burn_in: 200, draws: 1000, threshold: 0.25, sweep_kind }
-  match sample(plain.model(), settings) {
+  match sample(slow.model(), settings) {
     :unsettled(_) => expect strength != :weak
     :settled(report) => {
       var exact = List.filled(2, List.filled(label_count, 0.0))
-      for labels, chance in plain.chances() {
+      for labels, chance in slow.chances() {
         for node, label in labels { exact[node][label] += chance }
       }
 
@@ -207,7 +207,7 @@ data Side { label: u8, spare: u8?, size: SideSize, strength: Strength }
 type SideSize = Int where 1 <= it <= 2
 
 // Node 0 has evidence for the first side's label, so that's where stuck chains would gather.
-fn contest(sides: [Side], pull: Pull, label_count: Int) -> Plain {
+fn contest(sides: [Side], pull: Pull, label_count: Int) -> SlowModel {
   var links = List<(Int, Int, F64)>()
   var weights: List<List<F64>> = [
     End { favorite: sides[0].label, pull, ban: :nothing }.weights(label_count),
@@ -220,16 +220,16 @@ fn contest(sides: [Side], pull: Pull, label_count: Int) -> Plain {
     }
   }
 
-  Plain { links, weights }
+  SlowModel { links, weights }
 }
 
 // Once node 0 has a label, the others are independent, so each can be summed over by itself.
-fn chances_at_the_hub(plain: Plain) -> List<F64> {
-  var weights = plain.weights[0]
-  for (_, node, strength) in plain.links {
+fn chances_at_the_hub(slow: SlowModel) -> List<F64> {
+  var weights = slow.weights[0]
+  for (_, node, strength) in slow.links {
     for label in 0..weights.size {
       var total = 0.0
-      for other, weight in plain.weights[node] {
+      for other, weight in slow.weights[node] {
         total += if other == label { weight * strength.exp() } else { weight }
       }
 
@@ -248,11 +248,11 @@ test "a node that two sides compete for settles on the truth or not at all" (
   // Beyond 32 labels, only the pinned ones are sure of a start.
   label_count = each(3, 8, 19, 32, 70)
   pinned = sides.map(side => Side { ..side, spare: none })
-  plain = contest(if label_count <= 32 { sides[..] } else { pinned[..] }, pull, label_count)
-  match sample(plain.model(), Settings { seed, threshold: 0.25 }) {
+  slow = contest(if label_count <= 32 { sides[..] } else { pinned[..] }, pull, label_count)
+  match sample(slow.model(), Settings { seed, threshold: 0.25 }) {
     :unsettled(_) => expect sides.any(side => side.strength != :weak)
     :settled(report) => {
-      exact = chances_at_the_hub(plain)
+      exact = chances_at_the_hub(slow)
       for label, share in report.frequencies(0) { expect share.is_near(exact[label], 0.15) }
     }
   }

@@ -1,6 +1,6 @@
 import clumps { Label, Labeling, Model, Patch, Report, Settings, SweepKind }
 import random
-import ./plain { Plain, Sketch }
+import ../helpers/slow_model { SlowModel, Sketch }
 
 fn report_of(model: Model, settings: Settings = Settings {}) -> Report {
   (:settled(report) | :unsettled(report)) = clumps.sample(model, settings)
@@ -239,21 +239,23 @@ test "a speck can remain around a pinned cell, and small neighbors can take its 
   expect report.sieved_labeling(5).labels == [1, 1, 1, 1, 1, 1, 1, 1]
 }
 
-// Compares a report with the slow model, and checks the ticket's rules without it too.
-fn expect_sieved_plainly(plain: Plain, report: Report, smallest_patch: Int) {
+// Compares a report with the slow model, and then checks the result by itself: it's allowed and
+// rightly counted, no small patch can change, and only small ones did, to labels that they can
+// take.
+fn expect_sieved_as_modeled(slow: SlowModel, report: Report, smallest_patch: Int) {
   likeliest = report.likeliest_labels()
   sieved = report.sieved_labeling(smallest_patch)
-  expect sieved.labels == plain.sieved(likeliest, smallest_patch)
-  expect plain.is_allowed(sieved.labels)
-  expect sieved.patches == plain.patches(sieved.labels)
-  expect sieved.agreeing_links == plain.agreeing_links(sieved.labels)
+  expect sieved.labels == slow.sieved(likeliest, smallest_patch)
+  expect slow.is_allowed(sieved.labels)
+  expect sieved.patches == slow.patches(sieved.labels)
+  expect sieved.agreeing_links == slow.agreeing_links(sieved.labels)
   for patch in sieved.patches {
-    expect patch.size >= smallest_patch or plain.label_to_take(patch, sieved.labels) is none
+    expect patch.size >= smallest_patch or slow.label_to_take(patch, sieved.labels) is none
   }
 
   for node, label in likeliest {
-    expect sieved.labels[node] == label or plain.patch_around(node, likeliest).size < smallest_patch
-    expect sieved.labels[node] == label or not plain.is_ruled_out(node, sieved.labels[node])
+    expect sieved.labels[node] == label or slow.patch_around(node, likeliest).size < smallest_patch
+    expect sieved.labels[node] == label or not slow.is_ruled_out(node, sieved.labels[node])
   }
 }
 
@@ -262,13 +264,13 @@ test "any small model is sieved as the slow model says" (
   seed: Int,
   kind: SweepKind,
 ) {
-  plain = sketch.plain()
-  report = report_of(plain.model(), Settings { seed, burn_in: 0, draws: 3, sweep_kind: kind })
-  for smallest_patch in 1..=7 { expect_sieved_plainly(plain, report, smallest_patch) }
+  slow = sketch.slow_model()
+  report = report_of(slow.model(), Settings { seed, burn_in: 0, draws: 3, sweep_kind: kind })
+  for smallest_patch in 1..=7 { expect_sieved_as_modeled(slow, report, smallest_patch) }
 }
 
 // It takes more nodes and labels than a Sketch has for patches to get stuck and be freed again.
-fn graph_with_bans(edit rng: random.Rng) -> Plain {
+fn graph_with_bans(edit rng: random.Rng) -> SlowModel {
   (node_count, label_count) = (rng.between(8, 20), rng.between(2, 6))
   ban_chance = 0.5 * rng.float()
   weights = List.filled_by(node_count, _ => {
@@ -281,53 +283,53 @@ fn graph_with_bans(edit rng: random.Rng) -> Plain {
     (Int(rng.below(node_count)), Int(rng.below(node_count)), 0.0)
   })
 
-  Plain { links, weights }
+  SlowModel { links, weights }
 }
 
 // One draw from each of two chains leaves a great many small patches.
-fn expect_noise_sieved_plainly(plain: Plain, seed: Int, edit rng: random.Rng) {
+fn expect_noise_sieved_as_modeled(slow: SlowModel, seed: Int, edit rng: random.Rng) {
   report =
-    report_of(plain.model(), Settings { seed, burn_in: 0, draws: 1, starts: [:random, :random] })
-  for smallest_patch in [rng.between(2, 6), plain.weights.size] {
-    expect_sieved_plainly(plain, report, smallest_patch)
+    report_of(slow.model(), Settings { seed, burn_in: 0, draws: 1, starts: [:random, :random] })
+  for smallest_patch in [rng.between(2, 6), slow.weights.size] {
+    expect_sieved_as_modeled(slow, report, smallest_patch)
   }
 }
 
 test "a larger graph with many bans is sieved as the slow model says" (seed: Int) {
   var rng = random.new(seed)
-  expect_noise_sieved_plainly(graph_with_bans(edit rng), seed, edit rng)
+  expect_noise_sieved_as_modeled(graph_with_bans(edit rng), seed, edit rng)
 }
 
 // Up to six labels are spread among 130, and each node rules out the rest by bans or by evidence.
 test "a graph with many labels is sieved as the slow model says" (seed: Int) {
-  var rng = random.new(seed), plain = graph_with_bans(edit rng)
+  var rng = random.new(seed), slow = graph_with_bans(edit rng)
   var places: List<Int> = [0, 1, 31, 32, 63, 64, 65, 127, 128, 129]
   rng.shuffle(edit places)
-  places.truncate(plain.weights[0].size)
-  for node, row in copy plain.weights {
+  places.truncate(slow.weights[0].size)
+  for node, row in copy slow.weights {
     var weights = List.filled(130, 0.0)
     for label, weight in row { weights[places[label]] = weight }
     if rng.chance(0.5) {
-      plain.log_evidence.push((node, weights.map(weight => (weight - 1.0) * 1e30)))
+      slow.log_evidence.push((node, weights.map(weight => (weight - 1.0) * 1e30)))
       weights.fill(1.0)
     }
 
-    plain.weights[node] = weights
+    slow.weights[node] = weights
   }
 
-  expect_noise_sieved_plainly(plain, seed, edit rng)
+  expect_noise_sieved_as_modeled(slow, seed, edit rng)
 }
 
 // The evidence adds up to gaps on both sides of a million, and the strong links give some nodes a
 // likeliest label that's ruled out for them.
 test "a graph with overwhelming evidence is sieved as the slow model says" (seed: Int) {
-  var rng = random.new(seed), plain = graph_with_bans(edit rng)
+  var rng = random.new(seed), slow = graph_with_bans(edit rng)
   log_weights = [0.0, 0.0, 1.0, -1.0, -500_000.0, -999_999.0, -1_000_000.0, 2_000_000.0, -1e12]
-  for _ in 0..rng.between(1, 2 * plain.weights.size) {
-    evidence = plain.weights[0].map(_ => log_weights[rng.below(log_weights.size)])
-    plain.log_evidence.push((rng.below(plain.weights.size), evidence))
+  for _ in 0..rng.between(1, 2 * slow.weights.size) {
+    evidence = slow.weights[0].map(_ => log_weights[rng.below(log_weights.size)])
+    slow.log_evidence.push((rng.below(slow.weights.size), evidence))
   }
 
-  plain.links = plain.links.map(((a, b, _)) => (a, b, if rng.chance(0.3) { 1e7 } else { 0.0 }))
-  expect_noise_sieved_plainly(plain, seed, edit rng)
+  slow.links = slow.links.map(((a, b, _)) => (a, b, if rng.chance(0.3) { 1e7 } else { 0.0 }))
+  expect_noise_sieved_as_modeled(slow, seed, edit rng)
 }

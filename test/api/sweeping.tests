@@ -1,32 +1,32 @@
 import clumps { Chain, Label, Model, Start, SweepKind }
-import ./chances { follows, is_as_expected, shares_of }
-import ./plain { Knowledge, Plain, Sketch, SmallLabel }
+import ../helpers/chances { follows, is_as_expected, shares_of }
+import ../helpers/slow_model { Knowledge, SlowModel, Sketch, SmallLabel }
 
 test "every labeling is allowed, and its count matches a fresh one" (
   sketch: Sketch,
   seed: Int,
   everywhere: SmallLabel?,
 ) {
-  plain = sketch.plain()
+  slow = sketch.slow_model()
   start: Start = if everywhere is some(label) { :all(label) } else { :random }
-  var chain = Chain.new(plain.model(), seed, start, each(SweepKind.all))
+  var chain = Chain.new(slow.model(), seed, start, each(SweepKind.all))
   for _ in 0..12 {
-    expect plain.is_allowed(chain.labels)
-    expect chain.agreeing_links == plain.agreeing_links(chain.labels)
+    expect slow.is_allowed(chain.labels)
+    expect chain.agreeing_links == slow.agreeing_links(chain.labels)
     chain.sweep()
   }
 }
 
 // The furthest that any labeling's share of a chain's sweeps is from its exact chance.
-fn worst_error(plain: Plain, sweeps: Int, kind: SweepKind) -> F64 {
-  var chain = Chain.new(plain.model(), 1, :random, kind), counts = Map<List<Label>, Int>()
+fn worst_error(slow: SlowModel, sweeps: Int, kind: SweepKind) -> F64 {
+  var chain = Chain.new(slow.model(), 1, :random, kind), counts = Map<List<Label>, Int>()
   for _ in 0..sweeps {
     chain.sweep()
     counts.increment(chain.labels)
   }
 
   var worst = 0.0
-  for labels, chance in plain.chances() {
+  for labels, chance in slow.chances() {
     worst = max(worst, (F64(counts.get(labels) else 0) / F64(sweeps) - chance).abs())
   }
 
@@ -36,33 +36,33 @@ fn worst_error(plain: Plain, sweeps: Int, kind: SweepKind) -> F64 {
 // These allow about four standard errors for the likeliest labeling.
 test "labelings come up as often as they should" {
   free: List<F64> = [1.0, 1.0, 1.0]
-  plain = each(
+  slow = each(
     // A pair, whose link is split in two, with a loop that should make no difference.
-    Plain { links: [(0, 1, 0.5), (1, 0, 0.7), (1, 1, 3.0)], weights: [free, free] },
+    SlowModel { links: [(0, 1, 0.5), (1, 0, 0.7), (1, 1, 3.0)], weights: [free, free] },
     // A ring that's pulled two ways by its pins.
-    Plain {
+    SlowModel {
       links: [(0, 1, 0.9), (1, 2, 0.3), (2, 3, 1.1), (3, 0, 0.6)],
       weights: [[1.0, 0.0, 0.0], free, [0.0, 0.0, 1.0], free],
     },
     // A path whose nodes have no label in common.
-    Plain {
+    SlowModel {
       links: [(0, 2, 1.0), (2, 1, 1.0)],
       weights: [[0.0, 1.0, 1.0], [1.0, 0.0, 1.0], [1.0, 1.0, 0.0]],
     },
     // A star with conflicting evidence, and a node by itself.
-    Plain {
+    SlowModel {
       links: [(3, 0, 1.5), (3, 1, 0.8), (3, 2, 0.2)],
       weights: [[4.0, 1.0], [1.0, 3.0], [0.5, 0.6], [1.0, 1.0], [1.0, 9.0]],
     },
   )
 
-  expect worst_error(plain, 60_000, each(SweepKind.all)) < 0.012
+  expect worst_error(slow, 60_000, each(SweepKind.all)) < 0.012
 }
 
 test "they do on a triangle, whatever is known of its nodes" (nodes: [Knowledge; 3]) {
   links: List<(Int, Int, F64)> = [(0, 1, 0.3), (1, 2, 0.6), (2, 0, 0.9)]
-  plain = Plain { links, weights: nodes.map(node => node.weights()) }
-  expect worst_error(plain, 8000, each(SweepKind.all)) < 0.05
+  slow = SlowModel { links, weights: nodes.map(node => node.weights()) }
+  expect worst_error(slow, 8000, each(SweepKind.all)) < 0.05
 }
 
 // Onsager's solution gives the share of agreeing links in an endless grid with two labels. At the
@@ -121,7 +121,7 @@ test "bans and evidence are honored among hundreds of labels" {
 
 test "a start at the favorites takes each node's best allowed labels alike" (known: Knowledge) {
   weights = known.weights()
-  model = Plain { links: [], weights: List.filled(3000, weights) }.model()
+  model = SlowModel { links: [], weights: List.filled(3000, weights) }.model()
   best = shares_of(weights.map(weight => F64(Int(weights.all(other => other <= weight)))))
   expect follows(Chain.new(model, 1, :favorites).labels, 3, best)
 }

@@ -5,13 +5,13 @@ import clumps { Label, Model, Patch }
 
 // weights has a row for each node, and in it a weight for each label, which is 0 if it's forbidden.
 // Each item of log_evidence is a node and some more evidence there, as a logarithm for each label.
-pub data Plain {
+pub data SlowModel {
   links: List<(Int, Int, F64)>,
   weights: List<List<F64>>,
   log_evidence: List<(Int, List<F64>)> = [],
 }
 
-pub fn Plain.model(self) -> Model {
+pub fn SlowModel.model(self) -> Model {
   var model = Model.new(@weights.size, @weights[0].size)
   for (a, b, strength) in @links { model.link(a, b, strength) }
 
@@ -37,7 +37,7 @@ pub fn Plain.model(self) -> Model {
 }
 
 // All of the node's log evidence for the label, added up. It's minus infinity if that's forbidden.
-fn Plain.log_weight(self, node: Int, label: Int) -> F64 {
+fn SlowModel.log_weight(self, node: Int, label: Int) -> F64 {
   var total = @weights[node][label].ln()
   for (at, row) in @log_evidence {
     if at == node { total += row[label] }
@@ -47,27 +47,27 @@ fn Plain.log_weight(self, node: Int, label: Int) -> F64 {
 }
 
 // Whether the node forbids the label, or has another whose log evidence is a million or more ahead.
-pub fn Plain.is_ruled_out(self, node: Int, label: Int) -> Bool {
+pub fn SlowModel.is_ruled_out(self, node: Int, label: Int) -> Bool {
   own = @log_weight(node, label)
   @weights[node][label] == 0.0
     or any other in 0..@weights[node].size { @log_weight(node, other) - own >= 1_000_000.0 }
 }
 
-pub fn Plain.agreeing_links(self, labels: [Label]) -> Int {
+pub fn SlowModel.agreeing_links(self, labels: [Label]) -> Int {
   @links.count(((a, b, _)) => labels[a] == labels[b])
 }
 
 // The same model with just the links that have an end at this node.
-pub fn Plain.around(self, node: Int) -> Plain {
-  Plain { ..self, links: @links.filter(((a, b, _)) => a == node or b == node) }
+pub fn SlowModel.around(self, node: Int) -> SlowModel {
+  SlowModel { ..self, links: @links.filter(((a, b, _)) => a == node or b == node) }
 }
 
-pub fn Plain.is_allowed(self, labels: [Label]) -> Bool {
+pub fn SlowModel.is_allowed(self, labels: [Label]) -> Bool {
   labels.size == @weights.size and every node, label in labels { @weights[node][label] > 0.0 }
 }
 
 // Spreads out from the node, until no agreeing link leads anywhere new.
-pub fn Plain.patch_around(self, node: Int, labels: [Label]) -> Set<Int> {
+pub fn SlowModel.patch_around(self, node: Int, labels: [Label]) -> Set<Int> {
   var members = Set<Int>.of([node])
   loop {
     before = members.size
@@ -79,7 +79,7 @@ pub fn Plain.patch_around(self, node: Int, labels: [Label]) -> Set<Int> {
   }
 }
 
-pub fn Plain.patches(self, labels: [Label]) -> List<Patch> {
+pub fn SlowModel.patches(self, labels: [Label]) -> List<Patch> {
   var patches = List<Patch>(), placed = Set<Int>()
   for first_node, label in labels {
     if placed.has(first_node) { continue }
@@ -93,7 +93,7 @@ pub fn Plain.patches(self, labels: [Label]) -> List<Patch> {
 
 // Of the labels that aren't ruled out anywhere in the patch, the one that most of its links to
 // others lead to.
-pub fn Plain.label_to_take(self, patch: Patch, labels: [Label]) -> Label? {
+pub fn SlowModel.label_to_take(self, patch: Patch, labels: [Label]) -> Label? {
   members = @patch_around(patch.first_node, labels)
   var best: Label? = none, most = 0
   for label in 0..@weights[0].size {
@@ -111,7 +111,7 @@ pub fn Plain.label_to_take(self, patch: Patch, labels: [Label]) -> Label? {
 }
 
 // Changes one small patch at a time, and finds all of the patches afresh after each.
-pub fn Plain.sieved(self, take labels: List<Label>, smallest_patch: Int) -> List<Label> {
+pub fn SlowModel.sieved(self, take labels: List<Label>, smallest_patch: Int) -> List<Label> {
   loop {
     changing = @patches(labels)
       .filter(patch => patch.size < smallest_patch and @label_to_take(patch, labels) is not none)
@@ -122,7 +122,7 @@ pub fn Plain.sieved(self, take labels: List<Label>, smallest_patch: Int) -> List
 }
 
 // The exact chance of every labeling, found by listing them all.
-pub fn Plain.chances(self) -> Map<List<Label>, F64> {
+pub fn SlowModel.chances(self) -> Map<List<Label>, F64> {
   var labelings: List<List<Label>> = [[]]
   for row in @weights {
     labelings = labelings.flat_map(start => List.filled_by(row.size, label => start + [u32(label)]))
@@ -133,7 +133,7 @@ pub fn Plain.chances(self) -> Map<List<Label>, F64> {
   Map.of(labelings, labels => (copy labels, @weight(labels) / total))
 }
 
-fn Plain.weight(self, labels: [Label]) -> F64 {
+fn SlowModel.weight(self, labels: [Label]) -> F64 {
   var weight = 1.0
   for node, label in labels { weight *= @log_weight(node, label).exp() }
   for (a, b, strength) in @links {
@@ -173,8 +173,8 @@ pub fn Knowledge.weights(self) -> List<F64> {
   })
 }
 
-pub fn Sketch.plain(self) -> Plain {
-  Plain {
+pub fn Sketch.slow_model(self) -> SlowModel {
+  SlowModel {
     links: @links.map(((a, b, strength)) => (Int(a), Int(b), strength.value)),
     weights: @nodes.map(node => node.weights()),
   }
