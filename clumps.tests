@@ -1,16 +1,16 @@
-fn pinned_grid() -> Model {
-  var model = Model.grid(4, 3, 3, 0.8)
-  model.pin(0, 2)
-  model.forbid(5, 0)
+import ./model { pinned_grid }
+
+fn grid_with_evidence() -> Model {
+  var model = pinned_grid()
   model.add_evidence(7, [1.0, 2.0, 4.0])
   model
 }
 
 // The labelings of the chain for the start at this position, after its burn-in.
 fn draws_by_hand(settings: Settings, at: Int, start: Start) -> List<List<Label>> {
-  sweeper = Sweeper.of(settings.sweep_kind, pinned_grid())
+  sweeper = Sweeper.of(settings.sweep_kind, grid_with_evidence())
   var by_hand =
-    Chain.sharing(Frozen.of(pinned_grid()), random.stream(settings.seed, at), start, sweeper)
+    Chain.sharing(Frozen.of(grid_with_evidence()), random.stream(settings.seed, at), start, sweeper)
   for _ in 0..settings.burn_in { by_hand.sweep() }
 
   var drawn = List<List<Label>>()
@@ -34,7 +34,7 @@ test "sample reports what a chain from each start draws after its burn-in" (seed
     sweep_kind: each(SweepKind.all),
   }
 
-  (:settled(found) | :unsettled(found)) = sample(pinned_grid(), settings)
+  (:settled(found) | :unsettled(found)) = sample(grid_with_evidence(), settings)
   expect found.runs.size == 3 and found.labelings().size == 3 * kept
   for at, each_run in found.runs {
     drawn = draws_by_hand(settings, at, starts[at])
@@ -58,7 +58,7 @@ test "the defaults are those that the README lists" {
     sweep_limit: none,
   }
 
-  (:settled(found) | :unsettled(found)) = sample(pinned_grid())
+  (:settled(found) | :unsettled(found)) = sample(grid_with_evidence())
   for at, start in [Start.random, :all(0), :all(1), :all(2), :favorites] {
     expect found.runs[at].labelings[0].labels == draws_by_hand(Settings {}, at, start)[1999]
   }

@@ -1,11 +1,4 @@
-import ./model { Model }
-
-fn pinned_grid() -> Model {
-  var model = Model.grid(4, 3, 3, 0.8)
-  model.pin(0, 2)
-  model.forbid(5, 0)
-  model
-}
+import ./model { Model, pinned_grid }
 
 test "a run reports the draws that a chain makes after its burn-in" (seed: Int) {
   var chain = Chain.new(pinned_grid(), seed)

@@ -2,6 +2,7 @@
 
 import clumps { Chain, Label, Model, Settings, Start, sample }
 import ../helpers/chances { follows, shares_of }
+import ../helpers/outcomes { report_of }
 
 // Node 0's labels in 4,000 fine sweeps. Each of its links, given as a label and a strength, leads
 // to a node of its own that's pinned to that label, so the draws are independent.
@@ -126,8 +127,7 @@ test "fine sweeps find the exact frequencies, with a repeated link, a loop, a ba
   model.add_evidence(0, [4.0, 1.0, 2.0])
   model.forbid(1, 2)
   model.pin(3, 2)
-  (:settled(report) | :unsettled(report)) =
-    sample(model, Settings { draws: 50_000, sweep_kind: :fine })
+  report = report_of(sample(model, Settings { draws: 50_000, sweep_kind: :fine }))
   for node, exact in [[0.713, 0.178, 0.109], [0.698, 0.302, 0.0], [0.548, 0.240, 0.212]] {
     for label, share in report.frequencies(node) { expect share.is_near(exact[label], 0.01) }
   }

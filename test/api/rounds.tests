@@ -1,11 +1,7 @@
 import clumps { Model, Outcome, Report, Round, Settings, SweepKind, go_on, sample }
 import parallel
+import ../helpers/outcomes { report_of }
 import ../helpers/slow_model { Sketch }
-
-fn report_of(outcome: Outcome) -> Report {
-  (:settled(report) | :unsettled(report)) = outcome
-  report
-}
 
 fn lengths(outcome: Outcome) -> List<(Int, Int)> {
   report_of(outcome).rounds.map(round => (round.burn_in, round.draws))

@@ -1,12 +1,6 @@
-import clumps { Model, Outcome, Report, Settings, Start, SweepKind, contrasting_starts, sample }
-import ../helpers/outcomes { refusal_of }
+import clumps { Model, Settings, Start, SweepKind, contrasting_starts, sample }
+import ../helpers/outcomes { refusal_of, report_of }
 import ../helpers/slow_model { SlowModel, Sketch }
-
-fn report_of(take outcome: Outcome) -> Report {
-  match take outcome {
-    :settled(report) | :unsettled(report) => report
-  }
-}
 
 test "chains on an easy graph settle on the exact frequencies" {
   slow = SlowModel {
@@ -19,9 +13,7 @@ test "chains on an easy graph settle on the exact frequencies" {
   report = report_of(outcome)
   expect report.frequencies(0) == [0.0, 1.0, 0.0] and report.frequencies(2)[1] == 0.0
   expect report.likeliest_labels() == [1, 1, 2, 2]
-  for node in 0..4 {
-    var exact = [0.0; 3]
-    for labels, chance in slow.chances() { exact[labels[node]] += chance }
+  for node, exact in slow.chances_at_each_node() {
     for label in 0..3 {
       expect report.frequencies(node)[label].is_near(exact[label], 0.015)
     }

@@ -3,6 +3,7 @@
 
 import clumps { Model, Settings, Start, SweepKind, contrasting_starts, sample }
 import ../helpers/chances { shares_of }
+import ../helpers/outcomes { report_of }
 import ../helpers/slow_model { SlowModel }
 
 // Splitting up costs the towns e^20, and gains them 4^30, which is about e^42.
@@ -50,12 +51,12 @@ test "labels that every node forbids don't hide chains that would disagree" {
     is :unsettled(_)
 }
 
-// These are far enough apart that a link either changes every few sweeps, or never does.
-table Strength | value: F64 {
-  weak         | 1.0
-  strong       | 15.0
-  stronger     | 40.0
-  strongest    | 100.0
+// Strengths that are far enough apart that a link either changes every few sweeps, or never does.
+table Grip | strength: F64 {
+  loose    | 1.0
+  tight    | 15.0
+  tighter  | 40.0
+  tightest | 100.0
 }
 
 table Pull | log_weight: F64 {
@@ -87,35 +88,30 @@ test "two linked nodes settle on the truth or not at all, whatever is known of t
   ends: [End; 2],
   seed: Int,
 ) {
-  expect_truth_or_doubt(ends, each(2, 3, 7, 8, 30, 40), each(Strength.all), seed, :plain)
+  expect_truth_or_doubt(ends, each(2, 3, 7, 8, 30, 40), each(Grip.all), seed, :plain)
 }
 
 test "they do with fine sweeps too" (ends: [End; 2], seed: Int) {
-  expect_truth_or_doubt(ends, each(2, 3, 8), each(Strength.all), seed, :fine)
+  expect_truth_or_doubt(ends, each(2, 3, 8), each(Grip.all), seed, :fine)
 }
 
 fn expect_truth_or_doubt(
   ends: [End],
   label_count: Int,
-  strength: Strength,
+  grip: Grip,
   seed: Int,
   sweep_kind: SweepKind,
 ) {
   slow = SlowModel {
-    links: [(0, 1, strength.value)],
+    links: [(0, 1, grip.strength)],
     weights: ends.map(end => end.weights(label_count)),
   }
 
   settings = Settings { seed, burn_in: 200, draws: 1000, threshold: 0.25, sweep_kind }
   match sample(slow.model(), settings) {
-    :unsettled(_) => expect strength != :weak
+    :unsettled(_) => expect grip != :loose
     :settled(report) => {
-      var exact = List.filled(2, List.filled(label_count, 0.0))
-      for labels, chance in slow.chances() {
-        for node, label in labels { exact[node][label] += chance }
-      }
-
-      for node, chances in exact {
+      for node, chances in slow.chances_at_each_node() {
         for label, share in report.frequencies(node) { expect share.is_near(chances[label], 0.15) }
       }
     }
@@ -203,7 +199,7 @@ test "a node between two pins isn't reported as taking the weaker side, among 10
 
 // Some nodes that are each linked to node 0, and allow only this label, or it and a spare one.
 // Labels are taken modulo the number of labels.
-data Side { label: u8, spare: u8?, size: SideSize, strength: Strength }
+data Side { label: u8, spare: u8?, size: SideSize, grip: Grip }
 type SideSize = Int where 1 <= it <= 2
 
 // Node 0 has evidence for the first side's label, so that's where stuck chains would gather.
@@ -215,7 +211,7 @@ fn contest(sides: [Side], pull: Pull, label_count: Int) -> SlowModel {
   for side in sides {
     ban: Ban = :all_but(side.label, side.spare else side.label)
     for _ in 0..side.size {
-      links.push((0, weights.size, side.strength.value))
+      links.push((0, weights.size, side.grip.strength))
       weights.push(End { favorite: 0, pull: :absent, ban }.weights(label_count))
     }
   }
@@ -250,7 +246,7 @@ test "a node that two sides compete for settles on the truth or not at all" (
   pinned = sides.map(side => Side { ..side, spare: none })
   slow = contest(if label_count <= 32 { sides[..] } else { pinned[..] }, pull, label_count)
   match sample(slow.model(), Settings { seed, threshold: 0.25 }) {
-    :unsettled(_) => expect sides.any(side => side.strength != :weak)
+    :unsettled(_) => expect sides.any(side => side.grip != :loose)
     :settled(report) => {
       exact = chances_at_the_hub(slow)
       for label, share in report.frequencies(0) { expect share.is_near(exact[label], 0.15) }
@@ -271,7 +267,7 @@ test "a region whose chains disagree isn't outvoted by a larger one beside it" {
   link_all(edit model, 0, 400, 5.1 / 400.0)
   link_all(edit model, 400, 1200, 0.0001)
   outcome = sample(model, Settings { seed: 0, burn_in: 50, draws: 300, threshold: 0.2 })
-  (:settled(report) | :unsettled(report)) = outcome
+  report = report_of(outcome)
   expect report.comparison.agreement_gap.round_to(2) == 0.15
   expect report.comparison.unsettled_nodes().is_empty()
   expect outcome is :unsettled(_)

@@ -1,11 +1,7 @@
-import clumps { Label, Labeling, Model, Patch, Report, Settings, SweepKind }
+import clumps { Label, Labeling, Model, Patch, Report, Settings, SweepKind, go_on, sample }
 import random
+import ../helpers/outcomes { report_of }
 import ../helpers/slow_model { SlowModel, Sketch }
-
-fn report_of(model: Model, settings: Settings = Settings {}) -> Report {
-  (:settled(report) | :unsettled(report)) = clumps.sample(model, settings)
-  report
-}
 
 // A report whose likeliest labels are these.
 fn showing(take model: Model, labels: [Label]) -> Report {
@@ -14,7 +10,7 @@ fn showing(take model: Model, labels: [Label]) -> Report {
     model.add_evidence(node, weights)
   }
 
-  report = report_of(model)
+  report = report_of(sample(model))
   expect report.likeliest_labels() == labels
   report
 }
@@ -91,7 +87,7 @@ test "links count each time and whatever their strength, and an island stays" {
 }
 
 test "a model with no nodes gives nothing" {
-  expect report_of(Model.new(0, 4)).sieved_labeling(each(1, 2, Int.max_value()))
+  expect report_of(sample(Model.new(0, 4))).sieved_labeling(each(1, 2, Int.max_value()))
     == Labeling { labels: [], agreeing_links: 0, patches: [] }
 }
 
@@ -129,7 +125,7 @@ test "a speck doesn't take a label whose log evidence adds up to a million below
   (against, times) = each((-1e30, 1), (-1_000_000.0, 1), (-600_000.0, 2))
   var model = row_around_a_speck(2)
   for _ in 0..times { model.add_log_evidence(2, [against, 0.0]) }
-  report = report_of(model)
+  report = report_of(sample(model))
   expect report.likeliest_labels() == [0, 0, 1, 0, 0]
 
   sieved = report.sieved_labeling(2)
@@ -141,7 +137,7 @@ test "a speck doesn't take a label whose log evidence adds up to a million below
 test "evidence that's just short of a million rules nothing out" {
   var model = row_around_a_speck(2)
   model.add_log_evidence(2, [-999_999.0, 0.0])
-  report = report_of(model)
+  report = report_of(sample(model))
   expect report.likeliest_labels() == [0, 0, 1, 0, 0]
   expect report.sieved_labeling(each(2, 3)).labels == [0, 0, 0, 0, 0]
 }
@@ -150,7 +146,7 @@ test "evidence for a forbidden label doesn't rule out the others" {
   var model = row_around_a_speck(3)
   model.add_log_evidence(2, [0.0, 10.0, 2_000_000.0])
   model.forbid(2, 2)
-  report = report_of(model)
+  report = report_of(sample(model))
   expect report.likeliest_labels() == [0, 0, 1, 0, 0]
   expect report.sieved_labeling(2).labels == [0, 0, 0, 0, 0]
 }
@@ -160,7 +156,7 @@ test "a patch passes over a label that's ruled out, though most of its links lea
   for (a, b) in [(0, 1), (1, 2), (1, 2), (2, 3), (3, 4)] { model.link(a, b, 0.0) }
   for (node, label) in [(0, 0), (1, 0), (3, 1), (4, 1)] { model.pin(node, label) }
   model.add_log_evidence(2, [-1e9, 0.0, 50.0])
-  report = report_of(model)
+  report = report_of(sample(model))
   expect report.likeliest_labels() == [0, 0, 2, 1, 1]
 
   sieved = report.sieved_labeling(2)
@@ -177,7 +173,7 @@ test "a node may keep a label that's ruled out for it, and other patches may joi
   model.add_evidence(2, [0.01, 0.99])
   expect model.allows(1, 0)
 
-  report = report_of(model, Settings { sweep_kind: :fine })
+  report = report_of(sample(model, Settings { sweep_kind: :fine }))
   expect report.likeliest_labels() == [0, 0, 1]
   expect report.sieved_labeling(each(2, 3)).labels == [0, 0, 0]
 }
@@ -193,7 +189,7 @@ test "a patch can't take back a label that's ruled out" {
   model.add_log_evidence(2, [against, 0.0])
   for node in 3..7 { model.add_log_evidence(node, [0.0, 50.0]) }
   for node in 7..15 { model.add_log_evidence(node, [50.0, 0.0]) }
-  report = report_of(model, Settings { starts: [:all(0), :all(0)] })
+  report = report_of(sample(model, Settings { starts: [:all(0), :all(0)] }))
   expect report.likeliest_labels() == [0, 0, 0, 1, 1, 1, 1, 0, 0, 0, 0, 0, 0, 0, 0]
 
   sieved = report.sieved_labeling(8)
@@ -212,20 +208,21 @@ test "a gap under huge evidence rules a label out only if the ban came first" {
   model.add_log_evidence(2, [-2_000_000.0, 0.0, 1e30])
   if not is_ban_first { model.forbid(2, 2) }
 
-  report = report_of(model)
+  report = report_of(sample(model))
   expected: List<Label> = [0, 0, u32(Int(is_ban_first)), 0, 0]
   expect report.likeliest_labels() == expected and report.sieved_labeling(2).labels == expected
 }
 
 test "a run that was taken up again is sieved as a single round would be" {
   model = Model.grid(12, 12, 2, 0.88)
-  earlier = report_of(model, Settings { seed: 1, burn_in: 10, draws: 20, sweep_limit: 1269 })
-  (:settled(report) | :unsettled(report)) = clumps.go_on(earlier, 1270)
+  earlier =
+    report_of(sample(model, Settings { seed: 1, burn_in: 10, draws: 20, sweep_limit: 1269 }))
+  report = report_of(go_on(earlier, 1270))
   expect report.sieved_labeling(1).patches.size == 11
 
   sieved = report.sieved_labeling(5)
   expect sieved.agreeing_links == 219 and patches_of(sieved) == [(0, 76, 0), (1, 63, 56), (1, 5, 6)]
-  single = report_of(model, Settings { seed: 1, burn_in: 630, draws: 640 })
+  single = report_of(sample(model, Settings { seed: 1, burn_in: 630, draws: 640 }))
   expect single.sieved_labeling(5).labels == sieved.labels
 }
 
@@ -233,7 +230,7 @@ test "a speck can remain around a pinned cell, and small neighbors can take its 
   var model = Model.grid(8, 1, 2, 0.5)
   model.pin(4, 1)
   for node in [0, 1, 2, 3, 5, 6, 7] { model.add_evidence(node, [0.99, 0.01]) }
-  report = report_of(model)
+  report = report_of(sample(model))
   expect report.sieved_labeling(2).labels == [0, 0, 0, 0, 1, 0, 0, 0]
   expect report.sieved_labeling(4).labels == [0, 0, 0, 0, 1, 1, 1, 1]
   expect report.sieved_labeling(5).labels == [1, 1, 1, 1, 1, 1, 1, 1]
@@ -265,7 +262,8 @@ test "any small model is sieved as the slow model says" (
   kind: SweepKind,
 ) {
   slow = sketch.slow_model()
-  report = report_of(slow.model(), Settings { seed, burn_in: 0, draws: 3, sweep_kind: kind })
+  report =
+    report_of(sample(slow.model(), Settings { seed, burn_in: 0, draws: 3, sweep_kind: kind }))
   for smallest_patch in 1..=7 { expect_sieved_as_modeled(slow, report, smallest_patch) }
 }
 
@@ -288,8 +286,13 @@ fn graph_with_bans(edit rng: random.Rng) -> SlowModel {
 
 // One draw from each of two chains leaves a great many small patches.
 fn expect_noise_sieved_as_modeled(slow: SlowModel, seed: Int, edit rng: random.Rng) {
-  report =
-    report_of(slow.model(), Settings { seed, burn_in: 0, draws: 1, starts: [:random, :random] })
+  report = report_of(sample(slow.model(), Settings {
+    seed,
+    burn_in: 0,
+    draws: 1,
+    starts: [:random, :random],
+  }))
+
   for smallest_patch in [rng.between(2, 6), slow.weights.size] {
     expect_sieved_as_modeled(slow, report, smallest_patch)
   }

@@ -133,6 +133,16 @@ pub fn SlowModel.chances(self) -> Map<List<Label>, F64> {
   Map.of(labelings, labels => (copy labels, @weight(labels) / total))
 }
 
+// For each node, the exact chance that it has each label.
+pub fn SlowModel.chances_at_each_node(self) -> List<List<F64>> {
+  var exact = @weights.map(row => List.filled(row.size, 0.0))
+  for labels, chance in @chances() {
+    for node, label in labels { exact[node][label] += chance }
+  }
+
+  exact
+}
+
 fn SlowModel.weight(self, labels: [Label]) -> F64 {
   var weight = 1.0
   for node, label in labels { weight *= @log_weight(node, label).exp() }
