@@ -1,21 +1,17 @@
-// Chains can be stuck, but in most of these models the default starts have to show that up. So
-// those tests accept an unsettled answer or a right one. The last two show README.md's limits.
+// Whether the starts show up chains that are stuck. Most of these tests accept an unsettled answer
+// or a right one, and the last two show README.md's limits. starts.tests has which starts there
+// are.
 
 import clumps { Model, Settings, Start, SweepKind, contrasting_starts, sample }
 import ../helpers/chances { shares_of }
+import ../helpers/crowds { link_all, town, two_phases, two_towns }
 import ../helpers/outcomes { report_of }
 import ../helpers/slow_model { SlowModel }
 
 // Splitting up costs the towns e^20, and gains them 4^30, which is about e^42.
 test "two towns with opposite leanings aren't reported as sharing one opinion" {
-  var model = Model.new(60, 2)
+  var model = two_towns(60, 2)
   for a in 0..30 {
-    for b in 0..a {
-      model.link(a, b, 1.0)
-      model.link(30 + a, 30 + b, 1.0)
-    }
-
-    if a < 20 { model.link(a, 30 + a, 1.0) }
     model.add_evidence(a, [0.8, 0.2])
     model.add_evidence(30 + a, [0.2, 0.8])
   }
@@ -36,12 +32,45 @@ test "a node that's tied to a pin isn't reported as leaving it, whichever of 20 
     or report.frequencies(1)[pinned] > 0.99
 }
 
-// With ten labels, one big patch and an even mix are both stable here, as in sampling.tests.
+// Two linked nodes, whose evidence pulls them apart by e^pull each.
+fn tug_of_war(strength: F64, pull: F64) -> Model {
+  var model = Model.new(2, 2)
+  model.link(0, 1, strength)
+  model.add_log_evidence(0, [0.0, -pull])
+  model.add_log_evidence(1, [-pull, 0.0])
+  model
+}
+
+// A chain that begins with the nodes apart stays so, since it has no agreement to bond.
+test "in a tug of war, chains don't settle on evidence that the link outweighs" (seed: Int) {
+  (strength, pull) = each((30.0, 15.0), (100.0, 60.0), (1e6, 1e5))
+  settings = Settings { seed, burn_in: 10, draws: 100, threshold: 0.5 }
+  outcome = sample(tug_of_war(strength, pull), settings)
+  runs = report_of(outcome).runs
+  expect runs[1].agreement() == 1.0 and runs[2].agreement() == 1.0
+  if runs[0].agreement() < 0.5 { expect outcome is :unsettled(_) }
+}
+
+test "a start that follows the evidence shows up chains that a weaker link holds" (seed: Int) {
+  settings = Settings { seed, burn_in: 10, draws: 100, starts: [:all(0), :given([0, 1])] }
+  outcome = sample(tug_of_war(40.0, 60.0), settings)
+  expect outcome is :unsettled(_)
+  expect report_of(outcome).runs.map(run => run.agreement()) == [1.0, 0.0]
+}
+
+// The big patch still changes its label freely.
+test "chains in different phases are unsettled, though their frequencies match" {
+  settings = Settings { burn_in: 0, draws: 200, threshold: 0.25, starts: [:random, :all(0)] }
+  outcome = sample(two_phases(10), settings)
+  expect outcome is :unsettled(_)
+  comparison = report_of(outcome).comparison
+  expect comparison.unsettled_nodes().is_empty() and comparison.agreement_gap > 0.25
+}
+
 test "labels that every node forbids don't hide chains that would disagree" {
   label_count = each(11, 100)
-  var model = Model.new(200, label_count)
+  var model = two_phases(label_count)
   for a in 0..200 {
-    for b in 0..a { model.link(a, b, 5.1 / 200.0) }
     model.add_evidence(a, List.filled_by(label_count, label => F64(Int(1 <= label <= 10))))
   }
 
@@ -145,28 +174,6 @@ test "a start of my own shows up fine chains that all merge two pairs" {
   expect sample(model, Settings { seed: each(0..20), starts, sweep_kind: :fine }) is :unsettled(_)
 }
 
-// Thirty people who are all linked. Node 2 is pinned to 6, and those after it lean that way too.
-fn town() -> Model {
-  var model = Model.new(30, 10)
-  for a in 0..30 {
-    for b in a + 1..30 { model.link(a, b, 1.0) }
-    if a >= 3 {
-      model.add_evidence(a, List.filled_by(10, label => if label == 6 { 1.5 } else { 1.0 }))
-    }
-  }
-
-  model.pin(2, 6)
-  model
-}
-
-test "a town with ten opinions has a start for each" {
-  var model = town()
-  for node in 0..2 { model.pin(node, 3) }
-  starts = contrasting_starts(model)
-  expect starts.size == 12 and starts[0] == :random and starts[11] == :favorites
-  expect starts[1..11] == List.filled_by(10, label => Start.all(label))
-}
-
 // The two pins win by about e^16.
 test "a town with ten opinions isn't reported as siding with one pin against two" {
   var model = town()
@@ -254,12 +261,6 @@ test "a node that two sides compete for settles on the truth or not at all" (
   }
 }
 
-fn link_all(edit model: Model, first: Int, end: Int, strength: F64) {
-  for a in first..end {
-    for b in a + 1..end { model.link(a, b, strength) }
-  }
-}
-
 // One chain's largest patch has about 55 of the first 400 nodes, and the others' have about 365.
 test "a region whose chains disagree isn't outvoted by a larger one beside it" {
   set_time_limit(120s)
@@ -272,15 +273,6 @@ test "a region whose chains disagree isn't outvoted by a larger one beside it" {
   expect report.comparison.unsettled_nodes().is_empty()
   expect outcome is :unsettled(_)
   expect report.comparison.unsettled_agreement_nodes() == List.filled_by(400, node => node)
-}
-
-// Two towns of 30, with 20 links between them and room for more nodes after them.
-fn two_towns(node_count: Int, label_count: Int) -> Model {
-  var model = Model.new(node_count, label_count)
-  link_all(edit model, 0, 30, 1.0)
-  link_all(edit model, 30, 60, 1.0)
-  for a in 0..20 { model.link(a, 30 + a, 1.0) }
-  model
 }
 
 // Both towns lean to 0, but the second has 60 followers, who make it all but sure to have 1.

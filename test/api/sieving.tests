@@ -1,7 +1,7 @@
 import clumps { Label, Labeling, Model, Patch, Report, Settings, SweepKind, go_on, sample }
 import random
 import ../helpers/outcomes { report_of }
-import ../helpers/slow_model { SlowModel, Sketch }
+import ../helpers/slow_model { Sketch, SlowModel }
 
 // A report whose likeliest labels are these.
 fn showing(take model: Model, labels: [Label]) -> Report {

@@ -1,6 +1,6 @@
 import clumps { Chain, Label, Model, Start, SweepKind }
 import ../helpers/chances { follows, is_as_expected, shares_of }
-import ../helpers/slow_model { Knowledge, SlowModel, Sketch, SmallLabel }
+import ../helpers/slow_model { Knowledge, Sketch, SlowModel, SmallLabel }
 
 test "every labeling is allowed, and its count matches a fresh one" (
   sketch: Sketch,
