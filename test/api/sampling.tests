@@ -160,7 +160,7 @@ test "settings with several faults are refused for the one that's checked first"
     == "sweep_limit must cover a round's burn_in and draws, not 0"
 }
 
-test "the README's example gives the answer that it shows" {
+test "a seed gives the same draws and frequencies that it always has" {
   var model = Model.new(node_count: 5, label_count: 3)
   for node in 1..5 { model.link(node - 1, node, strength: 1.0) }
   model.pin(0, label: 2)
