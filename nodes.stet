@@ -98,7 +98,11 @@ internal inline fn NodeTable.restrict(edit self, at: Size, first: Size, kept: [B
   var count = Int(@ban_counts[at])
   spec var left = before.allowed + List.filled(@label_count - before.allowed.size, true)
   for offset, is_kept in kept {
+    // `left` is what the node would allow so far. Nothing changes until some label is sure to be
+    // left.
     invariant left.size == @label_count and count == left.count(is_allowed => not is_allowed)
+
+    // The second loop arrives at the same list.
     invariant every label, is_left in left { is_left == before.leave(label, first, kept[..offset]) }
 
     count += Int(not is_kept and node.allows(first + offset))

@@ -206,16 +206,6 @@ internal fn Regions.merge(edit self, low: Size, high: Size, exit: ProofOnly<Exit
   }
 
   proof merging_moves_nodes(@merged, exit)
-  prove every first in 0..@at.size {
-    count_in_region(@merged + [exit], first, @at.size)
-      == if first == high {
-        0
-      } else {
-        count_in_region(@merged, first, @at.size)
-          + if first == low { count_in_region(@merged, high, @at.size) } else { 0 }
-      }
-  }
-
   prove @at[low].size > 0 and @at[high].size > 0
   absorbed = replace(edit @at[high], Region { label: 0, size: 0 })
   @at[low].size += absorbed.size

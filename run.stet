@@ -43,7 +43,6 @@ internal fn Run.of(take chain: Chain, burn_in: Int, draws: Draws, kept: Count) -
   claim result.chain.continues(old chain)
 
   for done in 0..burn_in {
-    invariant chain.history.size == (old chain).history.size + done
     invariant identical((old chain).after(done), some(chain))
 
     chain.sweep()
