@@ -1,15 +1,15 @@
 // What a script uses in place of `expect`. The first check that fails ends it, and says which it
 // is.
 
-type CheckFailed { message: Text }
+// `what` says what should have been true.
+pub data CheckFailed { what: Text }
 
-CheckFailed is Shown {
-  fn text(self) -> Text { @message }
+pub CheckFailed is Shown {
+  fn text(self) -> Text { "this check failed: {@what}" }
 }
 
-// `what` says what should be true.
 pub fn check(what: Str, is_true: Bool) {
-  if not is_true { fail CheckFailed { message: "this check failed: {what}" } }
+  if not is_true { fail CheckFailed { what } }
 }
 
 pub fn check_equal<T: Equal + Shown>(what: Str, found: T, expected: T) {

@@ -1,7 +1,7 @@
 // Makes a large map with chosen likeliest labels, and times the clearing of its small patches.
 
 import clumps { Labeling, Model, Report, Settings }
-import ./checks { check }
+import ./checks { CheckFailed }
 import ./usage { cpu_time }
 
 // Makes this label so much likelier than the node's others that any draw shows it, if it's allowed.
@@ -26,11 +26,13 @@ pub fn sieved_in_time(
   limit: Duration,
   tries: Int = 1,
 ) -> Labeling {
-  start = cpu_time()
-  sieved = report.sieved_labeling(size)
-  time = cpu_time() - start
-  Console.print("{name}: a size of {size} leaves {sieved.patches.size} patches in {time}")
-  if time > limit and tries > 1 { return sieved_in_time(name, report, size, limit, tries - 1) }
-  check("{name}: a size of {size} takes at most {limit}", time <= limit)
-  sieved
+  for _ in 0..tries {
+    start = cpu_time()
+    sieved = report.sieved_labeling(size)
+    time = cpu_time() - start
+    Console.print("{name}: a size of {size} leaves {sieved.patches.size} patches in {time}")
+    if time <= limit { return sieved }
+  }
+
+  fail CheckFailed { what: "{name}: a size of {size} takes at most {limit}" }
 }
